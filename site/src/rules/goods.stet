@@ -1,0 +1,59 @@
+// Goods, and the record that each item carries of where its value was added.
+import ./units { Cents, Country, Owners, TownId, most_countries }
+
+pub type Good = timber | boards | legs | table
+pub type Job = making(Good) | carriage
+
+// Work is recorded by town, so that a record stays true when the borders move.
+pub data Work { town: TownId, job: Job, cents: Cents }
+
+// `value` is the item's value before duty. `duty` is all that has been paid on it and on its parts.
+pub type Item {
+  pub readonly good: Good,
+  pub readonly record: List<Work>,
+  pub readonly value: Cents,
+  pub readonly duty: Cents,
+}
+  claim @value == @record.sum(work => work.cents)
+
+// A tree is worth nothing until someone fells it.
+pub fn standing_tree() -> Item { Item { good: :timber, record: [], value: 0, duty: 0 } }
+
+// A seller passes on every cost, including the duty.
+pub fn Item.price(self) -> Cents { @value + @duty }
+
+pub fn Item.add_work(edit self, work: Work) {
+  claim @record == old @record + [work]
+  claim @value == old @value + work.cents and @duty == old @duty
+
+  if work.job is :making(good) { @good = good }
+  @record.push(work)
+  @value += work.cents
+}
+
+pub fn Item.pay_duty(edit self, cents: Cents) {
+  // Duty never counts as value that a country added.
+  claim identical(self, Item { ..old self, duty: @duty })
+  claim @duty == old @duty + cents
+
+  @duty += cents
+}
+
+pub spec fn added_in(record: [Work], owners: Owners, country: Int) -> Int {
+  record.sum(work => if owners[work.town] == country { work.cents } else { 0 })
+}
+
+// The value that was added in each country.
+pub fn Item.shares(self, owners: Owners) -> [Cents; most_countries] {
+  claim result.sum() == @value
+  claim every country in 0..most_countries { result[country] == added_in(@record, owners, country) }
+
+  var shares: [Cents; most_countries] = [0; most_countries]
+  for done, work in @record {
+    invariant shares.sum() == @record[..done].sum(earlier => earlier.cents)
+
+    shares[owners[work.town]] += work.cents
+  }
+
+  shares
+}
