@@ -1,0 +1,67 @@
+// What a customs house charges, and whom it lets through free.
+import ./goods { Item }
+import ./units { Cents, Country, Owners, Percent, most_countries }
+
+// `threshold` is the least share of a table's value that the members must have added.
+pub data Club { members: [Bool; most_countries] = [false; most_countries], threshold: Percent = 60 }
+
+// A place on a road, counted in paces from the road's start.
+pub data Post { road: Size, pace: Size }
+
+// A border crosses a road at `post`. The country `before` is on the side of the road's start.
+pub data Crossing { post: Post, before: Country, after: Country, rate: Percent }
+
+pub fn Crossing.entered(self, is_forward: Bool) -> Country {
+  if is_forward { @after } else { @before }
+}
+
+// All that trade needs to know about the borders.
+pub data Law { owners: Owners, crossings: List<Crossing>, club: Club }
+
+pub type Verdict = exempt | charged(Cents)
+
+pub fn Verdict.cents(self) -> Cents {
+  match self {
+    :exempt => 0
+    :charged(cents) => cents
+  }
+}
+
+spec fn added_in_club(law: Law, item: Item) -> Int {
+  item.record.sum(work => if law.club.members[law.owners[work.town]] { work.cents } else { 0 })
+}
+
+// How much of the item's value was added inside the club.
+pub fn Law.club_value(self, item: Item) -> Cents {
+  claim result == added_in_club(self, item)
+
+  var total: Cents = 0
+  for work in item.record {
+    if @club.members[@owners[work.town]] { total += work.cents }
+  }
+
+  total
+}
+
+// Nothing is rounded here, so 59.99% doesn't pass for 60%.
+pub fn Law.qualifies(self, item: Item) -> Bool {
+  item.good == :table and @club_value(item) * 100 >= item.value * @club.threshold
+}
+
+pub fn Law.assess(self, item: Item, entering: Country, rate: Percent) -> Verdict {
+  spec has_enough = added_in_club(self, item) * 100 >= item.value * @club.threshold
+  claim (result is :exempt) == (item.good == :table and @club.members[entering] and has_enough)
+
+  // The duty is the rate's share of the value before duty, rounded down to a cent.
+  claim if result is :charged(cents) { cents * 100 <= item.value * rate < (cents + 1) * 100 }
+
+  // No customs house takes more than an item is worth.
+  claim result.cents() <= item.value
+
+  // While the club asks for anything, a table that outsiders made from start to finish pays.
+  spec is_foreign = every work in item.record { not @club.members[@owners[work.town]] }
+  claim if is_foreign and item.value > 0 and @club.threshold > 0 { result is not :exempt }
+
+  if @club.members[entering] and @qualifies(item) { return :exempt }
+  :charged(item.value * rate / 100)
+}
