@@ -12,3 +12,6 @@ pub type Percent = Int where 0 <= it <= 100
 
 // The country that each town is in.
 pub type Owners = [Country; town_count]
+
+// Time passes in ticks, and a wagon goes one pace in each.
+pub const ticks_per_second = 20

@@ -1,0 +1,67 @@
+// A town's workshop, which turns what it buys into what it sells.
+import ./goods { Good, Item, Work }
+import ./units { Cents, TownId, ticks_per_second }
+
+pub table Trade | buys: Good? | makes: Good? {
+  forest        | none        | :timber
+  sawmill       | :timber     | :boards
+  turnery       | :boards     | :legs
+  joinery       | :legs       | :table
+  market        | :table      | none
+}
+
+const work_ticks = 14
+
+// How far back a workshop looks when it decides how much to keep in hand.
+const memory_ticks = 24 * ticks_per_second
+
+// Stock that nobody buys goes to the townspeople after this long. Otherwise, one batch that was
+// made under a high duty would block the shelf for ever.
+const shelf_life_ticks = 30 * ticks_per_second
+
+pub data Stock { item: Item, made_at: Int }
+
+// `yard` has the parts that have arrived, and `sales` has the times of the recent sales.
+pub data Workshop {
+  trade: Trade,
+  wage: Cents,
+  yard: List<Item> = [],
+  shelf: List<Stock> = [],
+  sales: List<Int> = [],
+  progress: Int = 0,
+}
+
+// A workshop that sells more keeps more in hand, so its trade can grow and wither.
+pub fn Workshop.wants_more(self, on_order: Int) -> Bool {
+  @shelf.size + @yard.size + on_order < 2 + @sales.size
+}
+
+pub fn Workshop.has_work(self) -> Bool {
+  if @trade == :forest { @wants_more(0) } else { not @yard.is_empty() }
+}
+
+// Does one tick of work.
+pub fn Workshop.work(edit self, town: TownId, now: Int) {
+  good = @trade.makes else return
+  if not @has_work() { return }
+  @progress += 1
+  if @progress < work_ticks { return }
+
+  @progress = 0
+  var item = if @trade == :forest { goods.standing_tree() } else { @yard.remove(0) }
+  item.add_work(Work { town, job: :making(good), cents: @wage })
+  @shelf.push(Stock { item, made_at: now })
+}
+
+pub fn Workshop.sell(edit self, slot: Size, now: Int) -> Item {
+  @sales.push(now)
+  @shelf.remove(slot).item
+}
+
+// Forgets old sales, and returns the oldest item if it has been on the shelf too long.
+pub fn Workshop.clear_out(edit self, now: Int) -> Item? {
+  @sales.retain(sold_at => now - sold_at < memory_ticks)
+  oldest = try @shelf.first()
+  if now - oldest.made_at < shelf_life_ticks { return none }
+  @shelf.remove(0).item
+}
