@@ -1,0 +1,55 @@
+import ./customs { Crossing, Post }
+import ./samples
+import ./units { Percent }
+import ./workshop { Stock }
+
+// The buyer is town 2. Town 0 is 100 cents of carriage away from it, and town 1 is 200.
+const roads = [Road { from: 0, to: 2, paces: 50 }, Road { from: 2, to: 1, paces: 100 }]
+
+fn law_with(rate: Percent) -> Law {
+  samples.law(crossings: [
+    Crossing { post: Post { road: 0, pace: 9 }, before: 0, after: 2, rate },
+    Crossing { post: Post { road: 1, pace: 9 }, before: 2, after: 1, rate },
+  ])
+}
+
+fn chosen(law: Law, good: Good, stock: [(TownId, Cents)]) -> (TownId, Cents)? {
+  var shops = [Workshop { trade: :joinery, wage: 0 }; town_count]
+  for (town, cents) in stock {
+    shops[town].shelf.push(Stock { item: samples.item(good, [(town, cents)]), made_at: 0 })
+  }
+
+  inquiry = Inquiry { buyer: 2, good, roads, law }
+  inquiry.choose(shops).map(offer => (offer.seller, offer.delivered()))
+}
+
+test "a nearer supplier wins if carriage outweighs its higher price" {
+  expect chosen(law_with(0), :legs, [(0, 1099), (1, 1000)]) == (0, 1199)
+  expect chosen(law_with(0), :legs, [(0, 1101), (1, 1000)]) == (1, 1200)
+}
+
+test "a tie goes to the town that's listed first" {
+  expect chosen(law_with(0), :legs, [(1, 1000), (0, 1100)]) == (0, 1200)
+}
+
+test "a duty diverts tables to a dearer maker in the club, but not legs" {
+  stock: List<(TownId, Cents)> = [(0, 1000), (1, 1100)]
+  expect chosen(law_with(0), :table, stock) == (0, 1100)
+  expect chosen(law_with(30), :table, stock) == (1, 1300)
+  expect chosen(law_with(30), :legs, stock) == (0, 1400)
+}
+
+test "a cheap item is found behind a dear one on the same shelf" {
+  expect chosen(law_with(0), :legs, [(0, 5000), (0, 900), (1, 1000)]) == (0, 1000)
+}
+
+test "nothing is chosen if nothing can be delivered" {
+  expect chosen(law_with(0), :legs, []) is none
+  expect chosen(law_with(0), :legs, [(7, 1000)]) is none
+}
+
+test "it's the country that a wagon enters that decides the duty" {
+  hops = network(roads, law_with(30), samples.item(:table, [(2, 1000)]))
+  expect hops.map(hop => (hop.from, hop.to, hop.duty))
+    == [(0, 2, 0), (2, 0, 300), (2, 1, 0), (1, 2, 0)]
+}
