@@ -1,0 +1,62 @@
+import ./customs { Post }
+import ./samples
+import ./units { Percent }
+
+// There are two ways from town 1 to town 2: straight there, or round by town 3.
+const roads = [
+  Road { from: 1, to: 0, paces: 10 },
+  Road { from: 1, to: 2, paces: 10 },
+  Road { from: 1, to: 3, paces: 10 },
+  Road { from: 2, to: 3, paces: 10 },
+]
+
+type Pace = Int where 0 <= it < 10
+
+fn law_with(posts: [(Pace, Percent)]) -> Law {
+  var law = samples.law()
+  for road, (pace, rate) in posts {
+    (before, after) = (law.owners[roads[road].from], law.owners[roads[road].to])
+    law.crossings.push(Crossing { post: Post { road, pace }, before, after, rate })
+  }
+
+  law
+}
+
+fn route_for(item: Item, law: Law) -> routes.Route {
+  routes.cheapest(market.network(roads, law, item), 0, 2) else panic("the towns are joined")
+}
+
+fn set_out(item: Item, law: Law) -> Wagon {
+  Wagon { id: 0, item, seller: 0, buyer: 2, hop: route_for(item, law).hops[0] }
+}
+
+fn drive(take wagon: Wagon, law: Law) -> Item {
+  loop {
+    _ = wagon.roll(roads[wagon.hop.road], law)
+    if wagon.paces == 10 and wagon.reach_town(roads, law) { return wagon.item }
+  }
+}
+
+test "an item arrives at exactly the price that was quoted" (
+  good: goods.Good,
+  outside: u16,
+  inside: u16,
+  posts: [(Pace, Percent); 4],
+) {
+  (item, law) = (samples.item(good, [(0, outside), (1, inside)]), law_with(posts))
+  expect drive(set_out(item, law), law).price() == item.price() + route_for(item, law).cost
+}
+
+test "a wagon pays where the border is, when it travels against the road's direction" {
+  law = law_with([(2, 50)])
+  var wagon = set_out(samples.item(:legs, [(0, 1000)]), law)
+  for _ in 0..7 { expect wagon.roll(roads[0], law) is none }
+  expect wagon.roll(roads[0], law)?.verdict == :charged(500)
+}
+
+test "a wagon that has set out goes round a new duty, and carriage is the seller's work" {
+  wagon = set_out(samples.item(:legs, [(0, 1000)]), law_with([]))
+  delivered = drive(wagon, law_with([(5, 0), (5, 50)]))
+  expect delivered.duty == 0
+  expect delivered.record.last() == Work { town: 0, job: :carriage, cents: 60 }
+}
