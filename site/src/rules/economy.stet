@@ -1,0 +1,122 @@
+// The whole region's trade, one tick at a time.
+import random
+import ./customs { Law }
+import ./goods { Good, Item }
+import ./market { Inquiry, Offer, Road }
+import ./units { Cents, TownId, ticks_per_second, town_count }
+import ./wagon { Inspection, Wagon }
+import ./workshop { Workshop }
+
+const ticks_between_orders = ticks_per_second
+const ticks_between_shoppers = 3 * ticks_per_second
+
+// Shoppers' budgets are spread evenly over this range, so dearer tables sell more slowly.
+const least_budget = 7500
+const greatest_budget = 20_000
+
+// A market stops ordering when this many tables are on their way, so a jam can't grow for ever.
+const longest_waiting_list = 12
+
+// A wagon stays this many paces behind the one in front.
+const following_distance = 18
+
+pub type Event =
+  | ordered(buyer: TownId, offer: Offer)
+  | inspected(Inspection)
+  | table_sold(town: TownId, item: Item)
+  | priced_out(town: TownId)
+  | cleared_out(Item)
+
+pub type Economy {
+  pub readonly roads: List<Road>,
+  pub readonly shops: [Workshop; town_count],
+  pub readonly wagons: List<Wagon> = [],
+  pub readonly now: Int = 0,
+  next_id: Int = 0,
+  rng: random.Rng,
+}
+
+pub fn Economy.new(
+  take roads: List<Road>,
+  take shops: [Workshop; town_count],
+  seed: Int,
+) -> Economy {
+  Economy { roads, shops, rng: random.new(seed) }
+}
+
+// Runs one tick, and returns what happened in it.
+pub fn Economy.tick(edit self, law: Law) -> List<Event> {
+  @now += 1
+  var events = List<Event>()
+  @move_wagons(law, edit events)
+  @unload_wagons(law, edit events)
+  for town in 0..town_count {
+    @shops[town].work(town, @now)
+    if @shops[town].clear_out(@now) is some(item) { events.push(:cleared_out(item)) }
+    if @is_buying(town) and @shop_around(town, law) is some(event) { events.push(event) }
+  }
+
+  events
+}
+
+// The towns take turns, so that none always has the first pick of new stock.
+fn Economy.is_buying(self, town: TownId) -> Bool {
+  shop = @shops[town]
+  turn = @now + town * 7
+  on_order = @wagons.count(wagon => wagon.buyer == town)
+  if shop.trade == :market {
+    turn % ticks_between_shoppers == 0 and on_order < longest_waiting_list
+  } else {
+    turn % ticks_between_orders == 0 and shop.wants_more(on_order)
+  }
+}
+
+fn Economy.shop_around(edit self, buyer: TownId, law: Law) -> Event? {
+  good = try @shops[buyer].trade.buys
+  offer = try Inquiry { buyer, good, roads: @roads, law }.choose(@shops)
+  if good == :table and offer.delivered() > @rng.between(least_budget, greatest_budget) {
+    return :priced_out(buyer)
+  }
+
+  @buy(offer, buyer, good, law)
+  :ordered(buyer, offer)
+}
+
+// Every purchase is made here, so no caller can buy anything but the cheapest stock.
+fn Economy.buy(edit self, offer: Offer, buyer: TownId, good: Good, law: Law) {
+  proved require Inquiry { buyer, good, roads: @roads, law }.is_best(offer, @shops)
+  claim @wagons.last() is some(sent)
+    and sent.buyer == buyer
+    and sent.item == (old @shops)[offer.seller].shelf[offer.slot].item
+
+  item = @shops[offer.seller].sell(offer.slot, @now)
+  @wagons.push(Wagon { id: @next_id, item, seller: offer.seller, buyer, hop: offer.route.hops[0] })
+  @next_id += 1
+}
+
+fn Economy.move_wagons(edit self, law: Law, edit events: List<Event>) {
+  for index in 0..@wagons.size {
+    if @wagons.any(other => is_just_ahead(other, @wagons[index])) { continue }
+    edit wagon = @wagons[index]
+    if wagon.roll(@roads[wagon.hop.road], law) is some(seen) { events.push(:inspected(seen)) }
+  }
+}
+
+fn is_just_ahead(other: Wagon, wagon: Wagon) -> Bool {
+  other.hop.road == wagon.hop.road
+    and other.hop.is_forward == wagon.hop.is_forward
+    and 0 < other.paces - wagon.paces < following_distance
+}
+
+fn Economy.unload_wagons(edit self, law: Law, edit events: List<Event>) {
+  for index in reverse 0..@wagons.size {
+    if @wagons[index].paces < @roads[@wagons[index].hop.road].paces { continue }
+    if not @wagons[index].reach_town(@roads, law) { continue }
+    Wagon { item, buyer, .. } = @wagons.remove(index)
+    if item.good == :table {
+      events.push(:table_sold(buyer, item))
+    } else {
+      @shops[buyer].yard.push(item)
+    }
+  }
+}

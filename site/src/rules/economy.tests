@@ -1,0 +1,58 @@
+import ./customs { Crossing, Post }
+import ./samples
+import ./units { Percent }
+import ./workshop { Trade }
+
+// Five towns stand in a row, from a forest to a market. Each wage is 1000, and each hop costs 100.
+fn chain() -> Economy {
+  var shops = [Workshop { trade: :market, wage: 0 }; town_count]
+  for town, trade in Trade.all { shops[town] = Workshop { trade, wage: 1000 } }
+  Economy(List.filled_by(4, from => Road { from, to: from + 1, paces: 50 }), shops, 1)
+}
+
+// There's a customs house on each of the first `count` roads.
+fn tariff(rate: Percent, count: Size) -> Law {
+  samples.law(crossings: List.filled_by(count, road => {
+    Crossing { post: Post { road, pace: 25 }, before: 3, after: 4, rate }
+  }))
+}
+
+fn run(edit economy: Economy, law: Law, seconds: Int) -> List<Event> {
+  var events = List<Event>()
+  for _ in 0..seconds * ticks_per_second { events.append(economy.tick(law)) }
+  events
+}
+
+fn tables(events: [Event]) -> List<Item> {
+  events.filter_map(event => if event is :table_sold(_, item) { item } else { none })
+}
+
+test "timber becomes a table, and pays duty again each time that it's worked and crosses" {
+  var economy = chain()
+  sold = tables(run(edit economy, tariff(10, 2), 60))
+  expect sold.size >= 5
+  expect sold.all(item => (item.good, item.value, item.duty) == (:table, 4400, 100 + 210))
+}
+
+test "supply grows until every shopper gets a table" {
+  var economy = chain()
+  _ = run(edit economy, tariff(0, 0), 90)
+  expect tables(run(edit economy, tariff(0, 0), 60)).size == 20
+}
+
+test "a high duty prices some shoppers out, and prices recover when it's lifted" {
+  var economy = chain()
+  expect run(edit economy, tariff(100, 4), 120).count(event => event is :priced_out(4)) >= 8
+  _ = run(edit economy, tariff(0, 0), 120)
+  later = run(edit economy, tariff(0, 0), 30)
+  expect tables(later).map(item => item.price()) == [4400; 10]
+}
+
+test "wagons never run into each other" {
+  var economy = chain()
+  for _ in 0..1200 {
+    _ = economy.tick(tariff(0, 0))
+    places = economy.wagons.filter(w => w.paces > 0).map(w => w.hop.road * 1000 + w.paces).sorted()
+    for i in 1..places.size { expect places[i] - places[i - 1] >= 17 }
+  }
+}
