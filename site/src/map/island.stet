@@ -1,0 +1,22 @@
+// The shape of the land. The CPU and the shaders both use it, so they agree on where the coast is.
+import shading { Vec2, noise, sqrt, vec2 }
+
+// The map's width and height, in the units that every place is given in.
+pub const size: Vec2 = vec2(168, 118)
+pub const center: Vec2 = vec2(81, 55)
+pub const top_left: Vec2 = center - size / 2
+
+// Roughly how far a place is from the water. It's negative at sea and in the lake.
+pub fn inland(at: Vec2) -> F32 {
+  ragged = (noise(at * 0.07 + 3) - 0.5) * 7 + (noise(at * 0.21 + 9) - 0.5) * 2.6
+  bays = min((at - vec2(160, 44)).length() - 12, (at - vec2(8, 84)).length() - 13)
+  lake = ((at - vec2(93, 56)) * vec2(0.6, 1)).length() - 5
+  min(min(inside_outline(at), bays) + ragged, lake + ragged * 0.4)
+}
+
+// The island's outline is halfway between an oval and a rectangle.
+fn inside_outline(at: Vec2) -> F32 {
+  reach = (at - center) / vec2(77, 52)
+  boxy = sqrt((reach * reach).length())
+  (1 - (boxy * 0.65 + reach.length() * 0.35)) * 56
+}
