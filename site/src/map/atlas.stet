@@ -1,0 +1,101 @@
+// Which country each place is in, after all the borders that have been drawn and removed.
+import shading { Vec2 }
+import ../rules/units { Country, Owners, most_countries, town_count }
+import ./island
+import ./stroke { Stroke }
+import ./towns { Town }
+
+// A stroke has to have this many points in a country to divide it, so that a hand which overshoots
+// into a neighbor leaves that one whole.
+const least_points_to_divide = 4
+
+// What each country becomes.
+type Renaming = [Country; most_countries]
+
+const unchanged: Renaming = [0, 1, 2, 3, 4, 5, 6, 7]
+
+// One stroke's outline, which is corners[start..end], and its effect on the land to each side.
+pub data Cut { start: u32, end: u32, inside: Renaming, outside: Renaming }
+
+pub type Refusal = too_short | divides_no_towns | too_many_countries
+
+pub type Atlas {
+  pub readonly corners: List<Vec2> = [],
+  pub readonly cuts: List<Cut> = [],
+  pub readonly owners: Owners = [0; town_count],
+}
+
+pub fn Atlas.new() -> Atlas { Atlas {} }
+
+// The shader that colors the map calls this too.
+pub fn country_among(cuts: [Cut], corners: [Vec2], at: Vec2) -> Country {
+  var country: Country = 0
+  for cut in cuts {
+    is_inside = stroke.encloses(corners, cut.start, cut.end, at)
+    country = if is_inside { cut.inside[country] } else { cut.outside[country] }
+  }
+
+  country
+}
+
+pub fn Atlas.country_at(self, at: Vec2) -> Country { country_among(@cuts, @corners, at) }
+
+pub fn Atlas.countries(self) -> List<Country> { unchanged.filter(country => @owners.has(country)) }
+
+pub fn Atlas.towns_of(self, country: Country) -> List<Town> {
+  Town.all.filter(town => @owners[Int(town)] == country)
+}
+
+// Splits each country that the stroke runs through, if it has towns on both sides. The side that
+// has fewer towns becomes a new country.
+pub fn Atlas.divided(self, line: Stroke) -> Atlas {
+  outline = line.outline() else fail Refusal.too_short
+  corners = @corners + outline
+  var cut = Cut {
+    start: u32(@corners.size),
+    end: u32(corners.size),
+    inside: unchanged,
+    outside: unchanged,
+  }
+
+  var unused = unchanged.filter(country => not @owners.has(country)).reversed()
+  for country in @countries() {
+    own = @towns_of(country)
+    within = own.count(town => stroke.encloses(outline, 0, outline.size, town.at()))
+    if within == 0 or within == own.size or not @is_crossed(country, line) { continue }
+    edit smaller = if within * 2 <= own.size { cut.inside } else { cut.outside }
+    smaller[country] = unused.pop() else fail Refusal.too_many_countries
+  }
+
+  if cut.inside == cut.outside { fail Refusal.divides_no_towns }
+  surveyed(corners, @cuts + [cut])
+}
+
+fn Atlas.is_crossed(self, country: Country, line: Stroke) -> Bool {
+  line.points.count(at => island.inland(at) > 0 and @country_at(at) == country)
+    >= least_points_to_divide
+}
+
+// Removes the border between two countries. The one that has more towns keeps its name.
+pub fn Atlas.united(self, a: Country, b: Country) -> Atlas {
+  is_a_larger = @owners.count(owner => owner == a) >= @owners.count(owner => owner == b)
+  (kept, lost) = if is_a_larger { (a, b) } else { (b, a) }
+  var cuts = @cuts
+  if edit cuts.last() is some(cut) {
+    for edit country in cut.inside {
+      if country == lost { country = kept }
+    }
+
+    for edit country in cut.outside {
+      if country == lost { country = kept }
+    }
+  }
+
+  surveyed(@corners, cuts)
+}
+
+fn surveyed(take corners: List<Vec2>, take cuts: List<Cut>) -> Atlas {
+  var owners: Owners = [0; town_count]
+  for id, town in Town.all { owners[id] = country_among(cuts, corners, town.at()) }
+  Atlas { corners, cuts, owners }
+}
