@@ -5,25 +5,25 @@ import ../rules/units { Cents, TownId, town_count }
 import ../rules/workshop { Trade, Workshop }
 
 pub table Town | title: Str  | x: F32 | y: F32 | trade: Trade | wage: Cents {
-  firwood      | "Firwood"   | 31     | 23     | :forest      | 1000
-  millrace     | "Millrace"  | 58     | 17     | :sawmill     | 1750
+  firwood      | "Firwood"   | 31     | 23     | :forest      | 900
+  millrace     | "Millrace"  | 58     | 17     | :sawmill     | 2000
   norwick      | "Norwick"   | 85     | 21     | :market      | 0
-  spindle      | "Spindle"   | 110    | 17     | :turnery     | 1950
-  larchfell    | "Larchfell" | 134    | 26     | :forest      | 1700
+  spindle      | "Spindle"   | 110    | 17     | :turnery     | 1900
+  larchfell    | "Larchfell" | 134    | 26     | :forest      | 1600
   westhaven    | "Westhaven" | 19     | 47     | :market      | 0
-  dovetail     | "Dovetail"  | 44     | 43     | :joinery     | 2350
-  lathebury    | "Lathebury" | 71     | 44     | :turnery     | 2150
-  sawley       | "Sawley"    | 101    | 40     | :sawmill     | 1800
-  tenon        | "Tenon"     | 126    | 49     | :joinery     | 2500
-  bobbin       | "Bobbin"    | 30     | 69     | :turnery     | 2050
-  plankford    | "Plankford" | 57     | 66     | :sawmill     | 1300
-  mortise      | "Mortise"   | 85     | 71     | :joinery     | 2100
-  whittle      | "Whittle"   | 114    | 71     | :turnery     | 1500
+  dovetail     | "Dovetail"  | 44     | 43     | :joinery     | 2700
+  lathebury    | "Lathebury" | 71     | 44     | :turnery     | 2500
+  sawley       | "Sawley"    | 101    | 40     | :sawmill     | 1900
+  tenon        | "Tenon"     | 126    | 49     | :joinery     | 2200
+  bobbin       | "Bobbin"    | 30     | 69     | :turnery     | 2300
+  plankford    | "Plankford" | 57     | 66     | :sawmill     | 1100
+  mortise      | "Mortise"   | 85     | 71     | :joinery     | 1900
+  whittle      | "Whittle"   | 114    | 71     | :turnery     | 1300
   eastmart     | "Eastmart"  | 142    | 68     | :market      | 0
   oakham       | "Oakham"    | 40     | 91     | :forest      | 1500
   southgate    | "Southgate" | 67     | 91     | :market      | 0
-  kerf         | "Kerf"      | 96     | 93     | :sawmill     | 1800
-  yewdale      | "Yewdale"   | 125    | 91     | :forest      | 1350
+  kerf         | "Kerf"      | 96     | 93     | :sawmill     | 2000
+  yewdale      | "Yewdale"   | 125    | 91     | :forest      | 1700
 }
 
 expect Town.all.size == town_count

@@ -33,7 +33,7 @@ pub data Workshop {
 
 // A workshop that sells more keeps more in hand, so its trade can grow and wither.
 pub fn Workshop.wants_more(self, on_order: Int) -> Bool {
-  @shelf.size + @yard.size + on_order < 2 + @sales.size
+  @shelf.size + @yard.size + on_order < 2 + (@sales.size * 2).ceil_div(3)
 }
 
 pub fn Workshop.has_work(self) -> Bool {
