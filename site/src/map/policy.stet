@@ -1,0 +1,85 @@
+// All that the student decides: the borders, the duty at each crossing, and the club.
+import ../rules/customs { Club, Crossing, Law, Post }
+import ../rules/units { Country, Percent, most_countries }
+import ./atlas { Atlas }
+import ./roads
+import ./stroke { Stroke }
+
+// `law` always follows `atlas`. A new crossing charges `usual_rate` until it's given its own.
+pub type Policy {
+  pub readonly atlas: Atlas,
+  pub readonly law: Law,
+  pub readonly usual_rate: Percent = 25,
+}
+
+pub fn Policy.new() -> Policy {
+  whole = Atlas()
+  Policy { law: Law { owners: whole.owners, crossings: [], club: Club {} }, atlas: whole }
+}
+
+pub fn Policy.draw_border(edit self, line: Stroke) { @adopt(@atlas.divided(line)) }
+
+pub fn Policy.remove_border(edit self, a: Country, b: Country) {
+  union = @atlas.united(a, b)
+  @adopt(if union.countries().size == 1 { Atlas() } else { union })
+}
+
+pub fn Policy.crossing_at(self, post: Post) -> Crossing? {
+  @law.crossings.first_where(crossing => crossing.post == post)
+}
+
+pub fn Policy.set_rate(edit self, post: Post, rate: Percent) {
+  for edit crossing in @law.crossings {
+    if crossing.post == post { crossing.rate = rate }
+  }
+}
+
+pub fn Policy.set_every_rate(edit self, rate: Percent) {
+  @usual_rate = rate
+  for edit crossing in @law.crossings { crossing.rate = rate }
+}
+
+pub fn Policy.set_member(edit self, country: Country, is_member: Bool) {
+  @law.club.members[country] = is_member
+}
+
+pub fn Policy.set_threshold(edit self, threshold: Percent) { @law.club.threshold = threshold }
+
+// A country that's gone leaves the club, so that the next one to take its name begins outside.
+fn Policy.adopt(edit self, take redrawn: Atlas) {
+  var crossings = List<Crossing>()
+  for road in 0..roads.all.size { crossings.append(@crossings_on(road, redrawn)) }
+  for country in 0..most_countries {
+    if not redrawn.owners.has(country) { @set_member(country, false) }
+  }
+
+  @law = Law { owners: redrawn.owners, crossings, club: @law.club }
+  @atlas = redrawn
+}
+
+// Walks a road, and puts a customs house wherever the country changes.
+fn Policy.crossings_on(self, road: Size, redrawn: Atlas) -> List<Crossing> {
+  ends = roads.all[road]
+  var crossings = List<Crossing>(), before = redrawn.owners[ends.from]
+  for pace in 0..ends.paces {
+    is_last = pace + 1 == ends.paces
+    after = if is_last {
+      redrawn.owners[ends.to]
+    } else {
+      redrawn.country_at(roads.point(road, F32(pace + 1)))
+    }
+
+    if after == before { continue }
+    post = Post { road, pace }
+    crossings.push(Crossing {
+      post,
+      before,
+      after,
+      rate: @crossing_at(post)?.rate else @usual_rate,
+    })
+
+    before = after
+  }
+
+  crossings
+}
