@@ -9,7 +9,9 @@ pub const top_left: Vec2 = center - size / 2
 // Roughly how far a place is from the water. It's negative at sea and in the lake.
 pub fn inland(at: Vec2) -> F32 {
   ragged = (noise(at * 0.07 + 3) - 0.5) * 7 + (noise(at * 0.21 + 9) - 0.5) * 2.6
-  bays = min((at - vec2(160, 44)).length() - 12, (at - vec2(8, 84)).length() - 13)
+  east_bay = vec2(min(at.x - 160, 0), at.y - 44).length() - 12
+  west_bay = vec2(max(at.x - 8, 0), min(at.y - 84, 0)).length() - 13
+  bays = min(east_bay, west_bay)
   lake = ((at - vec2(93, 56)) * vec2(0.6, 1)).length() - 5
   min(min(inside_outline(at), bays) + ragged, lake + ragged * 0.4)
 }

@@ -1,0 +1,19 @@
+// Which part of the map the canvas shows.
+import shading { Camera2d, Vec2, vec2 }
+import ./map/island
+
+// `window` is the canvas's size in CSS pixels. At a zoom of 1, the whole island just fits.
+pub data Camera { window: Vec2 = vec2(1, 1), focus: Vec2 = island.center, zoom: F32 = 1 }
+
+// How many CSS pixels one of the map's units covers.
+pub fn Camera.scale(self) -> F32 {
+  min(@window.x / island.size.x, @window.y / island.size.y) * @zoom
+}
+
+pub fn Camera.to_map(self, pixel: Vec2) -> Vec2 { @focus + (pixel - @window / 2) / @scale() }
+
+pub fn Camera.to_pixel(self, at: Vec2) -> Vec2 { (at - @focus) * @scale() + @window / 2 }
+
+pub fn Camera.shown(self) -> Camera2d {
+  Camera2d { top_left: @to_map(Vec2.zero()), size: @window / @scale() }
+}

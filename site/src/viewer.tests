@@ -1,0 +1,33 @@
+// Helpers for the tests that open the page and look at its picture.
+import shading { Vec2, vec2 }
+import test_tabs { BrowserTab, TestColor, css, open_blank_tab, wait }
+import ./camera { Camera }
+
+pub fn open() -> BrowserTab {
+  tab = open_blank_tab()
+  tab.add_gpu()
+  tab.resize(1200, 640)
+  tab.set_frame_rate(10)
+  tab.visit("/")
+  wait(300ms)
+  tab
+}
+
+// Where a place on the map is on the canvas, while the whole island shows.
+pub fn pixel_of(tab: BrowserTab, at: Vec2) -> Vec2 {
+  box = tab.bounding_box(css("canvas"))
+  Camera { window: vec2(F32(box.width), F32(box.height)) }.to_pixel(at)
+}
+
+pub fn color_at(tab: BrowserTab, at: Vec2) -> TestColor {
+  pixel = pixel_of(tab, at)
+  tab.color_at(css("canvas"), pixel.x, pixel.y)
+}
+
+// The ground is mottled, so it's known by its strongest channel.
+pub type Tint = red | green | blue
+
+pub fn tint_at(tab: BrowserTab, x: F32, y: F32) -> Tint {
+  color = color_at(tab, vec2(x, y))
+  if color.r > max(color.g, color.b) { :red } else if color.g > color.b { :green } else { :blue }
+}
