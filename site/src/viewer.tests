@@ -31,3 +31,10 @@ pub fn tint_at(tab: BrowserTab, x: F32, y: F32) -> Tint {
   color = color_at(tab, vec2(x, y))
   if color.r > max(color.g, color.b) { :red } else if color.g > color.b { :green } else { :blue }
 }
+
+// Whether a place has this color, as CSS writes it.
+pub fn is_painted(tab: BrowserTab, at: Vec2, hex: u32) -> Bool {
+  color = color_at(tab, at)
+  pairs = [(color.r, hex >> 16), (color.g, (hex >> 8) & 255), (color.b, hex & 255)]
+  pairs.all(((seen, wanted)) => (Int(seen) - Int(wanted)).abs() <= 12)
+}

@@ -1,19 +1,38 @@
 // Draws each frame, and keeps on the GPU whatever seldom changes.
 import browser
-import graphics { Frame, Texture }
+import gpu
+import graphics { Frame, RenderPass, Texture }
 import ../camera { Camera }
 import ../map/atlas { Atlas }
-import ../map/borders
+import ../map/borders { Stretch }
 import ./ground
+import ./lines
+import ./pen { Pen }
+import ./scenery
+import ./shape { Shape }
 import ./territory
 
-pub type Painter { atlas: Atlas, territory: Texture }
+pub type Painter {
+  scenery: gpu.Buffer<Shape>,
+  atlas: Atlas,
+  stretches: List<Stretch>,
+  territory: Texture,
+}
 
 pub fn Painter.new(atlas: Atlas) -> Painter {
-  Painter { atlas, territory: territory.paint(atlas, borders.of(atlas)) }
+  stretches = borders.of(atlas)
+  Painter {
+    scenery: gpu.Buffer.of(scenery.shapes()),
+    atlas,
+    territory: territory.paint(atlas, stretches),
+    stretches,
+  }
 }
 
 pub fn Painter.draw(self, canvas: HTMLCanvasElement, camera: Camera, time: F32) {
+  var pen = Pen()
+  lines.border(edit pen, @stretches)
+
   frame = Frame.new(canvas)
   blur = camera.shown().size.y / F32(frame.height)
   frame.render_to_screen(ground.deep_sea, (edit pass) => {
@@ -22,5 +41,17 @@ pub fn Painter.draw(self, canvas: HTMLCanvasElement, camera: Camera, time: F32) 
       at = pixel.position_2d()
       ground.color_at(at, pixel.sample(@territory, territory.uv(at)), time, blur)
     })
+
+    draw_shapes(edit pass, @scenery, blur)
+    draw_shapes(edit pass, gpu.Buffer.of(pen.shapes), blur)
   })
+}
+
+fn draw_shapes(edit pass: RenderPass, shapes: gpu.Buffer<Shape>, blur: F32) {
+  pass.draw_quads(
+    shapes,
+    :alpha,
+    shape => shape.quad(blur),
+    (pixel, shape) => shape.color_at(pixel.position_2d(), blur),
+  )
 }
