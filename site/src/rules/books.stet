@@ -1,0 +1,66 @@
+// The accounts that are kept of what happens, for the viewer's sake. Trade never reads them.
+import ./customs { Law, Post }
+import ./economy { Event }
+import ./goods { Item }
+import ./units { Cents, ticks_per_second }
+import ./wagon { Inspection }
+
+// The running figures cover half a minute.
+const recent_ticks = 30 * ticks_per_second
+
+pub data Entry { at: Int, event: Event }
+
+// What one customs house has done since it opened.
+pub data Till { cents: Cents = 0, charged: Int = 0, exempted: Int = 0 }
+
+// `table_price` is the mean, and is none if no table was sold. The rest are for each minute.
+pub data Figures { table_price: Cents?, tables: Int, duty: Cents, crossings: Int }
+
+pub type Books { pub readonly recent: List<Entry> = [], tills: Map<Post, Till> = Map() }
+
+pub fn Books.new() -> Books { Books {} }
+
+pub fn Books.record(edit self, take events: List<Event>, now: Int) {
+  for event in take events {
+    if event is :inspected(seen) { @ring_up(seen) }
+    @recent.push(Entry { at: now, event })
+  }
+
+  @recent.retain(entry => now - entry.at < recent_ticks)
+}
+
+fn Books.ring_up(edit self, seen: Inspection) {
+  edit till = @tills.get_or_insert(seen.crossing.post, Till {})
+  till.cents += seen.verdict.cents()
+  if seen.verdict is :exempt { till.exempted += 1 } else { till.charged += 1 }
+}
+
+// A customs house that's pulled down takes its coins with it.
+pub fn Books.close_missing_tills(edit self, law: Law) {
+  @tills.retain((post, _) => law.crossings.any(crossing => crossing.post == post))
+}
+
+pub fn Books.till(self, post: Post) -> Till { @tills.get(post) else Till {} }
+
+pub fn Books.tables_sold(self) -> List<Item> {
+  @recent.filter_map(entry => if entry.event is :table_sold(_, item) { item } else { none })
+}
+
+pub fn Books.inspections(self) -> List<Inspection> {
+  @recent.filter_map(entry => if entry.event is :inspected(seen) { seen } else { none })
+}
+
+pub fn Books.figures(self) -> Figures {
+  (tables, inspections) = (@tables_sold(), @inspections())
+  to_minute = 60 * ticks_per_second / recent_ticks
+  Figures {
+    table_price: if tables.is_empty() {
+      none
+    } else {
+      tables.sum(item => item.price()) / tables.size
+    },
+    tables: tables.size * to_minute,
+    duty: inspections.sum(seen => seen.verdict.cents()) * to_minute,
+    crossings: inspections.size * to_minute,
+  }
+}

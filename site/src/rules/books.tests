@@ -1,0 +1,32 @@
+import ./customs { Crossing, Verdict }
+import ./samples
+
+fn crossing(road: Size) -> Crossing {
+  Crossing { post: Post { road, pace: 5 }, before: 0, after: 1, rate: 10 }
+}
+
+fn inspected(road: Size, verdict: Verdict) -> Event {
+  :inspected(Inspection { crossing: crossing(road), is_forward: true, verdict })
+}
+
+fn busy_day() -> Books {
+  var books = Books(), taxed = samples.item(:table, [(0, 8000)])
+  taxed.pay_duty(1000)
+  books.record([inspected(0, :charged(300)), inspected(0, :exempt), inspected(1, :charged(50))], 0)
+  books.record([:table_sold(4, samples.item(:table, [(0, 7000)])), :table_sold(4, taxed)], 1)
+  books
+}
+
+test "the figures cover the last half minute, and a till covers all time" {
+  var books = busy_day()
+  expect books.figures() == Figures { table_price: 8000, tables: 4, duty: 700, crossings: 6 }
+  books.record([], 601)
+  expect books.figures() == Figures { table_price: none, tables: 0, duty: 0, crossings: 0 }
+  expect books.till(crossing(0).post) == Till { cents: 300, charged: 1, exempted: 1 }
+}
+
+test "a till closes with its customs house" {
+  var books = busy_day()
+  books.close_missing_tills(samples.law(crossings: [crossing(1)]))
+  expect (books.till(crossing(0).post).cents, books.till(crossing(1).post).cents) == (0, 50)
+}

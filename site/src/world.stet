@@ -1,0 +1,75 @@
+// The island's trade as it runs in real time, with the slow changes that only show in the picture.
+import shading { mix, saturate }
+import ./map/policy { Policy }
+import ./map/roads
+import ./map/towns
+import ./rules/books { Books }
+import ./rules/customs { Law }
+import ./rules/economy { Economy }
+import ./rules/units { TownId, ticks_per_second, town_count }
+import ./rules/wagon { Wagon }
+
+// `wear` is how busy each road has lately been, and `fortune` is the same for each town. Both go
+// from 0 to 1. `spare` is the part of a tick that has passed since the last one, and `last_paces`
+// has where each wagon was before that tick, by its id.
+pub type World {
+  pub readonly economy: Economy,
+  pub readonly books: Books,
+  pub readonly wear: List<F32>,
+  pub readonly fortune: [F32; town_count] = [0; town_count],
+  last_paces: Map<Int, Size> = Map(),
+  spare: F64 = 0.0,
+}
+
+// The world begins with some history, so that there are wagons and coins on the first screen. It
+// has had a spell of free trade, and then a shorter one under this law.
+pub fn World.new(law: Law) -> World {
+  var world = World {
+    economy: Economy(roads.all, towns.workshops(), 1),
+    books: Books(),
+    wear: List.filled(roads.all.size, F32(0)),
+  }
+
+  world.advance(Policy().law, 100.0)
+  world.advance(law, 30.0)
+  world
+}
+
+pub fn World.advance(edit self, law: Law, seconds: F64) {
+  @books.close_missing_tills(law)
+  @spare += seconds * F64(ticks_per_second)
+  while @spare >= 1.0 {
+    @spare -= 1.0
+    @last_paces = Map.of(@economy.wagons, wagon => (wagon.id, wagon.paces))
+    events = @economy.tick(law)
+    @books.record(events, @economy.now)
+    @weather()
+  }
+}
+
+fn World.weather(edit self) {
+  for index, road in roads.all {
+    crowding = F32(@economy.wagons.count(wagon => wagon.hop.road == index)) * 18 / F32(road.paces)
+    @wear[index] = mix(@wear[index], saturate(crowding), 0.01)
+  }
+
+  for town in 0..town_count { @fortune[town] = mix(@fortune[town], @business(town), 0.015) }
+}
+
+fn World.business(self, town: TownId) -> F32 {
+  shop = @economy.shops[town]
+  if shop.trade != :market { return saturate(F32(shop.sales.size) / 20) }
+  saturate(F32(@books.recent.count(entry => entry.event is :table_sold(at, _) and at == town)) / 10)
+}
+
+pub fn World.time(self) -> F32 { @seconds_since(0) }
+
+pub fn World.seconds_since(self, tick: Int) -> F32 {
+  F32((F64(@economy.now - tick) + @spare) / F64(ticks_per_second))
+}
+
+// How far along its hop a wagon is shown. It glides through the pace that it took in the last tick.
+pub fn World.progress(self, wagon: Wagon) -> F32 {
+  before = min(@last_paces.get(wagon.id) else 0, wagon.paces)
+  mix(F32(before), F32(wagon.paces), F32(@spare))
+}

@@ -1,0 +1,52 @@
+import ./map/lessons { Lesson }
+import ./map/towns { Town }
+import ./rules/goods { Item }
+import ./rules/units { Percent }
+
+fn fortune_of(world: World, town: Town) -> F32 { world.fortune[Int(town)] }
+
+test "a high duty moves joinery to the west and makes tables dearer, until the border goes" {
+  set_time_limit(120s)
+  var walled = Lesson.one_border.policy(), world = World(Policy().law)
+  walled.set_every_rate(60)
+  expect fortune_of(world, :dovetail) < 0.25
+  expect world.books.figures().table_price is some(price) and price < 7200
+
+  world.advance(walled.law, 90.0)
+  expect fortune_of(world, :dovetail) > 0.75
+  expect (world.books.figures().table_price else 0) > 7800
+
+  world.advance(Policy().law, 120.0)
+  expect fortune_of(world, :dovetail) < 0.25
+  expect world.books.figures().table_price is some(price) and price < 7200
+}
+
+fn items_in(economy: Economy) -> List<Item> {
+  economy.wagons.map(wagon => wagon.item)
+    + economy.shops.flat_map(shop => shop.yard + shop.shelf.map(stock => stock.item))
+}
+
+test "while the law keeps changing, every cent that customs takes is in some item's price" {
+  set_time_limit(120s)
+  var economy = Economy(roads.all, towns.workshops(), 7), taken = 0, used_up = 0
+  changes: List<(Lesson, Percent)> = [
+    (:patchwork, 10), (:the_club, 100), (:open_roads, 0), (:the_club, 25),
+  ]
+  for (lesson, rate) in changes {
+    var policy = lesson.policy()
+    policy.set_every_rate(rate)
+    for _ in 0..25 * ticks_per_second {
+      for event in economy.tick(policy.law) {
+        match event {
+          :inspected(seen) => taken += seen.verdict.cents()
+          :table_sold(_, item) | :cleared_out(item) => used_up += item.duty
+          :ordered(_, _) | :priced_out(_) => {}
+        }
+      }
+    }
+
+    expect taken == used_up + items_in(economy).sum(item => item.duty)
+  }
+
+  expect used_up > 0
+}
