@@ -1,8 +1,16 @@
 // These look in the picture for each kind of thing that the viewer watches.
+import shading { vec2 }
 import test_tabs { open_tab }
 import ./art/scenery
+import ./art/wagons
 import ./map/borders
+import ./map/nations { Nation }
+import ./map/roads
+import ./map/towns { Town }
+import ./rules/wagon { Wagon }
+import ./world { World }
 import ./viewer { is_painted, tint_at }
+import ./map/lessons
 
 with test_tabs
 
@@ -15,11 +23,36 @@ test "the first screen has two countries in a blue sea" {
 
 test "a dark line follows the border, and pines stand in the red country" {
   tab = viewer.open()
-  piece = borders.of(Lesson.one_border.policy().atlas)[1]
+  piece = borders.of(lessons.Lesson.one_border.policy().atlas)[1]
   expect is_painted(tab, piece.from.mix(piece.to, 0.7), 0x33261f)
 
   pines = scenery.features().filter(feature => feature.kind == :pine and feature.at.x > 110)
   for pine in pines[20..23] { expect tint_at(tab, pine.at.x, pine.at.y - 1.8) == :green }
+}
+
+// The wagons that are on the open road, with nothing in front of them.
+fn in_plain_view(world: World) -> List<Wagon> {
+  world.economy.wagons.filter(wagon => {
+    at = wagons.pose(world, wagon).at
+    Town.all.all(town => (town.at() - at).length() > 9)
+      and viewer.first_law().crossings.all(c => (roads.place_of(c.post) - at).length() > 7)
+      and world.economy.wagons.count(other => (wagons.pose(world, other).at - at).length() < 5) == 1
+  })
+}
+
+test "a table that both countries worked on is green at one end and red at the other" {
+  (tab, world) = (viewer.open(), viewer.first_world())
+  mixed = in_plain_view(world).filter(wagon => {
+    shares = wagon.item.shares(viewer.first_law().owners)
+    wagon.item.good == :table and min(shares[0], shares[1]) * 4 > wagon.item.value
+  })
+
+  expect not mixed.is_empty()
+  for wagon in mixed {
+    top = wagons.pose(world, wagon).at - vec2(0, 3.2 * wagons.size)
+    expect is_painted(tab, top - vec2(1.2, 0), Nation.verdany.flag)
+    expect is_painted(tab, top + vec2(1.2, 0), Nation.rubria.flag)
+  }
 }
 
 test "a browser that has no GPU is told so" {

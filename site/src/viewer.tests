@@ -2,16 +2,25 @@
 import shading { Vec2, vec2 }
 import test_tabs { BrowserTab, TestColor, css, open_blank_tab, wait }
 import ./camera { Camera }
+import ./map/lessons { Lesson }
+import ./rules/customs { Law }
+import ./world { World }
 
+// The page is paused before its first frame, so it shows exactly what `first_world` returns.
 pub fn open() -> BrowserTab {
   tab = open_blank_tab()
   tab.add_gpu()
   tab.resize(1200, 640)
   tab.set_frame_rate(10)
   tab.visit("/")
+  tab.click("Pause")
   wait(300ms)
   tab
 }
+
+pub fn first_law() -> Law { Lesson.one_border.policy().law }
+
+pub fn first_world() -> World { World(first_law()) }
 
 // Where a place on the map is on the canvas, while the whole island shows.
 pub fn pixel_of(tab: BrowserTab, at: Vec2) -> Vec2 {

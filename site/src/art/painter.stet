@@ -5,12 +5,15 @@ import graphics { Frame, RenderPass, Texture }
 import ../camera { Camera }
 import ../map/atlas { Atlas }
 import ../map/borders { Stretch }
+import ../rules/customs { Law }
+import ../world { World }
 import ./ground
 import ./lines
 import ./pen { Pen }
 import ./scenery
 import ./shape { Shape }
 import ./territory
+import ./wagons
 
 pub type Painter {
   scenery: gpu.Buffer<Shape>,
@@ -29,9 +32,12 @@ pub fn Painter.new(atlas: Atlas) -> Painter {
   }
 }
 
-pub fn Painter.draw(self, canvas: HTMLCanvasElement, camera: Camera, time: F32) {
+pub fn Painter.draw(self, canvas: HTMLCanvasElement, camera: Camera, world: World, law: Law) {
+  time = world.time()
   var pen = Pen()
+  lines.all_roads(edit pen, world.wear)
   lines.border(edit pen, @stretches)
+  wagons.draw_all(edit pen, world, law.owners)
 
   frame = Frame.new(canvas)
   blur = camera.shown().size.y / F32(frame.height)
