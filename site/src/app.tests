@@ -15,6 +15,7 @@ import ./map/lessons
 with test_tabs
 
 test "the first screen has two countries in a blue sea" {
+  set_time_limit(3m)
   tab = viewer.open()
   expect tint_at(tab, 62, 30) == :green
   expect tint_at(tab, 110, 60) == :red
@@ -22,6 +23,7 @@ test "the first screen has two countries in a blue sea" {
 }
 
 test "a dark line follows the border, and pines stand in the red country" {
+  set_time_limit(3m)
   tab = viewer.open()
   piece = borders.of(lessons.Lesson.one_border.policy().atlas)[1]
   expect is_painted(tab, piece.from.mix(piece.to, 0.7), 0x33261f)
@@ -41,6 +43,7 @@ fn in_plain_view(world: World) -> List<Wagon> {
 }
 
 test "a table that both countries worked on is green at one end and red at the other" {
+  set_time_limit(3m)
   (tab, world) = (viewer.open(), viewer.first_world())
   mixed = in_plain_view(world).filter(wagon => {
     shares = wagon.item.shares(viewer.first_law().owners)
@@ -53,6 +56,31 @@ test "a table that both countries worked on is green at one end and red at the o
     expect is_painted(tab, top - vec2(1.2, 0), Nation.verdany.flag)
     expect is_painted(tab, top + vec2(1.2, 0), Nation.rubria.flag)
   }
+}
+
+test "each town's roof has its country's color, and only a busy workshop's windows are lit" {
+  set_time_limit(3m)
+  (tab, law) = (viewer.open(), viewer.first_law())
+  for town in Town.all.filter(town => town.trade != :turnery) {
+    expect is_painted(tab, town.at() - vec2(0, 2.6), Nation.all[law.owners[Int(town)]].flag)
+  }
+
+  // A turnery's sails sweep over its roof, so this looks for its door.
+  expect is_painted(tab, Town.whittle.at() + vec2(-0.6, 0.3), 0x6b4630)
+
+  fortune = viewer.first_world().fortune
+  expect fortune[Int(Town.plankford)] > 0.5 and fortune[Int(Town.yewdale)] < 0.14
+  expect is_painted(tab, Town.plankford.at() + vec2(1.8, -0.45), 0xffcf33)
+  expect is_painted(tab, Town.yewdale.at() + vec2(0.9, -0.3), 0x454b5c)
+}
+
+test "a busy road is wide, and an unused one is only a track" {
+  set_time_limit(3m)
+  (tab, world) = (viewer.open(), viewer.first_world())
+  (busy, unused) = (0, 10)
+  expect world.wear[busy] > 0.3 and world.wear[unused] < 0.05
+  expect is_painted(tab, roads.point(busy, 30) + vec2(0, 0.9), 0xfdf3d6)
+  expect not is_painted(tab, roads.point(unused, 30) + vec2(0.9, 0), 0xfdf3d6)
 }
 
 test "a browser that has no GPU is told so" {

@@ -9,6 +9,8 @@ import ./rules/economy { Economy }
 import ./rules/units { TownId, ticks_per_second, town_count }
 import ./rules/wagon { Wagon }
 
+const turn_per_tick = 0.2
+
 // `wear` is how busy each road has lately been, and `fortune` is the same for each town. Both go
 // from 0 to 1. `spare` is the part of a tick that has passed since the last one, and `last_paces`
 // has where each wagon was before that tick, by its id.
@@ -17,6 +19,7 @@ pub type World {
   pub readonly books: Books,
   pub readonly wear: List<F32>,
   pub readonly fortune: [F32; town_count] = [0; town_count],
+  turns: [F64; town_count] = [0.0; town_count],
   last_paces: Map<Int, Size> = Map(),
   spare: F64 = 0.0,
 }
@@ -53,13 +56,21 @@ fn World.weather(edit self) {
     @wear[index] = mix(@wear[index], saturate(crowding), 0.01)
   }
 
-  for town in 0..town_count { @fortune[town] = mix(@fortune[town], @business(town), 0.015) }
+  for town in 0..town_count {
+    @turns[town] += @fortune[town] * turn_per_tick
+    @fortune[town] = mix(@fortune[town], @business(town), 0.015)
+  }
 }
 
 fn World.business(self, town: TownId) -> F32 {
   shop = @economy.shops[town]
   if shop.trade != :market { return saturate(F32(shop.sales.size) / 20) }
   saturate(F32(@books.recent.count(entry => entry.event is :table_sold(at, _) and at == town)) / 10)
+}
+
+// How far a town's machinery has gone round. It runs faster as the town does better.
+pub fn World.turn(self, town: TownId) -> F32 {
+  F32(@turns[town] + @spare * @fortune[town] * turn_per_tick)
 }
 
 pub fn World.time(self) -> F32 { @seconds_since(0) }

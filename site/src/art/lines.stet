@@ -1,5 +1,5 @@
 // The lines on the map: roads and borders.
-import shading { Rgb, mix, sqrt, srgb }
+import shading { Rgb, mix, srgb }
 import ../map/borders { Stretch }
 import ../map/roads
 import ./paints { plaster }
@@ -13,7 +13,7 @@ const pieces_per_road = 9
 // A road widens with its traffic, and dwindles to a track when the trade goes elsewhere. The verges
 // all go down first, so that roads merge where they meet.
 pub fn all_roads(edit pen: Pen, wear: [F32]) {
-  widths = wear.map(worn => mix(0.1, 4.2, sqrt(worn)))
+  widths = wear.map(worn => mix(0.1, 4.2, worn.pow(0.65)))
   for index, width in widths { along_road(edit pen, index, width + 0.3, verge) }
   for index, width in widths { along_road(edit pen, index, width, paving) }
 }

@@ -11,6 +11,7 @@ import ./ground
 import ./lines
 import ./pen { Pen }
 import ./scenery
+import ./settlements
 import ./shape { Shape }
 import ./territory
 import ./wagons
@@ -36,8 +37,10 @@ pub fn Painter.draw(self, canvas: HTMLCanvasElement, camera: Camera, world: Worl
   time = world.time()
   var pen = Pen()
   lines.all_roads(edit pen, world.wear)
+  settlements.draw_squares(edit pen)
   lines.border(edit pen, @stretches)
   wagons.draw_all(edit pen, world, law.owners)
+  settlements.draw_all(edit pen, world, law)
 
   frame = Frame.new(canvas)
   blur = camera.shown().size.y / F32(frame.height)

@@ -55,7 +55,7 @@ table reach(kind: Kind) -> F32 {
 
 // `room` is the distance to the nearest road.
 fn kind_at(at: Vec2, room: F32, variety: F32) -> Kind? {
-  if room < 3 or Town.all.any(town => (town.at() - at).length() < 7.5) { return none }
+  if room < 3 or Town.all.any(town => (town.at() - at).length() < 8.5) { return none }
   if ranges.any(range => (range - at).length() < 8) {
     return if room > 5 { :peak } else { none }
   }
