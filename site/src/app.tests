@@ -1,6 +1,7 @@
 // These look in the picture for each kind of thing that the viewer watches.
 import shading { vec2 }
 import test_tabs { open_tab }
+import ./art/customs_houses
 import ./art/scenery
 import ./art/wagons
 import ./map/borders
@@ -81,6 +82,21 @@ test "a busy road is wide, and an unused one is only a track" {
   expect world.wear[busy] > 0.3 and world.wear[unused] < 0.05
   expect is_painted(tab, roads.point(busy, 30) + vec2(0, 0.9), 0xfdf3d6)
   expect not is_painted(tab, roads.point(unused, 30) + vec2(0.9, 0), 0xfdf3d6)
+}
+
+test "each crossing has a booth, and there's a heap of coins only where duty has been paid" {
+  set_time_limit(3m)
+  (tab, books) = (viewer.open(), viewer.first_world().books)
+  posts = viewer.first_law().crossings.map(crossing => crossing.post)
+  for post in posts {
+    expect is_painted(tab, customs_houses.booth_place(post) + vec2(0.3, -2.5), 0x3d4458)
+  }
+
+  by_takings = posts.sorted_by(post => books.till(post).cents)
+  (poorest, richest) = (by_takings[0], by_takings[posts.size - 1])
+  expect books.till(poorest).cents == 0
+  expect viewer.is_gold(tab, customs_houses.heap_place(richest) - vec2(0, 1))
+  expect not viewer.is_gold(tab, customs_houses.heap_place(poorest) - vec2(0, 0.3))
 }
 
 test "a browser that has no GPU is told so" {

@@ -47,3 +47,9 @@ pub fn is_painted(tab: BrowserTab, at: Vec2, hex: u32) -> Bool {
   pairs = [(color.r, hex >> 16), (color.g, (hex >> 8) & 255), (color.b, hex & 255)]
   pairs.all(((seen, wanted)) => (Int(seen) - Int(wanted)).abs() <= 12)
 }
+
+// At this size, a pixel of a coin often takes in some of its outline.
+pub fn is_gold(tab: BrowserTab, at: Vec2) -> Bool {
+  color = color_at(tab, at)
+  color.r > 180 and color.g > 145 and color.b < 80
+}

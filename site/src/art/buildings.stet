@@ -23,13 +23,13 @@ pub fn draw(edit pen: Pen, trade: Trade, livery: Livery, turn: F32) {
   }
 }
 
-pub fn cottage(edit pen: Pen, livery: Livery) {
+pub fn cottage(edit pen: Pen, window: Rgb) {
   pen.shadow(0.2, 2.8)
   pen.box(0, 0, 2, 1.3, plaster)
   pen.wedge(0, 1.3, 2.5, 1.1, thatch, top: 0.45)
   pen.outline = 0
   pen.box(-0.45, 0, 0.45, 0.9, dark_wood)
-  pen.box(0.45, 0.45, 0.5, 0.5, livery.window)
+  pen.box(0.45, 0.45, 0.5, 0.5, window)
 }
 
 fn lodge(edit pen: Pen, livery: Livery, turn: F32) {

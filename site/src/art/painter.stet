@@ -7,6 +7,7 @@ import ../map/atlas { Atlas }
 import ../map/borders { Stretch }
 import ../rules/customs { Law }
 import ../world { World }
+import ./customs_houses
 import ./ground
 import ./lines
 import ./pen { Pen }
@@ -39,8 +40,11 @@ pub fn Painter.draw(self, canvas: HTMLCanvasElement, camera: Camera, world: Worl
   lines.all_roads(edit pen, world.wear)
   settlements.draw_squares(edit pen)
   lines.border(edit pen, @stretches)
+  settlements.draw_cottages(edit pen, world)
+  customs_houses.draw_all(edit pen, world, law)
   wagons.draw_all(edit pen, world, law.owners)
   settlements.draw_all(edit pen, world, law)
+  customs_houses.draw_inspections(edit pen, world)
 
   frame = Frame.new(canvas)
   blur = camera.shown().size.y / F32(frame.height)

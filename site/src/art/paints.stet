@@ -7,3 +7,4 @@ pub const dark_wood: Rgb = srgb(0x6b4630)
 pub const pale_wood: Rgb = srgb(0xd9a864)
 pub const gold: Rgb = srgb(0xffcf33)
 pub const skin: Rgb = srgb(0xeab890)
+pub const club_blue: Rgb = srgb(0x1b2f73)

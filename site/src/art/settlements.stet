@@ -9,11 +9,10 @@ import ../world { World }
 import ./buildings { Livery }
 import ./cargo
 import ./lines { paving, verge }
-import ./paints { dark_wood, gold, skin }
+import ./paints { club_blue, dark_wood, gold, skin }
 import ./pen { Pen }
 
 const unlit: Rgb = srgb(0x454b5c)
-const club_blue: Rgb = srgb(0x1b2f73)
 const most_stock_shown = 4
 
 // Where the cottages stand, from back to front, and the fortune that a town needs to build each.
@@ -38,12 +37,7 @@ pub fn draw_squares(edit pen: Pen) {
 pub fn draw_all(edit pen: Pen, world: World, law: Law) {
   for id, town in Town.all {
     fortune = world.fortune[id]
-    livery = Livery {
-      roof: nations.color(law.owners[id]),
-      window: unlit.mix(gold, smoothstep(0.14, 0.22, fortune)),
-    }
-
-    draw_cottages(edit pen, town.at(), livery, fortune)
+    livery = Livery { roof: nations.color(law.owners[id]), window: lamplight(fortune) }
     pen.start(town.at() + vec2(0, 1))
     if law.club.members[law.owners[id]] { draw_club_flag(edit pen, world.time()) }
     buildings.draw(edit pen, town.trade, livery, world.turn(id))
@@ -56,14 +50,18 @@ pub fn draw_all(edit pen: Pen, world: World, law: Law) {
   }
 }
 
-fn draw_cottages(edit pen: Pen, at: Vec2, livery: Livery, fortune: F32) {
-  for (offset, needed) in plots {
-    built = smoothstep(needed, needed + 0.04, fortune)
-    if built < 0.05 { continue }
-    pen.start(at + offset, scale: built)
-    buildings.cottage(edit pen, livery)
+pub fn draw_cottages(edit pen: Pen, world: World) {
+  for id, town in Town.all {
+    for (offset, needed) in plots {
+      built = smoothstep(needed, needed + 0.04, world.fortune[id])
+      if built < 0.05 { continue }
+      pen.start(town.at() + offset, scale: built)
+      buildings.cottage(edit pen, lamplight(world.fortune[id]))
+    }
   }
 }
+
+fn lamplight(fortune: F32) -> Rgb { unlit.mix(gold, smoothstep(0.14, 0.22, fortune)) }
 
 fn draw_club_flag(edit pen: Pen, time: F32) {
   width = 2.2 + sin(time * 4) * 0.12
