@@ -2,14 +2,13 @@
 import browser
 import gpu
 import graphics
-import shading { vec2 }
+import widgets/toasts
 import widgets/tooltips
-import ./art/painter { Painter }
-import ./camera { Camera }
+import ./art/painter { Painter, Scene }
 import ./game
+import ./ui/map_view { MapView }
 import ./ui/toolbar { Toolbar }
 
-var screen: HTMLCanvasElement? = none
 var has_gpu: Bool? = none
 
 // A browser may take its GPU away, as after a long sleep, and then have none for a while.
@@ -26,9 +25,9 @@ task find_gpu {
 }
 
 task play {
-  run while @has_gpu == true and @screen is some(canvas)
+  run while @has_gpu == true and map_view.screen is some(canvas)
 
-  artist = Painter(game.policy.atlas)
+  var artist = Painter()
   var last_frame = await Window.next_frame()
   loop {
     now = await Window.next_frame()
@@ -37,18 +36,29 @@ task play {
     game.advance(min(now - last_frame, 250.0) / 1000.0)
     last_frame = now
     graphics.resize_to_display(canvas)
-    window = vec2(F32(max(canvas.client_width, 1)), F32(max(canvas.client_height, 1)))
-    artist.draw(canvas, Camera { window }, game.world, game.policy.law)
+    map_view.measure(canvas)
+    draw(edit artist, canvas)
   }
+}
+
+fn draw(edit artist: Painter, canvas: HTMLCanvasElement) {
+  artist.draw(canvas, Scene {
+    world: game.world,
+    law: game.policy.law,
+    atlas: game.draft?.preview else game.policy.atlas,
+    draft: game.draft?.line.points else [],
+    camera: map_view.viewpoint,
+  })
 }
 
 view Page() {
   <main class="light">
     <div class="map">
-      <canvas role="img" aria-label="A map of an island" on.mount={@screen = element}></canvas>
+      <MapView/>
       <Toolbar/>
       if @has_gpu == false { <p class="hint">"This page needs WebGPU."</p> }
     </div>
     <tooltips.Tooltips/>
+    <toasts.ToastList/>
   </main>
 }

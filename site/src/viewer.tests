@@ -14,8 +14,16 @@ pub fn open() -> BrowserTab {
   tab.set_frame_rate(10)
   tab.visit("/")
   tab.click("Pause")
-  wait(300ms)
+  look_after(tab, 100ms)
   tab
+}
+
+// A test's GPU is slow, so only the last two frames of a wait are drawn.
+pub fn look_after(tab: BrowserTab, time: Duration) {
+  tab.set_gpu_drawing(false)
+  wait(time)
+  tab.set_gpu_drawing(true)
+  wait(200ms)
 }
 
 pub fn first_law() -> Law { Lesson.one_border.policy().law }
@@ -52,4 +60,23 @@ pub fn is_painted(tab: BrowserTab, at: Vec2, hex: u32) -> Bool {
 pub fn is_gold(tab: BrowserTab, at: Vec2) -> Bool {
   color = color_at(tab, at)
   color.r > 180 and color.g > 145 and color.b < 80
+}
+
+pub fn point(tab: BrowserTab, at: Vec2) {
+  pixel = pixel_of(tab, at)
+  tab.point_at(css("canvas"), pixel.x, pixel.y)
+}
+
+// Drags through these places, and leaves the pointer down.
+pub fn drag(tab: BrowserTab, places: [Vec2]) {
+  point(tab, places[0])
+  tab.pointer_down()
+  for at in places[1..] { point(tab, at) }
+  wait(200ms)
+}
+
+pub fn draw(tab: BrowserTab, places: [Vec2]) {
+  drag(tab, places)
+  tab.pointer_up()
+  wait(200ms)
 }

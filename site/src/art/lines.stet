@@ -1,5 +1,5 @@
 // The lines on the map: roads and borders.
-import shading { Rgb, mix, srgb }
+import shading { Rgb, Vec2, mix, srgb }
 import ../map/borders { Stretch }
 import ../map/roads
 import ./paints { plaster }
@@ -8,6 +8,7 @@ import ./shape { ink }
 
 pub const paving: Rgb = srgb(0xfdf3d6)
 pub const verge: Rgb = srgb(0x9c7b52)
+const red_ink: Rgb = srgb(0xb3122a)
 const pieces_per_road = 9
 
 // A road widens with its traffic, and dwindles to a track when the trade goes elsewhere. The verges
@@ -30,4 +31,10 @@ pub fn border(edit pen: Pen, stretches: [Stretch]) {
   for piece in stretches {
     pen.line(piece.from, piece.from.mix(piece.to, 0.4), 0.36, plaster)
   }
+}
+
+// The stroke that's under the pen.
+pub fn draft(edit pen: Pen, points: [Vec2]) {
+  for k in 1..points.size { pen.line(points[k - 1], points[k], 1.5, plaster) }
+  for k in 1..points.size { pen.line(points[k - 1], points[k], 0.9, red_ink) }
 }

@@ -2,6 +2,7 @@
 import browser
 import gpu
 import graphics { Frame, RenderPass, Texture }
+import shading { Vec2 }
 import ../camera { Camera }
 import ../map/atlas { Atlas }
 import ../map/borders { Stretch }
@@ -17,6 +18,16 @@ import ./shape { Shape }
 import ./territory
 import ./wagons
 
+// All that a frame shows. While a border is being drawn, `atlas` is ahead of `law`.
+pub data Scene {
+  world: read World,
+  law: read Law,
+  atlas: read Atlas,
+  draft: [Vec2],
+  camera: Camera,
+}
+
+// `stretches` and `territory` were worked out from `atlas`.
 pub type Painter {
   scenery: gpu.Buffer<Shape>,
   atlas: Atlas,
@@ -24,40 +35,50 @@ pub type Painter {
   territory: Texture,
 }
 
-pub fn Painter.new(atlas: Atlas) -> Painter {
-  stretches = borders.of(atlas)
+pub fn Painter.new() -> Painter {
   Painter {
     scenery: gpu.Buffer.of(scenery.shapes()),
-    atlas,
-    territory: territory.paint(atlas, stretches),
-    stretches,
+    atlas: Atlas(),
+    stretches: [],
+    territory: territory.paint(Atlas(), []),
   }
 }
 
-pub fn Painter.draw(self, canvas: HTMLCanvasElement, camera: Camera, world: World, law: Law) {
-  time = world.time()
-  var pen = Pen()
-  lines.all_roads(edit pen, world.wear)
-  settlements.draw_squares(edit pen)
-  lines.border(edit pen, @stretches)
-  settlements.draw_cottages(edit pen, world)
-  customs_houses.draw_all(edit pen, world, law)
-  wagons.draw_all(edit pen, world, law.owners)
-  settlements.draw_all(edit pen, world, law)
-  customs_houses.draw_inspections(edit pen, world)
+pub fn Painter.draw(edit self, canvas: HTMLCanvasElement, scene: Scene) {
+  if scene.atlas != @atlas {
+    @atlas = scene.atlas
+    @stretches = borders.of(@atlas)
+    @territory = territory.paint(@atlas, @stretches)
+  }
 
   frame = Frame.new(canvas)
-  blur = camera.shown().size.y / F32(frame.height)
+  (time, blur) = (scene.world.time(), scene.camera.shown().size.y / F32(frame.height))
   frame.render_to_screen(ground.deep_sea, (edit pass) => {
-    pass.camera = camera.shown()
+    pass.camera = scene.camera.shown()
     pass.fill(pixel => {
       at = pixel.position_2d()
       ground.color_at(at, pixel.sample(@territory, territory.uv(at)), time, blur)
     })
 
     draw_shapes(edit pass, @scenery, blur)
-    draw_shapes(edit pass, gpu.Buffer.of(pen.shapes), blur)
+    draw_shapes(edit pass, gpu.Buffer.of(@moving_shapes(scene)), blur)
   })
+}
+
+// These are in order from the ground up.
+fn Painter.moving_shapes(self, scene: Scene) -> List<Shape> {
+  world = scene.world
+  var pen = Pen()
+  lines.all_roads(edit pen, world.wear)
+  settlements.draw_squares(edit pen)
+  lines.border(edit pen, @stretches)
+  settlements.draw_cottages(edit pen, world)
+  customs_houses.draw_all(edit pen, world, scene.law)
+  wagons.draw_all(edit pen, world, scene.law.owners)
+  settlements.draw_all(edit pen, world, scene.law)
+  customs_houses.draw_inspections(edit pen, world)
+  lines.draft(edit pen, scene.draft)
+  pen.shapes
 }
 
 fn draw_shapes(edit pass: RenderPass, shapes: gpu.Buffer<Shape>, blur: F32) {

@@ -9,6 +9,10 @@ pub const spacing = 2.5
 // An open stroke is closed this far out to sea.
 const horizon = 600
 
+// The ink runs out after about six times the island's width. The map is redrawn as a stroke grows,
+// and an endless scribble would make that too slow.
+const most_points = 400
+
 pub data Stroke { points: List<Vec2> }
 
 // A stroke that joins these corners by straight lines.
@@ -18,11 +22,12 @@ pub fn through(corners: [Vec2]) -> Stroke {
   stroke
 }
 
-// Adds points toward this place, and returns false if it's too near to need one.
+// Adds points toward this place, and returns false if it added none.
 pub fn Stroke.reach(edit self, goal: Vec2) -> Bool {
   before = @points.size
   if before == 0 { @points.push(goal) }
   while @points.last() is some(tip) and (goal - tip).length() >= spacing {
+    if @points.size == most_points { break }
     @points.push(tip + (goal - tip).normalize_or_zero() * spacing)
   }
 

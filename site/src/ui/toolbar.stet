@@ -9,6 +9,24 @@ pub view Toolbar() {
       <SpeedButton speed={:normal} icon={icons.play}/>
       <SpeedButton speed={:fast} icon={icons.fast_forward}/>
     </div>
+    <div class="segmented" role="group" aria-label="History">
+      <button
+        aria-label="Undo"
+        data-tip="Undo"
+        disabled={not game.history.can_undo()}
+        on.click={game.take_back()}
+      >
+        <Icon name={icons.undo_2}/>
+      </button>
+      <button
+        aria-label="Redo"
+        data-tip="Redo"
+        disabled={not game.history.can_redo()}
+        on.click={game.redo()}
+      >
+        <Icon name={icons.redo_2}/>
+      </button>
+    </div>
   </div>
 }
 
