@@ -21,3 +21,33 @@ canvas { position: absolute; width: 100%; height: 100%; touch-action: none; curs
   margin: 0; padding: 5px 16px; border-radius: 16px; pointer-events: none;
   background: var(--ink); color: var(--paper); text-align: center;
 }
+.town-name, .rate { position: absolute; font-weight: 700; line-height: 1.25; white-space: nowrap; }
+.town-name {
+  translate: -50% 0; pointer-events: none; font-family: var(--font-heading);
+  paint-order: stroke; -webkit-text-stroke: 3px var(--paper);
+}
+.rate {
+  translate: -50% -100%; padding: 0 0.35em; border-radius: 0.3em;
+  background: var(--ink); color: #ffdb5e;
+}
+.toasts { --toasts-inset: auto auto 1rem 1rem; }
+
+/* The panel */
+aside { width: 340px; padding: 14px 16px; overflow-y: auto; background: var(--paper); border-left: 3px solid var(--ink); }
+aside h1 { font-size: 20px; font-weight: 700; }
+aside h2 { margin: 0; font-size: 14px; font-weight: 700; }
+aside p { margin: 0; font-size: 13px; line-height: 1.4; }
+aside section { display: grid; gap: 6px; margin-top: 10px; padding-top: 10px; border-top: 1px solid #dccba4; }
+.swatch { display: inline-block; flex: none; width: 11px; height: 11px; border-radius: 3px; }
+.slider { display: flex; flex-wrap: wrap; justify-content: space-between; gap: 0; }
+.slider input { width: 100%; }
+.members, .lessons { display: flex; flex-wrap: wrap; gap: 4px; }
+.members label { display: flex; align-items: center; gap: 4px; margin-right: 8px; font-size: 13px; }
+.lessons button { flex: auto; padding-inline: 4px; font-size: 12px; }
+
+@media (max-width: 760px) and (orientation: portrait) {
+  main { flex-direction: column; }
+  .map { flex: 0 0 min(100vw, 55dvh); }
+  .hint { font-size: 11px; left: 8px; translate: 0; max-width: 60%; }
+  aside { width: auto; border-left: 0; border-top: 3px solid var(--ink); }
+}

@@ -6,7 +6,9 @@ import widgets/toasts
 import widgets/tooltips
 import ./art/painter { Painter, Scene }
 import ./game
+import ./ui/labels { Labels }
 import ./ui/map_view { MapView }
+import ./ui/panel { Panel }
 import ./ui/toolbar { Toolbar }
 
 var has_gpu: Bool? = none
@@ -24,17 +26,12 @@ task find_gpu {
   }
 }
 
-task play {
+task paint {
   run while @has_gpu == true and map_view.screen is some(canvas)
 
   var artist = Painter()
-  var last_frame = await Window.next_frame()
   loop {
-    now = await Window.next_frame()
-
-    // A hidden tab gets no frames, so the gap is limited.
-    game.advance(min(now - last_frame, 250.0) / 1000.0)
-    last_frame = now
+    _ = await Window.next_frame()
     graphics.resize_to_display(canvas)
     map_view.measure(canvas)
     draw(edit artist, canvas)
@@ -55,9 +52,15 @@ view Page() {
   <main class="light">
     <div class="map">
       <MapView/>
+      if @has_gpu == true { <Labels/> }
       <Toolbar/>
-      if @has_gpu == false { <p class="hint">"This page needs WebGPU."</p> }
+      if @has_gpu == false { 
+        <p class="hint">"This page needs WebGPU."</p>
+      } else if not game.history.can_undo() {
+        <p class="hint">"Drag across the island to draw a border, or ring a town."</p>
+      }
     </div>
+    <Panel/>
     <tooltips.Tooltips/>
     <toasts.ToastList/>
   </main>

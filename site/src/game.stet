@@ -6,6 +6,8 @@ import ./map/atlas { Atlas, Refusal }
 import ./map/lessons { Lesson }
 import ./map/policy { Policy }
 import ./map/stroke { Stroke }
+import ./rules/customs { Post }
+import ./rules/units { Country, Percent }
 import ./world { World }
 
 pub table Speed | title: Str | factor: F64 {
@@ -17,19 +19,52 @@ pub table Speed | title: Str | factor: F64 {
 // A border that's being drawn, and the map as it would be if the pen were lifted now.
 pub data Draft { line: Stroke, preview: Atlas }
 
+pub type Dial = every_rate | rate_at(Post) | threshold
+
+var is_sliding = false
 pub var draft: Draft? = none
 pub var history = History<Policy>.new(max_steps: 100)
 pub var policy = Lesson.one_border.policy()
 pub var speed = Speed.normal
 pub var world = World(Lesson.one_border.policy().law)
 
-pub fn advance(seconds: F64) { @world.advance(@policy.law, seconds * @speed.factor) }
+task run_world {
+  var last_frame = await Window.next_frame()
+  loop {
+    now = await Window.next_frame()
+
+    // A hidden tab gets no frames, so the gap is limited.
+    @world.advance(@policy.law, min(now - last_frame, 250.0) / 1000.0 * @speed.factor)
+    last_frame = now
+  }
+}
 
 pub fn set_speed(chosen: Speed) { @speed = chosen }
+
+// ## Changing the policy
 
 pub fn take_back() { @history.undo(edit @policy) }
 
 pub fn redo() { @history.redo(edit @policy) }
+
+pub fn start_lesson(lesson: Lesson) { @history.change(edit @policy, it => it = lesson.policy()) }
+
+pub fn set_member(country: Country, is_member: Bool) {
+  @history.change(edit @policy, it => it.set_member(country, is_member))
+}
+
+// The world follows a slider while it's dragged, but the whole drag is one step to undo.
+pub fn slide(dial: Dial, percent: Percent) {
+  if not @is_sliding { @history.record(@policy) }
+  @is_sliding = true
+  match dial {
+    :every_rate => @policy.set_every_rate(percent)
+    :rate_at(post) => @policy.set_rate(post, percent)
+    :threshold => @policy.set_threshold(percent)
+  }
+}
+
+pub fn end_slide() { @is_sliding = false }
 
 // ## Drawing a border
 

@@ -6,7 +6,7 @@ import ./stroke
 pub table Lesson | title: Str {
   open_roads     | "Open roads"
   one_border     | "One border"
-  the_club       | "The club"
+  the_club       | "A club"
   patchwork      | "Patchwork"
 }
 

@@ -1,0 +1,22 @@
+// Small pieces that the panel's sections share.
+import ../game { Dial }
+import ../map/nations { Nation }
+import ../rules/units { Country, Percent }
+
+pub view Swatch(country: Country) {
+  flag = Nation.all[country].flag
+  <span class="swatch" style.background-color="rgb({flag >> 16} {(flag >> 8) & 255} {flag & 255})"></span>
+}
+
+pub view Slider(label: Str, dial: Dial, percent: Percent) {
+  <label class="slider">
+    <span>{label}</span>
+    <b>"{percent}%"</b>
+    <input
+      type="range" min="0" max="100" aria-label={label} value={percent}
+      on.input={game.slide(dial, value)}
+      on.change={game.end_slide()}
+      on.pointerup={game.end_slide()}
+    />
+  </label>
+}
