@@ -44,6 +44,16 @@ aside section { display: grid; gap: 6px; margin-top: 10px; padding-top: 10px; bo
 .members, .lessons { display: flex; flex-wrap: wrap; gap: 4px; }
 .members label { display: flex; align-items: center; gap: 4px; margin-right: 8px; font-size: 13px; }
 .lessons button { flex: auto; padding-inline: 4px; font-size: 12px; }
+.figures { display: grid; grid-template-columns: repeat(3, 1fr); gap: 6px; margin: 10px 0 0; }
+.figures > div { padding: 6px 8px; border-radius: 8px; background: #f1e5c6; }
+.figures dt { font-size: 11px; font-weight: 400; white-space: nowrap; }
+.figures dd { margin: 0; font-size: 18px; font-weight: 700; font-variant-numeric: tabular-nums; }
+.figures svg { display: block; width: 100%; height: 26px; overflow: visible; }
+.figures line { stroke: var(--primary); stroke-width: 2; stroke-linecap: round; vector-effect: non-scaling-stroke; }
+.goals { display: grid; gap: 5px; margin: 0; padding: 0; font-size: 13px; line-height: 1.3; }
+.goals li { display: flex; gap: 6px; margin: 0; }
+.goals svg { flex: none; }
+.goals .met { color: #0a6b4b; font-weight: 600; }
 
 @media (max-width: 760px) and (orientation: portrait) {
   main { flex-direction: column; }

@@ -2,6 +2,7 @@
 import shading { Vec2 }
 import extra/undo { History }
 import widgets/toasts
+import ./goals { Goal }
 import ./map/atlas { Atlas, Refusal }
 import ./map/lessons { Lesson }
 import ./map/policy { Policy }
@@ -27,6 +28,22 @@ pub var history = History<Policy>.new(max_steps: 100)
 pub var policy = Lesson.one_border.policy()
 pub var speed = Speed.normal
 pub var world = World(Lesson.one_border.policy().law)
+pub var goals_met = Set<Goal>()
+
+// The panel reads this copy of the world, so that its numbers hold still long enough to be read.
+pub var report = @world
+
+task take_stock {
+  loop {
+    await sleep(500ms)
+    @report = @world
+    for goal in Goal.all {
+      if @goals_met.has(goal) or not goal.is_met(@world, @policy.law) { continue }
+      @goals_met.add(goal)
+      toasts.show("Done: {goal.title}.", kind: :success)
+    }
+  }
+}
 
 task run_world {
   var last_frame = await Window.next_frame()

@@ -33,7 +33,10 @@ pub fn World.new(law: Law) -> World {
     wear: List.filled(roads.all.size, F32(0)),
   }
 
-  world.advance(Policy().law, 100.0)
+  // The first minute or so only fills the shelves, which would be a false boom in the charts.
+  world.advance(Policy().law, 80.0)
+  world.books.forget_history()
+  world.advance(Policy().law, 20.0)
   world.advance(law, 30.0)
   world
 }

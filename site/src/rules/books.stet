@@ -8,6 +8,9 @@ import ./wagon { Inspection }
 // The running figures cover half a minute.
 const recent_ticks = 30 * ticks_per_second
 
+const ticks_between_samples = 2 * ticks_per_second
+const most_samples = 90
+
 pub data Entry { at: Int, event: Event }
 
 // What one customs house has done since it opened.
@@ -16,7 +19,12 @@ pub data Till { cents: Cents = 0, charged: Int = 0, exempted: Int = 0 }
 // `table_price` is the mean, and is none if no table was sold. The rest are for each minute.
 pub data Figures { table_price: Cents?, tables: Int, duty: Cents, crossings: Int }
 
-pub type Books { pub readonly recent: List<Entry> = [], tills: Map<Post, Till> = Map() }
+// `history` has the figures at even intervals over the last three minutes.
+pub type Books {
+  pub readonly recent: List<Entry> = [],
+  pub readonly history: List<Figures> = [],
+  tills: Map<Post, Till> = Map(),
+}
 
 pub fn Books.new() -> Books { Books {} }
 
@@ -27,6 +35,8 @@ pub fn Books.record(edit self, take events: List<Event>, now: Int) {
   }
 
   @recent.retain(entry => now - entry.at < recent_ticks)
+  if now % ticks_between_samples == 0 { @history.push(@figures()) }
+  if @history.size > most_samples { _ = @history.remove(0) }
 }
 
 fn Books.ring_up(edit self, seen: Inspection) {
@@ -34,6 +44,8 @@ fn Books.ring_up(edit self, seen: Inspection) {
   till.cents += seen.verdict.cents()
   if seen.verdict is :exempt { till.exempted += 1 } else { till.charged += 1 }
 }
+
+pub fn Books.forget_history(edit self) { @history.clear() }
 
 // A customs house that's pulled down takes its coins with it.
 pub fn Books.close_missing_tills(edit self, law: Law) {

@@ -30,3 +30,11 @@ test "a till closes with its customs house" {
   books.close_missing_tills(samples.law(crossings: [crossing(1)]))
   expect (books.till(crossing(0).post).cents, books.till(crossing(1).post).cents) == (0, 50)
 }
+
+test "the history gains a sample every two seconds, and keeps three minutes of them" {
+  var books = busy_day()
+  for now in 2..=80 { books.record([], now) }
+  expect books.history.map(figures => figures.tables) == [0, 4, 4]
+  for now in 81..=5000 { books.record([], now) }
+  expect books.history.map(figures => figures.tables) == [0; 90]
+}

@@ -1,7 +1,10 @@
 // The panel beside the map, where the student sets the rules.
+import icons { Icon }
 import ../game
+import ../goals { Goal }
 import ../map/lessons { Lesson }
 import ../map/nations
+import ./figures { Figures }
 import ./parts { Slider, Swatch }
 
 pub view Panel() {
@@ -12,8 +15,10 @@ pub view Panel() {
         "Timber becomes boards, legs and then tables. The stripes on each load show where its value was added."
       </p>
     </header>
+    <Figures/>
     <Rules/>
     <Lessons/>
+    <Goals/>
   </aside>
 }
 
@@ -48,5 +53,21 @@ view Lessons() {
         <button class="small" on.click={game.start_lesson(lesson)}>{lesson.title}</button>
       }
     </div>
+  </section>
+}
+
+view Goals() {
+  <section>
+    <h2>"Things to try"</h2>
+    <ul class="goals">
+      for goal in Goal.all {
+        is_met = game.goals_met.has(goal)
+        <li class.met={is_met}>
+          <Icon name={if is_met { icons.circle_check } else { icons.circle_dashed }}/>
+          if is_met { <span class="sr-only">"Done: "</span> }
+          {goal.title}
+        </li>
+      }
+    </ul>
   </section>
 }

@@ -42,3 +42,31 @@ test "the map names each town and rate, and a member's towns fly the club's flag
   expect is_painted(tab, Town.kerf.at() + flag, 0x1b2f73)
   expect not is_painted(tab, Town.millrace.at() + flag, 0x1b2f73)
 }
+
+test "the figures are the books' own, and fall to no duty when the roads are opened" {
+  set_time_limit(3m)
+  tab = open_tab("/")
+  tab.set_frame_rate(4)
+  first = viewer.first_world().books.figures()
+  price = first.table_price else panic("tables are sold on the first screen")
+  expect tab.texts(css(".figures dd"))
+    == [parts.dollars(price), "{first.tables}", "${(first.duty / 100).with_commas()}"]
+
+  tab.click("Open roads")
+  tab.click("Hurry")
+  wait(9s)
+  expect tab.texts(css(".figures dd"))[2] == "$0"
+}
+
+test "a goal is ticked once it's met, but nothing happens while the world is paused" {
+  set_time_limit(3m)
+  tab = open_tab("/")
+  tab.set_frame_rate(4)
+  tab.click("Pause")
+  tab.click("A club")
+  wait(15s)
+  expect tab.count(css(".goals .met")) == 0
+  tab.click("Play")
+  wait(15s)
+  expect tab.texts(css(".goals .met")) == ["Done: {Goal.duty_free.title}"]
+}

@@ -1,7 +1,11 @@
 // Small pieces that the panel's sections share.
 import ../game { Dial }
 import ../map/nations { Nation }
-import ../rules/units { Country, Percent }
+import ../rules/units { Cents, Country, Percent }
+
+pub fn dollars(cents: Cents) -> Text { "${(cents / 100).with_commas()}.{(cents % 100).zero_pad(2)}" }
+
+expect dollars(123_405) == "$1,234.05"
 
 pub view Swatch(country: Country) {
   flag = Nation.all[country].flag
