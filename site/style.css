@@ -54,10 +54,16 @@ aside section { display: grid; gap: 6px; margin-top: 10px; padding-top: 10px; bo
 .goals li { display: flex; gap: 6px; margin: 0; }
 .goals svg { flex: none; }
 .goals .met { color: #0a6b4b; font-weight: 600; }
+.inspector header { display: flex; align-items: center; justify-content: space-between; }
+.inspector > * { min-width: 0; }
+.inspector th, .inspector td { height: auto; padding: 4px; font-size: 12px; white-space: nowrap; }
+.inspector .swatch { margin-right: 4px; }
+.offers tbody tr:first-child { --row-background: #ffe9a3; font-weight: 700; }
 
 @media (max-width: 760px) and (orientation: portrait) {
   main { flex-direction: column; }
   .map { flex: 0 0 min(100vw, 55dvh); }
   .hint { font-size: 11px; left: 8px; translate: 0; max-width: 60%; }
-  aside { width: auto; border-left: 0; border-top: 3px solid var(--ink); }
+  .inspector { order: -1; margin: 0 0 14px; padding: 0; border: 0; }
+  aside { display: flex; flex-direction: column; width: auto; border-left: 0; border-top: 3px solid var(--ink); }
 }

@@ -9,6 +9,7 @@ import ./map/policy { Policy }
 import ./map/stroke { Stroke }
 import ./rules/customs { Post }
 import ./rules/units { Country, Percent }
+import ./selection { Selection }
 import ./world { World }
 
 pub table Speed | title: Str | factor: F64 {
@@ -23,6 +24,7 @@ pub data Draft { line: Stroke, preview: Atlas }
 pub type Dial = every_rate | rate_at(Post) | threshold
 
 var is_sliding = false
+pub var selected: Selection? = none
 pub var draft: Draft? = none
 pub var history = History<Policy>.new(max_steps: 100)
 pub var policy = Lesson.one_border.policy()
@@ -53,10 +55,17 @@ task run_world {
     // A hidden tab gets no frames, so the gap is limited.
     @world.advance(@policy.law, min(now - last_frame, 250.0) / 1000.0 * @speed.factor)
     last_frame = now
+    if @selected is some(:wagon(seen)) and @world.economy.find_wagon(seen.id) is some(wagon) {
+      if wagon.item != seen.item { @selected = :wagon(wagon) }
+    }
   }
 }
 
 pub fn set_speed(chosen: Speed) { @speed = chosen }
+
+pub fn select(take choice: Selection?) { @selected = choice }
+
+pub fn select_at(place: Vec2) { @selected = selection.pick(@world, @policy.law, place) }
 
 // ## Changing the policy
 
@@ -65,6 +74,11 @@ pub fn take_back() { @history.undo(edit @policy) }
 pub fn redo() { @history.redo(edit @policy) }
 
 pub fn start_lesson(lesson: Lesson) { @history.change(edit @policy, it => it = lesson.policy()) }
+
+pub fn remove_border(a: Country, b: Country) {
+  @history.change(edit @policy, it => it.remove_border(a, b))
+  @selected = none
+}
 
 pub fn set_member(country: Country, is_member: Bool) {
   @history.change(edit @policy, it => it.set_member(country, is_member))

@@ -80,3 +80,5 @@ pub fn draw(tab: BrowserTab, places: [Vec2]) {
   tab.pointer_up()
   wait(200ms)
 }
+
+pub fn tap(tab: BrowserTab, at: Vec2) { draw(tab, [at]) }

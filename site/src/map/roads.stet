@@ -52,3 +52,7 @@ pub fn heading(index: Size, paces: F32) -> Vec2 {
 
 // A border that's at a post lies between that pace and the next.
 pub fn place_of(post: Post) -> Vec2 { point(post.road, F32(post.pace) + 0.5) }
+
+pub fn ends_of(index: Size) -> Text {
+  "{towns.named(all[index].from).title} and {towns.named(all[index].to).title}"
+}

@@ -59,6 +59,20 @@ pub fn Economy.tick(edit self, law: Law) -> List<Event> {
   events
 }
 
+pub fn Economy.find_wagon(self, id: Int) -> Wagon? { @wagons.first_where(wagon => wagon.id == id) }
+
+// Each supplier's best offer to a town, from the cheapest to the dearest.
+pub fn Economy.offers_to(self, buyer: TownId, law: Law) -> List<Offer> {
+  good = @shops[buyer].trade.buys else return []
+  inquiry = Inquiry { buyer, good, roads: @roads, law }
+  var offers = List<Offer>()
+  for seller, shop in @shops {
+    if inquiry.quote(seller, shop) is some(offer) { offers.push(offer) }
+  }
+
+  offers.sorted_by(offer => offer.delivered())
+}
+
 // The towns take turns, so that none always has the first pick of new stock.
 fn Economy.is_buying(self, town: TownId) -> Bool {
   shop = @shops[town]

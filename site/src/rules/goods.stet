@@ -1,7 +1,12 @@
 // Goods, and the record that each item carries of where its value was added.
 import ./units { Cents, Country, Owners, TownId, most_countries }
 
-pub type Good = timber | boards | legs | table
+pub table Good | plural: Str | title: Str {
+  timber | "timber" | "Timber"
+  boards | "boards" | "Boards"
+  legs | "legs" | "Legs"
+  table | "tables" | "A table"
+}
 pub type Job = making(Good) | carriage
 
 // Work is recorded by town, so that a record stays true when the borders move.

@@ -36,6 +36,7 @@ fn lift(event: PointerEvent) {
   is_tap = @pointers.lift(event)
   if not is_tap { return game.finish_border() }
   game.abandon_border()
+  game.select_at(place_of(event))
 }
 
 fn cancel(event: PointerEvent) {

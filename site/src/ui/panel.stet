@@ -4,8 +4,11 @@ import ../game
 import ../goals { Goal }
 import ../map/lessons { Lesson }
 import ../map/nations
+import ./crossing_card { CrossingCard }
 import ./figures { Figures }
 import ./parts { Slider, Swatch }
+import ./town_card { TownCard }
+import ./wagon_card { WagonCard }
 
 pub view Panel() {
   <aside>
@@ -17,8 +20,16 @@ pub view Panel() {
     </header>
     <Figures/>
     <Rules/>
+    match game.selected {
+      some(:town(id)) => <TownCard id={id}/>
+      some(:wagon(wagon)) => <WagonCard wagon={wagon}/>
+      some(:crossing(post)) if game.policy.crossing_at(post) is some(crossing) => <CrossingCard crossing={crossing}/>
+      else => {
+        <section><p class="muted">"Pick a town, a wagon or a customs house for a closer look."</p></section>
+        <Goals/>
+      }
+    }
     <Lessons/>
-    <Goals/>
   </aside>
 }
 

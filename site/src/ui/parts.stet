@@ -1,4 +1,5 @@
 // Small pieces that the panel's sections share.
+import icons { Icon }
 import ../game { Dial }
 import ../map/nations { Nation }
 import ../rules/units { Cents, Country, Percent }
@@ -23,4 +24,15 @@ pub view Slider(label: Str, dial: Dial, percent: Percent) {
       on.pointerup={game.end_slide()}
     />
   </label>
+}
+
+// The frame round whatever has been picked on the map.
+pub view Card(title: Str, children: view()) {
+  <section class="inspector" aria-label={title}>
+    <header>
+      <h2>{title}</h2>
+      <button class="ghost icon small" aria-label="Close" on.click={game.select(none)}><Icon name={icons.x}/></button>
+    </header>
+    children()
+  </section>
 }

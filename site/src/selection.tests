@@ -1,0 +1,56 @@
+import test_tabs { css }
+import ./ui/parts { dollars }
+import ./viewer
+
+with test_tabs
+
+test "a town lists its offers from the cheapest, and a higher duty reorders them" {
+  set_time_limit(3m)
+  tab = viewer.open()
+  tab.set_gpu_drawing(false)
+  viewer.tap(tab, Town.kerf.at())
+  expect tab.is_visible("Kerf, in Rubria")
+  expect tab.texts(css(".offers tbody tr:first-child > *"))
+    == ["Firwood", "$9.00", "$6.24", "$2.25", "$17.49"]
+  tab.type("Duty at every crossing", "100")
+  expect tab.texts(css(".offers tbody tr:first-child > *"))
+    == ["Yewdale", "$17.00", "$1.76", "$0.00", "$18.76"]
+}
+
+test "a wagon's papers give each country's share, and the value before duty" {
+  set_time_limit(3m)
+  (tab, world) = (viewer.open(), viewer.first_world())
+  tab.set_gpu_drawing(false)
+  wagon = world.economy.wagons.first_where(wagon => {
+    wagon.item.good == :table and wagon.item.duty > 0 and wagons.pose(world, wagon).opacity == 1
+  }) else panic("a table that has paid duty is on the road")
+
+  viewer.tap(tab, wagons.pose(world, wagon).at - vec2(0, 1.5))
+  shares = wagon.item.shares(viewer.first_law().owners)
+  expect tab.texts(css(".inspector tbody tr > :nth-child(1)")) == ["Verdany", "Rubria"]
+  expect tab.texts(css(".inspector tbody tr > :nth-child(2)")) == shares[..2].map(dollars)
+  expect tab.has_text(
+    css(".worth"),
+    "{dollars(shares.sum())} before duty, and has paid {dollars(wagon.item.duty)}",
+  )
+}
+
+test "a customs house can be given its own rate, or have its border removed" {
+  set_time_limit(3m)
+  tab = viewer.open()
+  tab.set_gpu_drawing(false)
+  post = viewer.first_law().crossings[4].post
+  viewer.tap(tab, customs_houses.booth_place(post) - vec2(0, 1.5))
+  expect tab.is_visible("On the road between Plankford and Mortise.")
+  expect tab.has_text(
+    css(".takings"),
+    "taken {dollars(viewer.first_world().books.till(post).cents)} from",
+  )
+
+  tab.type("Duty at this crossing", "80")
+  expect tab.texts(css(".rate")).join(" ") == "25% 25% 25% 25% 80% 25% 25%"
+
+  tab.click("25% between Norwick and Spindle")
+  tab.click("Unite Verdany and Rubria")
+  expect tab.count(css(".rate")) == 0
+}

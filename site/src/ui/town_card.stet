@@ -1,0 +1,65 @@
+// One town, and the offers that it's choosing among.
+import extra/data_table { column }
+import fields
+import ../game
+import ../map/nations
+import ../map/towns { Town }
+import ../rules/market { Offer }
+import ../rules/units { Country, TownId }
+import ../rules/workshop { Trade }
+import ./parts { Card, Swatch, dollars }
+
+data OfferRow { country: Country, supplier: Text, price: Text, carriage: Text, duty: Text, total: Text }
+OfferRow is fields.Fields
+
+fn row_for(offer: Offer) -> OfferRow {
+  OfferRow {
+    country: game.policy.law.owners[offer.seller],
+    supplier: towns.named(offer.seller).title,
+    price: dollars(offer.price),
+    carriage: dollars(offer.route.hops.sum(hop => hop.carriage)),
+    duty: dollars(offer.route.hops.sum(hop => hop.duty)),
+    total: dollars(offer.delivered()),
+  }
+}
+
+fn describe(town: Town) -> Text {
+  wage = dollars(town.wage)
+  match town.trade {
+    :forest => "Its foresters fell timber for {wage}."
+    :sawmill => "Its sawmill cuts timber into boards for {wage}."
+    :turnery => "Its lathes turn boards into legs for {wage}."
+    :joinery => "Its joiners make legs into a table for {wage}."
+    :market => "Its shoppers buy tables, if they can afford them."
+  }
+}
+
+pub view TownCard(id: TownId) {
+  town = towns.named(id)
+  <Card title="{town.title}, in {nations.title(game.policy.law.owners[id])}">
+    <p>{describe(town)}</p>
+    if town.trade.buys is some(good) {
+      <p>"These towns have {good.plural} in stock. It buys from the first, by the route that's marked."</p>
+      <Offers buyer={id}/>
+    }
+  </Card>
+}
+
+view Offers(buyer: TownId) {
+  live rows = game.report.economy.offers_to(buyer, game.policy.law).map(offer => row_for(offer))
+  live columns = [
+    column("supplier", "From", sortable: false),
+    column("price", "Price", sortable: false, numeric: true),
+    column("carriage", "Cart", sortable: false, numeric: true),
+    column("duty", "Duty", sortable: false, numeric: true),
+    column("total", "Total", sortable: false, numeric: true),
+  ]
+  live offers = data_table.table(@rows, row => row.supplier, @columns)
+
+  <data_table.Table table={@offers} label="Offers" class="offers" cards={false} empty="Everyone is sold out.">
+    view cell(row, field) {
+      if field == "supplier" { <Swatch country={row.country}/> }
+      "{@offers.cell_text(row, field)}"
+    }
+  </data_table.Table>
+}
