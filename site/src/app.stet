@@ -44,6 +44,9 @@ fn draw(edit artist: Painter, canvas: HTMLCanvasElement) {
     law: game.policy.law,
     atlas: game.draft?.preview else game.policy.atlas,
     draft: game.draft?.line.points else [],
+    selected: game.selected,
+    route: game.marked_route,
+    shows_supply_lines: game.shows_supply_lines,
     camera: map_view.viewpoint,
   })
 }

@@ -25,6 +25,7 @@ pub type Dial = every_rate | rate_at(Post) | threshold
 
 var is_sliding = false
 pub var selected: Selection? = none
+pub var shows_supply_lines = false
 pub var draft: Draft? = none
 pub var history = History<Policy>.new(max_steps: 100)
 pub var policy = Lesson.one_border.policy()
@@ -34,6 +35,7 @@ pub var goals_met = Set<Goal>()
 
 // The panel reads this copy of the world, so that its numbers hold still long enough to be read.
 pub var report = @world
+pub live marked_route = @selected?.route(@report.economy, @policy.law) else []
 
 task take_stock {
   loop {
@@ -62,6 +64,8 @@ task run_world {
 }
 
 pub fn set_speed(chosen: Speed) { @speed = chosen }
+
+pub fn toggle_supply_lines() { @shows_supply_lines = not @shows_supply_lines }
 
 pub fn select(take choice: Selection?) { @selected = choice }
 

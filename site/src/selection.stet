@@ -4,6 +4,8 @@ import ./art/customs_houses
 import ./art/wagons
 import ./map/towns { Town }
 import ./rules/customs { Law, Post }
+import ./rules/economy { Economy }
+import ./rules/routes { Hop }
 import ./rules/units { TownId }
 import ./rules/wagon { Wagon }
 import ./world { World }
@@ -30,4 +32,16 @@ pub fn pick(world: World, law: Law, at: Vec2) -> Selection? {
   foot = at + vec2(0, 1.5)
   (place, nearest) = try choices.min_by(choice => (choice.0 - foot).length())
   if (place - foot).length() < reach { nearest } else { none }
+}
+
+// The route that a town's next order would come by, or the rest of a wagon's journey.
+pub fn Selection.route(self, economy: Economy, law: Law) -> List<Hop> {
+  match self {
+    :town(id) => economy.offers_to(id, law).first()?.route.hops else []
+    :crossing(_) => []
+    :wagon(seen) => {
+      wagon = economy.find_wagon(seen.id) else return []
+      [wagon.hop] + wagon.hops_ahead(economy.roads, law)
+    }
+  }
 }

@@ -7,10 +7,13 @@ import ../camera { Camera }
 import ../map/atlas { Atlas }
 import ../map/borders { Stretch }
 import ../rules/customs { Law }
+import ../rules/routes { Hop }
+import ../selection { Selection }
 import ../world { World }
 import ./customs_houses
 import ./ground
 import ./lines
+import ./marks
 import ./pen { Pen }
 import ./scenery
 import ./settlements
@@ -24,6 +27,9 @@ pub data Scene {
   law: read Law,
   atlas: read Atlas,
   draft: [Vec2],
+  selected: Selection?,
+  route: [Hop],
+  shows_supply_lines: Bool,
   camera: Camera,
 }
 
@@ -70,6 +76,7 @@ fn Painter.moving_shapes(self, scene: Scene) -> List<Shape> {
   world = scene.world
   var pen = Pen()
   lines.all_roads(edit pen, world.wear)
+  marks.draw_route(edit pen, scene.route, world.time())
   settlements.draw_squares(edit pen)
   lines.border(edit pen, @stretches)
   settlements.draw_cottages(edit pen, world)
@@ -77,6 +84,8 @@ fn Painter.moving_shapes(self, scene: Scene) -> List<Shape> {
   wagons.draw_all(edit pen, world, scene.law.owners)
   settlements.draw_all(edit pen, world, scene.law)
   customs_houses.draw_inspections(edit pen, world)
+  if scene.shows_supply_lines { marks.draw_supply_lines(edit pen, world, scene.law.owners) }
+  if scene.selected is some(selected) { marks.draw_pointer(edit pen, selected, world, scene.law) }
   lines.draft(edit pen, scene.draft)
   pen.shapes
 }

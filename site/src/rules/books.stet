@@ -2,7 +2,7 @@
 import ./customs { Law, Post }
 import ./economy { Event }
 import ./goods { Item }
-import ./units { Cents, ticks_per_second }
+import ./units { Cents, TownId, ticks_per_second }
 import ./wagon { Inspection }
 
 // The running figures cover half a minute.
@@ -60,6 +60,16 @@ pub fn Books.tables_sold(self) -> List<Item> {
 
 pub fn Books.inspections(self) -> List<Inspection> {
   @recent.filter_map(entry => if entry.event is :inspected(seen) { seen } else { none })
+}
+
+// Each seller and buyer that have lately traded, with the number of their orders.
+pub fn Books.supply_lines(self) -> List<(TownId, TownId, Int)> {
+  var orders = Map<(TownId, TownId), Int>()
+  for entry in @recent {
+    if entry.event is :ordered(buyer, offer) { orders.get_or_insert((offer.seller, buyer), 0) += 1 }
+  }
+
+  orders.map((pair, count) => (pair.0, pair.1, count)).sorted()
 }
 
 pub fn Books.figures(self) -> Figures {

@@ -27,6 +27,12 @@ pub view Toolbar() {
         <Icon name={icons.redo_2}/>
       </button>
     </div>
+    <div class="segmented">
+      <button aria-pressed={game.shows_supply_lines} on.click={game.toggle_supply_lines()}>
+        <Icon name={icons.spline}/>
+        "Supply lines"
+      </button>
+    </div>
   </div>
 }
 
