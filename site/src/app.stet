@@ -57,7 +57,7 @@ view Page() {
       <MapView/>
       if @has_gpu == true { <Labels/> }
       <Toolbar/>
-      if @has_gpu == false { 
+      if @has_gpu == false {
         <p class="hint">"This page needs WebGPU."</p>
       } else if not game.history.can_undo() {
         <p class="hint">"Drag across the island to draw a border, or ring a town."</p>

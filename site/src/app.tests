@@ -1,6 +1,7 @@
 // These look in the picture for each kind of thing that the viewer watches.
 import shading { vec2 }
 import test_tabs { open_tab }
+import ./art/boats
 import ./art/customs_houses
 import ./art/scenery
 import ./art/wagons
@@ -15,12 +16,13 @@ import ./map/lessons
 
 with test_tabs
 
-test "the first screen has two countries in a blue sea" {
+test "the first screen has two countries in a blue sea, where a boat sails" {
   set_time_limit(3m)
   tab = viewer.open()
   expect tint_at(tab, 62, 30) == :green
   expect tint_at(tab, 110, 60) == :red
   expect tint_at(tab, 4, 4) == :blue
+  expect is_painted(tab, boats.place_of(2, viewer.first_world().time()) - vec2(0, 1.6), 0xfff6e0)
 }
 
 test "a dark line follows the border, and pines stand in the red country" {

@@ -82,3 +82,16 @@ pub fn draw(tab: BrowserTab, places: [Vec2]) {
 }
 
 pub fn tap(tab: BrowserTab, at: Vec2) { draw(tab, [at]) }
+
+// Lets the page's world run on from the first screen, and returns the same world to compare with.
+pub fn play_for(tab: BrowserTab, time: Duration, law: Law) -> World {
+  tab.set_gpu_drawing(false)
+  tab.click("Play")
+  wait(time)
+  tab.click("Pause")
+  look_after(tab, 0s)
+
+  var twin = first_world()
+  twin.advance(law, F64(time.ms()) / 1000.0)
+  twin
+}

@@ -3,6 +3,7 @@ import shading { Rgb, Vec2, vec2 }
 import ../map/nations
 import ../rules/goods { Good, Item }
 import ../rules/units { Owners }
+import ./paints { pale_wood }
 import ./pen { Pen }
 
 // `span` is the part of the item's length that the stripe covers, out of 0 to 1.
@@ -23,7 +24,7 @@ pub fn stripes_of(item: Item, owners: Owners) -> List<Stripe> {
 // Draws a good that's 4 units long, with its base at height y.
 pub fn draw(edit pen: Pen, good: Good, stripes: [Stripe], y: F32) {
   match good {
-    :timber => beam(edit pen, y + 0.7, 4, 1.4, stripes, round: 0.65)
+    :timber => log(edit pen, y, stripes)
     :boards => for k in 0..3 { beam(edit pen, y + 0.3 + F32(k) * 0.66, 4, 0.56, stripes) }
     :legs => for k in 0..2 { leg(edit pen, F32(k) * 1.7 - 0.85, y, stripes) }
     :table => table_of(edit pen, y, stripes)
@@ -40,6 +41,12 @@ fn beam(edit pen: Pen, y: F32, length: F32, height: F32, stripes: [Stripe], roun
     pen.box(0, y - height / 2, length, height, stripe.color, round: round)
     pen.trim(stripe.with_outline())
   }
+}
+
+fn log(edit pen: Pen, y: F32, stripes: [Stripe]) {
+  pen.stick(vec2(-0.5, y + 1.2), vec2(-0.9, y + 1.9), 0.4, pale_wood)
+  beam(edit pen, y + 0.75, 4, 1.5, stripes, round: 0.4)
+  pen.oval(1.9, y + 0.75, 0.9, 1.5, pale_wood)
 }
 
 // Legs travel upright, so their stripes run from bottom to top.

@@ -123,12 +123,15 @@ fn draw_tossed_coins(edit pen: Pen, post: Post, cents: Cents, age: F32) {
   }
 }
 
+fn star_place(at: Vec2, index: Int, age: F32) -> Vec2 {
+  at - vec2(0, 1.5) + direction(F32(index) * 2 * pi / 9 + age) * (1.5 + sqrt(age) * 3)
+}
+
 fn draw_stars(edit pen: Pen, at: Vec2, age: F32) {
   for k in 0..9 {
-    place = at - vec2(0, 1.5) + direction(F32(k) * 2 * pi / 9 + age) * (1.5 + sqrt(age) * 3)
-    pen.start(place, opacity: smoothstep(1, 0.6, age))
+    pen.start(star_place(at, k, age), opacity: smoothstep(1, 0.6, age))
     pen.outline = 0
     pen.disc(0, 0, 0.72, club_blue)
-    for ray in [vec2(0.42, 0), vec2(0, 0.42)] { pen.stick(ray * -1, ray, 0.26, gold) }
+    for ray in [vec2(0.42, 0), vec2(0, 0.42)] { pen.stick(ray * -1, ray, 0.34, gold) }
   }
 }

@@ -10,6 +10,7 @@ import ../rules/customs { Law }
 import ../rules/routes { Hop }
 import ../selection { Selection }
 import ../world { World }
+import ./boats
 import ./customs_houses
 import ./ground
 import ./lines
@@ -18,6 +19,7 @@ import ./pen { Pen }
 import ./scenery
 import ./settlements
 import ./shape { Shape }
+import ./shoppers
 import ./territory
 import ./wagons
 
@@ -84,6 +86,8 @@ fn Painter.moving_shapes(self, scene: Scene) -> List<Shape> {
   wagons.draw_all(edit pen, world, scene.law.owners)
   settlements.draw_all(edit pen, world, scene.law)
   customs_houses.draw_inspections(edit pen, world)
+  shoppers.draw_bubbles(edit pen, world, scene.law.owners)
+  boats.draw_all(edit pen, world.time())
   if scene.shows_supply_lines { marks.draw_supply_lines(edit pen, world, scene.law.owners) }
   if scene.selected is some(selected) { marks.draw_pointer(edit pen, selected, world, scene.law) }
   lines.draft(edit pen, scene.draft)

@@ -112,9 +112,9 @@ fn peak(edit pen: Pen, height: F32) {
 
 fn field(edit pen: Pen, crop: Rgb) {
   pen.outline = 0
-  pen.box(0, -1.2, 4.6, 3, crop * 0.62, round: 0.5)
-  for row in 0..4 {
-    pen.box(0, F32(row) * 0.68 - 0.98, 4.2, 0.5, crop, round: 0.25)
+  for furrow in 0..7 {
+    foot = vec2(F32(furrow) * 0.62 - 2.7, -0.6 - F32(furrow) * 0.14)
+    pen.stick(foot, foot + vec2(1.7, 2.2), 0.62, if furrow % 2 == 0 { crop * 0.78 } else { crop })
   }
 }
 

@@ -16,7 +16,7 @@ const down_the_middle: Corners = [
   (97, 0), (95, 20), (88, 34), (84, 48), (74, 60), (69, 71), (79, 86), (83, 110),
 ]
 
-const across_the_west: Corners = [(0, 61), (24, 58), (44, 54), (62, 56), (80, 53)]
+const across_the_west: Corners = [(0, 61), (24, 58), (44, 54), (62, 55), (77, 62)]
 const across_the_east: Corners = [(90, 56), (112, 60), (134, 58), (160, 52)]
 const round_firwood: Corners = [(48, 0), (46, 22), (38, 33), (22, 35), (0, 32)]
 const round_mortise: Corners = [(94, 56), (100, 68), (98, 79), (88, 83), (72, 84)]

@@ -2,11 +2,12 @@
 import ./units { Cents, Country, Owners, TownId, most_countries }
 
 pub table Good | plural: Str | title: Str {
-  timber | "timber" | "Timber"
-  boards | "boards" | "Boards"
-  legs | "legs" | "Legs"
-  table | "tables" | "A table"
+  timber       | "timber"    | "Timber"
+  boards       | "boards"    | "Boards"
+  legs         | "legs"      | "Legs"
+  table        | "tables"    | "A table"
 }
+
 pub type Job = making(Good) | carriage
 
 // Work is recorded by town, so that a record stays true when the borders move.

@@ -7,6 +7,7 @@ import ./parts { Card, Slider, dollars }
 
 pub view CrossingCard(crossing: Crossing) {
   till = game.report.books.till(crossing.post)
+
   <Card title="Customs house">
     <p>"On the road between {roads.ends_of(crossing.post.road)}."</p>
     <Slider label="Duty at this crossing" dial={:rate_at(crossing.post)} percent={crossing.rate}/>

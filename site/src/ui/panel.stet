@@ -23,9 +23,13 @@ pub view Panel() {
     match game.selected {
       some(:town(id)) => <TownCard id={id}/>
       some(:wagon(wagon)) => <WagonCard wagon={wagon}/>
-      some(:crossing(post)) if game.policy.crossing_at(post) is some(crossing) => <CrossingCard crossing={crossing}/>
+      some(:crossing(post)) if game.policy.crossing_at(post) is some(crossing) => <CrossingCard
+        crossing={crossing}
+      />
       else => {
-        <section><p class="muted">"Pick a town, a wagon or a customs house for a closer look."</p></section>
+        <section>
+          <p class="muted">"Pick a town, a wagon or a customs house for a closer look."</p>
+        </section>
         <Goals/>
       }
     }

@@ -4,13 +4,19 @@ import ../game { Dial }
 import ../map/nations { Nation }
 import ../rules/units { Cents, Country, Percent }
 
-pub fn dollars(cents: Cents) -> Text { "${(cents / 100).with_commas()}.{(cents % 100).zero_pad(2)}" }
+pub fn dollars(cents: Cents) -> Text {
+  "${(cents / 100).with_commas()}.{(cents % 100).zero_pad(2)}"
+}
 
 expect dollars(123_405) == "$1,234.05"
 
 pub view Swatch(country: Country) {
   flag = Nation.all[country].flag
-  <span class="swatch" style.background-color="rgb({flag >> 16} {(flag >> 8) & 255} {flag & 255})"></span>
+
+  <span
+    class="swatch"
+    style.background-color="rgb({flag >> 16} {(flag >> 8) & 255} {flag & 255})"
+  ></span>
 }
 
 pub view Slider(label: Str, dial: Dial, percent: Percent) {
@@ -18,7 +24,11 @@ pub view Slider(label: Str, dial: Dial, percent: Percent) {
     <span>{label}</span>
     <b>"{percent}%"</b>
     <input
-      type="range" min="0" max="100" aria-label={label} value={percent}
+      type="range"
+      min="0"
+      max="100"
+      aria-label={label}
+      value={percent}
       on.input={game.slide(dial, value)}
       on.change={game.end_slide()}
       on.pointerup={game.end_slide()}
@@ -31,7 +41,9 @@ pub view Card(title: Str, children: view()) {
   <section class="inspector" aria-label={title}>
     <header>
       <h2>{title}</h2>
-      <button class="ghost icon small" aria-label="Close" on.click={game.select(none)}><Icon name={icons.x}/></button>
+      <button class="ghost icon small" aria-label="Close" on.click={game.select(none)}>
+        <Icon name={icons.x}/>
+      </button>
     </header>
     children()
   </section>

@@ -1,15 +1,22 @@
 // One town, and the offers that it's choosing among.
-import extra/data_table { column }
 import fields
+import extra/data_table { column }
 import ../game
 import ../map/nations
 import ../map/towns { Town }
 import ../rules/market { Offer }
 import ../rules/units { Country, TownId }
-import ../rules/workshop { Trade }
 import ./parts { Card, Swatch, dollars }
 
-data OfferRow { country: Country, supplier: Text, price: Text, carriage: Text, duty: Text, total: Text }
+data OfferRow {
+  country: Country,
+  supplier: Text,
+  price: Text,
+  carriage: Text,
+  duty: Text,
+  total: Text,
+}
+
 OfferRow is fields.Fields
 
 fn row_for(offer: Offer) -> OfferRow {
@@ -36,10 +43,13 @@ fn describe(town: Town) -> Text {
 
 pub view TownCard(id: TownId) {
   town = towns.named(id)
+
   <Card title="{town.title}, in {nations.title(game.policy.law.owners[id])}">
     <p>{describe(town)}</p>
     if town.trade.buys is some(good) {
-      <p>"These towns have {good.plural} in stock. It buys from the first, by the route that's marked."</p>
+      <p>
+        "These towns have {good.plural} in stock. It buys from the first, by the route that's marked."
+      </p>
       <Offers buyer={id}/>
     }
   </Card>
@@ -56,7 +66,13 @@ view Offers(buyer: TownId) {
   ]
   live offers = data_table.table(@rows, row => row.supplier, @columns)
 
-  <data_table.Table table={@offers} label="Offers" class="offers" cards={false} empty="Everyone is sold out.">
+  <data_table.Table
+    table={@offers}
+    label="Offers"
+    class="offers"
+    cards={false}
+    empty="Everyone is sold out."
+  >
     view cell(row, field) {
       if field == "supplier" { <Swatch country={row.country}/> }
       "{@offers.cell_text(row, field)}"
