@@ -6,6 +6,7 @@ import widgets/toasts
 import widgets/tooltips
 import ./art/painter { Painter, Scene }
 import ./game
+import ./ui/keys
 import ./ui/labels { Labels }
 import ./ui/map_view { MapView }
 import ./ui/panel { Panel }
@@ -52,7 +53,7 @@ fn draw(edit artist: Painter, canvas: HTMLCanvasElement) {
 }
 
 view Page() {
-  <main class="light">
+  <main class="light" on.keydown={keys.press(event)}>
     <div class="map">
       <MapView/>
       if @has_gpu == true { <Labels/> }
@@ -64,6 +65,7 @@ view Page() {
       }
     </div>
     <Panel/>
+    <keys.Help/>
     <tooltips.Tooltips/>
     <toasts.ToastList/>
   </main>

@@ -1,0 +1,42 @@
+// The keyboard's shortcuts, and the sheet that lists them.
+import widgets/dialog
+import widgets/shortcuts { Command }
+import ../game
+
+type Order = pause | hurry | supply_lines | undo | redo | cancel | help
+
+const commands: List<Command<Order>> = [
+  Command { id: :pause, label: "Pause or play", keys: "p" },
+  Command { id: :hurry, label: "Hurry", keys: "h" },
+  Command { id: :supply_lines, label: "Show or hide the supply lines", keys: "s" },
+  Command { id: :undo, label: "Undo", keys: "mod+z" },
+  Command { id: :redo, label: "Redo", keys: "mod+shift+z" },
+  Command { id: :cancel, label: "Drop the line or the selection", keys: "escape" },
+  Command { id: :help, label: "Show these keys", keys: "?" },
+]
+
+var listener = shortcuts.Listener()
+var shows_help = false
+
+pub fn press(event: KeyEvent) {
+  order = @listener.press(event, commands) else return
+  match order {
+    :pause => game.set_speed(if game.speed == :paused { :normal } else { :paused })
+    :hurry => game.set_speed(if game.speed == :fast { :normal } else { :fast })
+    :supply_lines => game.toggle_supply_lines()
+    :undo => game.take_back()
+    :redo => game.redo()
+    :cancel => if game.draft is none { game.select(none) } else { game.abandon_border() }
+    :help => @shows_help = true
+  }
+}
+
+pub view Help() {
+  if @shows_help {
+    <dialog.Dialog aria-label="Keys" on.close={@shows_help = false}>
+      <h2>"Keys"</h2>
+      <shortcuts.Sheet commands={commands}/>
+      <button on.click={@shows_help = false}>"Done"</button>
+    </dialog.Dialog>
+  }
+}
