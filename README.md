@@ -25,12 +25,12 @@ The brief leaves these open, so they were decided here.
 ### Proved
 - **The shares add up.** Each country's share of an item is the work recorded in its towns, and the shares sum exactly to the item's value before duty. Paying duty changes neither.
 - **An exemption is earned.** Customs exempts an item exactly when it's a table that's entering a member, and the members' recorded work reaches the threshold. Otherwise it charges the rate, and never more than the item is worth. A wagon that's inspected pays just what was assessed.
-- **Nobody buys dearer.** At each purchase, no item of that kind on any shelf could be delivered for less, by any chain of roads, given what each road costs for that item. The item that's sent is the one that was chosen.
+- **Nobody buys dearer.** At each purchase, no item of that kind on any shelf could be delivered for less, by any chain of roads, counting carriage and the duty at every crossing on the way. The item that's sent is the one that was chosen.
 
 These say nothing of a call that panics or never ends.
 
 ### Only tested
-- What each road costs for an item, that a wagon is inspected at each crossing, and that it arrives at the quoted price if the law stands still.
+- That a wagon is inspected at each crossing, and that it arrives at the quoted price if the law stands still.
 - Turning strokes into countries and crossings.
 - That every cent that customs takes is in some item's price, that trade moves and recovers, and that each challenge can be met.
 - The page: its controls, its figures, and its picture, in which the tests look for land, sea, borders, roads, towns, striped loads, coins, stars, bubbles and marks. The smoke, machinery, horses, gates and flying coins were only checked by eye. It has only been run on Chromium's software GPU.

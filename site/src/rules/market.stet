@@ -16,6 +16,12 @@ pub fn Offer.delivered(self) -> Cents { @price + @route.cost }
 
 // What it would cost to take this item along each road, in each direction.
 pub fn network(roads: [Road], law: Law, item: Item) -> List<Hop> {
+  claim every hop in result { is_true_hop(hop, roads, law, item) }
+  claim every road in 0..roads.size {
+    result.any(hop => hop.road == road and hop.is_forward)
+      and result.any(hop => hop.road == road and not hop.is_forward)
+  }
+
   var hops = List<Hop>()
   for road, ends in roads {
     carriage = ends.paces * cents_per_pace
@@ -29,7 +35,25 @@ pub fn network(roads: [Road], law: Law, item: Item) -> List<Hop> {
   hops
 }
 
+// The hop joins its road's two towns, and costs the road's carriage and all of its duties.
+spec fn is_true_hop(hop: Hop, roads: [Road], law: Law, item: Item) -> Bool {
+  road = roads.get(hop.road) else return false
+  ends = if hop.is_forward { (hop.from, hop.to) } else { (hop.to, hop.from) }
+  ends == (road.from, road.to)
+    and hop.carriage == road.paces * cents_per_pace
+    and hop.duty == all_duties(law, item, hop.road, hop.is_forward)
+}
+
+spec fn all_duties(law: Law, item: Item, road: Size, is_forward: Bool) -> Int {
+  law.crossings.sum(crossing => {
+    entered = if is_forward { crossing.after } else { crossing.before }
+    if crossing.post.road == road { law.assess(item, entered, crossing.rate).cents() } else { 0 }
+  })
+}
+
 fn duty_along(law: Law, item: Item, road: Size, is_forward: Bool) -> Cents {
+  claim result == all_duties(law, item, road, is_forward)
+
   var total: Cents = 0
   for crossing in law.crossings {
     if crossing.post.road != road { continue }
