@@ -6,6 +6,8 @@ import extra/zoomable/buttons
 import ../camera { Camera, closest_zoom }
 import ../game
 
+const right_button = 2
+
 pub var screen: HTMLCanvasElement? = none
 pub var viewpoint = Camera {}
 var pointers = Pointers()
@@ -17,8 +19,10 @@ pub fn measure(canvas: HTMLCanvasElement) {
 
 fn place_of(event: PointerEvent) -> Vec2 { @viewpoint.to_map(vec2(F32(event.x), F32(event.y))) }
 
-// One finger or the main button draws. A second finger, another button or Shift moves the map.
+// One finger or the main button draws. A second finger, the middle button or Shift moves the map.
 fn press(event: PointerEvent) {
+  // The browser's menu takes over from this button, so the page might never hear it let go.
+  if event.button == right_button { return }
   @pointers.press(event)
   if @pointers.count() == 1 and event.button == 0 and not event.shift {
     game.begin_border(place_of(event))
