@@ -77,6 +77,21 @@ test "each town's roof has its country's color, and only a busy workshop's windo
   expect is_painted(tab, Town.yewdale.at() + vec2(0.9, -0.3), 0x454b5c)
 }
 
+test "a thriving town has cottages, and a quiet one has only its unsold stock" {
+  set_time_limit(3m)
+  tab = viewer.open()
+  thatch = vec2(-6.2, -4.8)
+  expect is_painted(tab, Town.firwood.at() + thatch, 0xc9a266)
+  expect not is_painted(tab, Town.yewdale.at() + thatch, 0xc9a266)
+
+  front = F32(min(viewer.first_world().economy.shops[Int(Town.yewdale)].shelf.size, 4) - 1)
+  expect is_painted(
+    tab,
+    Town.yewdale.at() + vec2(4.3 - front * 0.3, front * 0.6),
+    Nation.rubria.flag,
+  )
+}
+
 test "a busy road is wide, and an unused one is only a track" {
   set_time_limit(3m)
   (tab, world) = (viewer.open(), viewer.first_world())
