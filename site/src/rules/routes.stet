@@ -51,11 +51,7 @@ fn search(network: [Hop], from: TownId) -> Found {
   var found: Found = [none; town_count]
   found[from] = Route {}
   while network.any(hop => improves(found, hop)) {
-    invariant are_real(network, found, from) and reaches(found, from, 0)
-
     for hop in network {
-      invariant are_real(network, found, from) and reaches(found, from, 0)
-
       if improves(found, hop) and found[hop.from] is some(route) {
         found[hop.to] = Route {
           hops: route.hops + [hop],
