@@ -33,7 +33,7 @@ These say nothing of a call that panics or never ends.
 - That a wagon is inspected at each crossing, and that it arrives at the quoted price if the law stands still.
 - Turning strokes into countries and crossings.
 - That every cent that customs takes is in some item's price, that trade moves and recovers, and that each challenge can be met.
-- The page: its controls, its figures, and its picture, in which the tests look for land, sea, borders, roads, towns, striped loads, coins, stars, bubbles and marks. The smoke, machinery, horses, gates and flying coins were only checked by eye. It has only been run on Chromium's software GPU.
+- The page: its controls, its figures, and its picture, in which the tests look for land, sea, borders, roads, towns, striped loads, coins, stars, bubbles and marks. No test looks for the smoke, machinery, horses, gates, flying coins or a priced-out shopper's bubble. The page has only been run on Chromium's software GPU.
 
 ## The code
 It's all in site/src. rules/ has the economy, in whole numbers, and all the claims. map/ has the island and its borders, art/ draws them, and ui/ has the controls. world.stet runs the economy in real time, and game.stet holds the page's state. There are no images: one shader paints the ground, and another cuts out the boxes, ovals and wedges that everything else is made of.
