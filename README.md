@@ -18,6 +18,10 @@ The brief leaves these open, so they were decided here.
 - An item's value is its makers' wages plus its carriage, which counts as the seller's work once the item arrives. Work is recorded by town, so moving a border restripes goods that already exist.
 - Duty is a share of the value before duty, rounded down to a cent. It's paid at every crossing, in either direction, and passed on in the price.
 - Only a table can be exempt, and only as it enters a member of the club. Exactly the threshold is enough.
+- Membership of the club goes with a country's name, and no change of borders moves the threshold.
+  - When a country is split, the side with more towns keeps its name, or either side if they're equal. The other is a new country, and begins outside the club.
+  - When two unite, the one with more towns keeps its name, or the one that the button names first if they're equal. The union is a member only if that one was.
+  - When the last border goes, the island is Verdany again whichever was larger, and is a member only if Verdany was.
 - A wagon pays under the law that it meets, and chooses its road again at each town.
 - A tie between suppliers goes to the town that's listed first in map/towns.stet.
 - Shoppers have from $75 to $200, and leave if a table costs more. Stock that's unsold after 30 seconds is used up in its own town.

@@ -1,8 +1,6 @@
 import shading { vec2 }
-
-fn slash(x1: F32, y1: F32, x2: F32, y2: F32) -> Stroke {
-  stroke.through([vec2(x1, y1), vec2(x2, y2)])
-}
+import ../rules/units { TownId }
+import ./scribbles { on_map, slash }
 
 test "a short slash runs on to both coasts, whichever way it's drawn" {
   atlas = Atlas().divided(each(slash(50, 40, 50, 60), slash(50, 60, 50, 40)))
@@ -48,7 +46,7 @@ test "after any scribbles, every place is in a country that has a town" (
   var atlas = Atlas()
   for change in changes {
     atlas = match change {
-      :draw(corners) => atlas.divided(stroke.through(corners.map(on_map))) catch _ { continue }
+      :draw(corners) => atlas.divided(scribbles.line(corners)) catch _ { continue }
       :unite(a, b) => atlas.united(a, b)
     }
   }
@@ -56,7 +54,44 @@ test "after any scribbles, every place is in a country that has a town" (
   expect atlas.owners.has(atlas.country_at(on_map((x, y))))
 }
 
-// Generated numbers lean toward small ones, so this scatters them over the map.
-fn on_map(pair: (u8, u8)) -> Vec2 {
-  vec2(F32(Int(pair.0) * 67 % 160), F32(Int(pair.1) * 43 % 110))
+test "a border splits each country in two at most, and the side with more towns keeps its name" (
+  lines: [[(u8, u8); 3]; 4],
+) {
+  var atlas = Atlas()
+  for corners in lines {
+    split = atlas.divided(scribbles.line(corners)) catch _ { continue }
+    expect split.countries().size > atlas.countries().size
+    for country in atlas.countries() {
+      (had, has) = (atlas.towns_of(country), split.towns_of(country))
+      gone = had.filter(town => not has.has(town))
+      expect has.all(town => had.has(town)) and gone.size <= has.size
+      if gone.first() is some(town) { expect split.towns_of(split.owners[Int(town)]) == gone }
+    }
+
+    atlas = split
+  }
+}
+
+test "a union gives the larger country all of the other's land, and moves nothing else" (
+  lines: [[(u8, u8); 3]; 3],
+  pairs: [(TownId, TownId); 3],
+  place: (u8, u8),
+) {
+  var atlas = Atlas()
+  for corners in lines {
+    atlas = atlas.divided(scribbles.line(corners)) catch _ { continue }
+  }
+
+  for (one, other) in pairs {
+    (a, b) = (atlas.owners[one], atlas.owners[other])
+    kept = if atlas.towns_of(b).size > atlas.towns_of(a).size { b } else { a }
+    union = atlas.united(a, b)
+    for at in Town.all.map(town => town.at()) + [on_map(place)] {
+      was = atlas.country_at(at)
+      expect union.country_at(at) == (if was == a or was == b { kept } else { was })
+    }
+
+    expect union.owners[..] == Town.all.map(town => union.country_at(town.at()))
+    atlas = union
+  }
 }

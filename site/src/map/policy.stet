@@ -5,19 +5,46 @@ import ./atlas { Atlas }
 import ./roads
 import ./stroke { Stroke }
 
-// `law` always follows `atlas`. A new crossing charges `usual_rate` until it's given its own.
+// A new crossing charges `usual_rate` until it's given its own.
 pub type Policy {
   pub readonly atlas: Atlas,
   pub readonly law: Law,
   pub readonly usual_rate: Percent = 25,
 }
+  claim @law.owners == @atlas.owners
+
+  // A name that's free is outside the club, so no country is born a member.
+  claim every country: Country {
+    if @law.club.members[country] { @law.owners.has(country) }
+  }
+
+  // Nothing but the student's own choice admits a country, or moves the threshold.
+  claim every method except [set_member] {
+    every country: Country {
+      if @law.club.members[country] { (old self).law.club.members[country] }
+    }
+  }
+  claim every method except [set_threshold] { @law.club.threshold == (old self).law.club.threshold }
+
+  // Nor does anything else expel a country that's still on the map.
+  claim every method except [set_member] {
+    every country: Country {
+      if (old self).law.club.members[country] and @law.owners.has(country) {
+        @law.club.members[country]
+      }
+    }
+  }
 
 pub fn Policy.new() -> Policy {
   whole = Atlas()
   Policy { law: Law { owners: whole.owners, crossings: [], club: Club {} }, atlas: whole }
 }
 
-pub fn Policy.draw_border(edit self, line: Stroke) { @adopt(@atlas.divided(line)) }
+pub fn Policy.draw_border(edit self, line: Stroke) {
+  claim if fails { identical(self, old self) }
+
+  @adopt(@atlas.divided(line))
+}
 
 pub fn Policy.remove_border(edit self, a: Country, b: Country) {
   union = @atlas.united(a, b)
@@ -40,17 +67,27 @@ pub fn Policy.set_every_rate(edit self, rate: Percent) {
 }
 
 pub fn Policy.set_member(edit self, country: Country, is_member: Bool) {
+  require @law.owners.has(country)
+  claim every other: Country {
+    @law.club.members[other]
+      == if other == country { is_member } else { old @law.club.members[other] }
+  }
+
   @law.club.members[country] = is_member
 }
 
-pub fn Policy.set_threshold(edit self, threshold: Percent) { @law.club.threshold = threshold }
+pub fn Policy.set_threshold(edit self, threshold: Percent) {
+  claim @law.club.threshold == threshold
+
+  @law.club.threshold = threshold
+}
 
 // A country that's gone leaves the club, so that the next one to take its name begins outside.
 fn Policy.adopt(edit self, take redrawn: Atlas) {
   var crossings = List<Crossing>()
   for road in 0..roads.all.size { crossings.append(@crossings_on(road, redrawn)) }
   for country in 0..most_countries {
-    if not redrawn.owners.has(country) { @set_member(country, false) }
+    if not redrawn.owners.has(country) { @law.club.members[country] = false }
   }
 
   @law = Law { owners: redrawn.owners, crossings, club: @law.club }

@@ -1,5 +1,6 @@
 import shading { vec2 }
 import ./lessons { Lesson }
+import ./scribbles { slash }
 
 // Road 0 runs east from Firwood to Millrace.
 fn firwood_apart() -> Policy {
@@ -38,4 +39,73 @@ test "removing a border leaves nothing of the country behind" {
 
 test "every lesson can be drawn" {
   expect Lesson.all.map(lesson => lesson.policy().atlas.countries().size) == [1, 2, 3, 6]
+}
+
+// ## The club
+
+fn members(policy: Policy) -> List<Int> {
+  List.filled_by(most_countries, country => country).filter(it => policy.law.club.members[it])
+}
+
+// From west to east, country 1 has five towns, 0 has eleven, and 2 has three.
+fn three_strips() -> Policy {
+  var policy = Policy()
+  policy.draw_border(slash(50, 20, 50, 80))
+  policy.draw_border(slash(125.5, 20, 125.5, 80))
+  policy.set_threshold(85)
+  policy
+}
+
+test "when a member is split, the side with more towns stays in the club, and the other is outside" {
+  var policy = three_strips()
+  policy.set_member(1, true)
+  policy.set_member(2, true)
+  policy.draw_border(slash(20, 58, 45, 58))
+  expect policy.atlas.towns_of(1) == [:firwood, :westhaven, :dovetail]
+  expect policy.atlas.towns_of(3) == [:bobbin, :oakham]
+  expect (members(policy), policy.law.club.threshold) == ([1, 2], 85)
+}
+
+test "a union is in the club if the country with more towns was" {
+  var policy = three_strips()
+  (member, (a, b)) = (each(0, 1), each((0, 1), (1, 0)))
+  policy.set_member(member, true)
+  policy.set_member(2, true)
+  policy.remove_border(a, b)
+  expect policy.atlas.countries() == [0, 2]
+  expect members(policy) == (if member == 0 { [0, 2] } else { [2] })
+  expect policy.law.club.threshold == 85
+}
+
+test "of two countries with as many towns, the one that's named first gives a union its standing" {
+  var policy = three_strips()
+  policy.draw_border(slash(20, 58, 45, 58))
+  expect (policy.atlas.towns_of(1).size, policy.atlas.towns_of(2).size) == (3, 3)
+  policy.set_member(2, true)
+  (first, second) = each((1, 2), (2, 1))
+  policy.remove_border(first, second)
+  expect policy.atlas.towns_of(first).size == 6
+  expect members(policy) == (if first == 2 { [2] } else { [] })
+}
+
+test "a new country is outside the club, though it takes the name of a member that's gone" {
+  var policy = three_strips()
+  policy.set_member(1, true)
+  policy.remove_border(1, 0)
+  policy.draw_border(slash(50, 20, 50, 80))
+  expect policy.atlas.countries() == [0, 1, 2]
+  expect members(policy) == []
+}
+
+test "when the last border goes the island is Verdany again, and a member only if Verdany was" {
+  var policy = three_strips()
+  policy.draw_border(slash(90, 20, 90, 80))
+  policy.remove_border(2, 3)
+  policy.remove_border(1, 3)
+  expect (policy.atlas.towns_of(0).size, policy.atlas.towns_of(3).size) == (6, 13)
+  member = each(0, 3)
+  policy.set_member(member, true)
+  policy.remove_border(0, 3)
+  expect policy.atlas.countries() == [0]
+  expect members(policy) == (if member == 0 { [0] } else { [] })
 }

@@ -17,6 +17,17 @@ test "a lesson brings its own countries and club, and can be undone" {
   expect not tab.is_checked("Rubria")
 }
 
+test "the club keeps its members and its threshold when a border is drawn" {
+  set_time_limit(3m)
+  tab = viewer.open()
+  tab.set_gpu_drawing(false)
+  tab.click("Verdany")
+  tab.type("Tables enter free if the club added", "90")
+  viewer.draw(tab, [vec2(50, 25), vec2(50, 60)])
+  expect ["Verdany", "Rubria", "Azuria"].map(name => tab.is_checked(name)) == [true, false, false]
+  expect tab.value("Tables enter free if the club added") == "90"
+}
+
 test "each use of a slider is a step to undo" {
   tab = open_tab("/")
   tab.type(duty, "60")
