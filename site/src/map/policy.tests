@@ -1,6 +1,8 @@
 import shading { vec2 }
+import ../rules/units { TownId }
 import ./lessons { Lesson }
 import ./scribbles { slash }
+import ./towns
 
 // Road 0 runs east from Firwood to Millrace.
 fn firwood_apart() -> Policy {
@@ -19,6 +21,44 @@ test "a road that a border crosses three times gets three" {
   zigzag = [vec2(38, 0), vec2(38, 27), vec2(44, 27), vec2(44, 12), vec2(50, 12), vec2(50, 60)]
   policy.draw_border(stroke.through(zigzag))
   expect policy.law.crossings.filter(c => c.post.road == 0).map(c => c.after) == [0, 1, 0]
+}
+
+test "a border that passes right beside a town has a customs house on each of its roads" {
+  town = each(towns.Town.all)
+  var policy = Policy()
+  corners = [vec2(0.1, -0.1), vec2(0.1, 0.1), vec2(-0.1, 0.1), vec2(-0.1, -0.1)]
+
+  // This ring is less than a pace across, so it meets each road at its first or last pace.
+  policy.draw_border(Stroke { points: corners.map(corner => town.at() + corner) })
+  expect policy.atlas.towns_of(1) == [town]
+  var expected = List<(Size, Size, Country)>()
+  for index, road in roads.all {
+    if road.from == Int(town) { expected.push((index, 0, 0)) }
+    if road.to == Int(town) { expected.push((index, road.paces - 1, 1)) }
+  }
+
+  expect policy.law.crossings.map(c => (c.post.road, c.post.pace, c.after)) == expected
+}
+
+test "after any scribbles, each road's crossings lead from one town's country to the other's" (
+  lines: [[(u8, u8); 4]; 3],
+  pair: (TownId, TownId),
+) {
+  var policy = Policy()
+  for corners in lines {
+    policy.draw_border(scribbles.line(corners)) catch _ { continue }
+  }
+
+  policy.remove_border(policy.law.owners[pair.0], policy.law.owners[pair.1])
+  for index, road in roads.all {
+    var country = policy.atlas.country_at(towns.named(road.from).at())
+    for crossing in policy.law.crossings.filter(crossing => crossing.post.road == index) {
+      expect crossing.before == country and crossing.after != country
+      country = crossing.after
+    }
+
+    expect country == policy.atlas.country_at(towns.named(road.to).at())
+  }
 }
 
 test "a crossing keeps its own rate when another border is drawn" {
