@@ -17,6 +17,7 @@ An island of nineteen towns, where timber becomes boards, boards become legs and
 The brief leaves these open, so they were decided here.
 - An item's value is its makers' wages plus its carriage, which counts as the seller's work once the item arrives. Work is recorded by town, so moving a border restripes goods that already exist.
 - Duty is a share of the value before duty, rounded down to a cent. It's paid at every crossing, in either direction, and passed on in the price.
+- A road has a customs house wherever the country changes from one pace to the next. A new one charges the rate that was last set for all, and one that stays where it was keeps its own. A sliver of a country that lies between two paces gets none.
 - Only a table can be exempt, and only as it enters a member of the club. Exactly the threshold is enough.
 - Membership of the club goes with a country's name, and no change of borders moves the threshold.
   - When a country is split, the side with more towns keeps its name, or either side if they're equal. The other is a new country, and begins outside the club.

@@ -72,6 +72,14 @@ spec fn are_in_order(crossings: [Crossing]) -> Bool {
   }
 }
 
+// A customs house that stays where it was keeps its rate, and a new one charges the usual rate.
+spec fn Policy.gives_rate_of(self, crossing: Crossing) -> Bool {
+  if @law.crossings.all(was => was.post != crossing.post) { return crossing.rate == @usual_rate }
+  every was in @law.crossings {
+    if was.post == crossing.post { crossing.rate == was.rate }
+  }
+}
+
 pub fn Policy.new() -> Policy {
   whole = Atlas()
   Policy { law: Law { owners: whole.owners, crossings: [], club: Club {} }, atlas: whole }
@@ -93,12 +101,19 @@ pub fn Policy.crossing_at(self, post: Post) -> Crossing? {
 }
 
 pub fn Policy.set_rate(edit self, post: Post, rate: Percent) {
+  claim @usual_rate == old @usual_rate
+  claim @law.crossings
+    == (old @law.crossings).map(c => if c.post == post { Crossing { ..c, rate } } else { c })
+
   for edit crossing in @law.crossings {
     if crossing.post == post { crossing.rate = rate }
   }
 }
 
 pub fn Policy.set_every_rate(edit self, rate: Percent) {
+  claim @usual_rate == rate
+  claim @law.crossings == (old @law.crossings).map(c => Crossing { ..c, rate })
+
   @usual_rate = rate
   for edit crossing in @law.crossings { crossing.rate = rate }
 }
@@ -121,6 +136,9 @@ pub fn Policy.set_threshold(edit self, threshold: Percent) {
 
 // A country that's gone leaves the club, so that the next one to take its name begins outside.
 fn Policy.adopt(edit self, take redrawn: Atlas) {
+  claim @usual_rate == old @usual_rate
+  claim every crossing in @law.crossings { (old self).gives_rate_of(crossing) }
+
   var crossings = List<Crossing>()
   for road in 0..roads.all.size { crossings.append(@crossings_on(road, redrawn)) }
   for country in 0..most_countries {
@@ -138,6 +156,7 @@ fn Policy.crossings_on(self, road: Size, redrawn: Atlas) -> List<Crossing> {
   }
 
   claim is_guarded(road, result, redrawn) and are_in_order(result)
+  claim every crossing in result { @gives_rate_of(crossing) }
 
   ends = roads.all[road]
   var crossings = List<Crossing>(), before = redrawn.owners[ends.from]

@@ -70,6 +70,17 @@ test "a crossing keeps its own rate when another border is drawn" {
   expect policy.law.crossings.all(c => c.rate == 5)
 }
 
+test "a new crossing charges the rate that was last set for all, and a union changes no rate" {
+  var policy = firwood_apart()
+  policy.set_every_rate(40)
+  policy.set_rate(policy.law.crossings[0].post, 70)
+  before = copy policy.law
+  policy.draw_border(slash(120, 25, 120, 80))
+  expect policy.law.crossings.size > 3 and policy.law.crossings[1..].all(c => c.rate == 40)
+  policy.remove_border(0, 2)
+  expect policy.law == before
+}
+
 test "removing a border leaves nothing of the country behind" {
   var policy = firwood_apart()
   policy.set_member(1, true)
