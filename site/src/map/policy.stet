@@ -1,5 +1,6 @@
 // All that the student decides: the borders, the duty at each crossing, and the club.
 import ../rules/customs { Club, Crossing, Law, Post }
+import ../rules/market
 import ../rules/units { Country, Percent, most_countries }
 import ./atlas { Atlas }
 import ./roads
@@ -230,4 +231,9 @@ proof fn same_country_between(policy: Policy, road: Size, start: Size, end: Size
   }
 
   if start < end { same_country_between(policy, road, start, end - 1) }
+}
+
+// This is what a wagon needs of the law, to be charged at every crossing that it was quoted.
+pub proof fn law_fits_the_roads(policy: Policy) {
+  claim market.fits(policy.law, roads.all)
 }

@@ -18,9 +18,17 @@ pub fn Crossing.entered(self, is_forward: Bool) -> Country {
 // All that trade needs to know about the borders.
 pub data Law { owners: Owners, crossings: List<Crossing>, club: Club }
 
+pub spec fn Law.has_distinct_posts(self) -> Bool {
+  every later in 0..@crossings.size {
+    every earlier in 0..later { @crossings[earlier].post != @crossings[later].post }
+  }
+}
+
 pub type Verdict = exempt | charged(Cents)
 
 pub fn Verdict.cents(self) -> Cents {
+  claim if self is :charged(cents) { result == cents } else { result == 0 }
+
   match self {
     :exempt => 0
     :charged(cents) => cents
@@ -29,6 +37,17 @@ pub fn Verdict.cents(self) -> Cents {
 
 spec fn added_in_club(law: Law, item: Item) -> Int {
   item.record.sum(work => if law.club.members[law.owners[work.town]] { work.cents } else { 0 })
+}
+
+// What an item owes at a crossing, in the words of the rules.
+pub spec fn owed(law: Law, item: Item, crossing: Crossing, is_forward: Bool) -> Int {
+  is_entering_club = law.club.members[if is_forward { crossing.after } else { crossing.before }]
+  has_enough = added_in_club(law, item) * 100 >= item.value * law.club.threshold
+  if item.good == :table and is_entering_club and has_enough {
+    0
+  } else {
+    item.value * crossing.rate / 100
+  }
 }
 
 // How much of the item's value was added inside the club.

@@ -1,5 +1,5 @@
 // Whom a workshop buys from.
-import ./customs { Law }
+import ./customs { Law, owed }
 import ./goods { Good, Item }
 import ./routes { Hop, Route, cost_of, leads }
 import ./units { Cents, TownId, town_count }
@@ -8,6 +8,13 @@ import ./workshop { Workshop }
 const cents_per_pace = 2
 
 pub data Road { from: TownId, to: TownId, paces: Size } where paces > 0
+
+// Each customs house is on one of the roads, and no two share a post.
+pub spec fn fits(law: Law, roads: [Road]) -> Bool {
+  law.has_distinct_posts() and every crossing in law.crossings {
+    roads.get(crossing.post.road) is some(road) and crossing.post.pace < road.paces
+  }
+}
 
 // The item at `slot` on the seller's shelf, and the cheapest route for it to the buyer.
 pub data Offer { seller: TownId, slot: Size, price: Cents, route: Route }
@@ -36,7 +43,7 @@ pub fn network(roads: [Road], law: Law, item: Item) -> List<Hop> {
 }
 
 // The hop joins its road's two towns, and costs the road's carriage and all of its duties.
-spec fn is_true_hop(hop: Hop, roads: [Road], law: Law, item: Item) -> Bool {
+pub spec fn is_true_hop(hop: Hop, roads: [Road], law: Law, item: Item) -> Bool {
   road = roads.get(hop.road) else return false
   ends = if hop.is_forward { (hop.from, hop.to) } else { (hop.to, hop.from) }
   ends == (road.from, road.to)
@@ -44,10 +51,9 @@ spec fn is_true_hop(hop: Hop, roads: [Road], law: Law, item: Item) -> Bool {
     and hop.duty == all_duties(law, item, hop.road, hop.is_forward)
 }
 
-spec fn all_duties(law: Law, item: Item, road: Size, is_forward: Bool) -> Int {
+pub spec fn all_duties(law: Law, item: Item, road: Size, is_forward: Bool) -> Int {
   law.crossings.sum(crossing => {
-    entered = if is_forward { crossing.after } else { crossing.before }
-    if crossing.post.road == road { law.assess(item, entered, crossing.rate).cents() } else { 0 }
+    if crossing.post.road == road { owed(law, item, crossing, is_forward) } else { 0 }
   })
 }
 

@@ -1,5 +1,5 @@
 // A wagon, which takes one item to its buyer and pays the duty on the way.
-import ./customs { Crossing, Law, Verdict }
+import ./customs { Crossing, Law, Post, Verdict, owed }
 import ./goods { Item, Work }
 import ./market { Road }
 import ./routes { Hop }
@@ -18,16 +18,51 @@ pub data Wagon {
 
 pub data Inspection { crossing: Crossing, is_forward: Bool, verdict: Verdict }
 
+// How many paces a wagon has gone along the road when it comes to this post.
+spec fn paces_to(post: Post, road: Road, is_forward: Bool) -> Int {
+  if is_forward { post.pace } else { road.paces - 1 - post.pace }
+}
+
+spec fn Wagon.is_at(self, post: Post, road: Road) -> Bool {
+  post.road == @hop.road and paces_to(post, road, @hop.is_forward) == @paces
+}
+
+// What its load owes at the crossings that it has still to pass on this road.
+spec fn Wagon.duty_ahead(self, road: Road, law: Law) -> Int {
+  law.crossings.sum(crossing => @owed_ahead(crossing, road, law))
+}
+
+spec fn Wagon.owed_ahead(self, crossing: Crossing, road: Road, law: Law) -> Int {
+  is_ahead =
+    crossing.post.road == @hop.road and paces_to(crossing.post, road, @hop.is_forward) >= @paces
+  if is_ahead { owed(law, @item, crossing, @hop.is_forward) } else { 0 }
+}
+
 // Goes one pace. If that takes it over a border, it pays what the law asks now, even if it set out
 // before the border was drawn.
 pub fn Wagon.roll(edit self, road: Road, law: Law) -> Inspection? {
+  // It's inspected just when it passes a customs house, and by that one.
+  claim (result is none) == law.crossings.all(crossing => not (old self).is_at(crossing.post, road))
+  claim if result is some(seen) {
+    law.crossings.has(seen.crossing)
+      and (old self).is_at(seen.crossing.post, road)
+      and seen.is_forward == @hop.is_forward
+  }
+
+  // No duty on the road is skipped, and none is paid twice.
+  claim if law.has_distinct_posts() {
+    @item.duty + @duty_ahead(road, law) == old @item.duty + (old self).duty_ahead(road, law)
+  }
+
+  claim identical(self, Wagon { ..old self, item: @item, paces: @paces })
+    and @paces == old @paces + 1
   claim if result is some(seen) {
     seen.verdict
       == law.assess(old @item, seen.crossing.entered(@hop.is_forward), seen.crossing.rate)
   }
 
   claim @item.duty == old @item.duty + (result?.verdict.cents() else 0)
-  claim @item.record == old @item.record
+  claim @item.record == old @item.record and @item.good == old @item.good
 
   is_forward = @hop.is_forward
   pace = if is_forward { @paces } else { road.paces - 1 - @paces }
@@ -36,6 +71,15 @@ pub fn Wagon.roll(edit self, road: Road, law: Law) -> Inspection? {
   verdict = law.assess(@item, crossing.entered(is_forward), crossing.rate)
   @item.pay_duty(verdict.cents())
   Inspection { crossing, is_forward, verdict }
+}
+
+// With `roll`'s claims, this says that a wagon pays just the duty that its road was priced with.
+pub proof fn a_road_charges_what_it_quotes(wagon: Wagon, roads: [Road], law: Law) {
+  require market.fits(law, roads) and market.is_true_hop(wagon.hop, roads, law, wagon.item)
+
+  spec road = roads[wagon.hop.road]
+  claim if wagon.paces == 0 { wagon.duty_ahead(road, law) == wagon.hop.duty }
+  claim if wagon.paces == road.paces { wagon.duty_ahead(road, law) == 0 }
 }
 
 // Call this at the end of a hop. It returns true if the item has been delivered. Otherwise the

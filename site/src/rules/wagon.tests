@@ -54,6 +54,31 @@ test "a wagon pays where the border is, when it travels against the road's direc
   expect wagon.roll(roads[0], law)?.verdict == :charged(500)
 }
 
+test "a road that three borders cross charges at each, even at its first and last pace" {
+  is_forward = each(true, false)
+  law = samples.law(crossings: [
+    Crossing { post: Post { road: 1, pace: 0 }, before: 1, after: 0, rate: 1 },
+    Crossing { post: Post { road: 1, pace: 1 }, before: 0, after: 3, rate: 20 },
+    Crossing { post: Post { road: 1, pace: 9 }, before: 3, after: 2, rate: 50 },
+  ])
+
+  item = samples.item(:legs, [(1, 1000)])
+  hop = market.network(roads, law, item)[if is_forward { 2 } else { 3 }]
+  var wagon = Wagon { id: 0, item, seller: hop.from, buyer: hop.to, hop }, paid = List<Cents>()
+  for _ in 0..10 { paid.push(wagon.roll(roads[1], law)?.verdict.cents() else 0) }
+  expect (if is_forward { paid } else { paid.reversed() }) == [10, 200, 0, 0, 0, 0, 0, 0, 0, 500]
+  expect (hop.duty, wagon.item.duty) == (710, 710)
+}
+
+test "a border that's drawn while a wagon is on the road charges it only if it's ahead" {
+  var wagon = set_out(samples.item(:legs, [(0, 1000)]), law_with([]))
+  for _ in 0..5 { _ = wagon.roll(roads[0], law_with([])) }
+
+  // The wagon goes against the road's direction, so it has passed paces 9 to 5.
+  expect drive(wagon, law_with([(4, 50)])).duty == 500
+  expect drive(wagon, law_with([(5, 50)])).duty == 0
+}
+
 test "a wagon that has set out goes round a new duty, and carriage is the seller's work" {
   wagon = set_out(samples.item(:legs, [(0, 1000)]), law_with([]))
   delivered = drive(wagon, law_with([(5, 0), (5, 50)]))
