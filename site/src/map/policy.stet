@@ -234,6 +234,4 @@ proof fn same_country_between(policy: Policy, road: Size, start: Size, end: Size
 }
 
 // This is what a wagon needs of the law, to be charged at every crossing that it was quoted.
-pub proof fn law_fits_the_roads(policy: Policy) {
-  claim market.fits(policy.law, roads.all)
-}
+pub proof fn law_fits_the_roads(policy: Policy) { claim market.fits(policy.law, roads.all) }

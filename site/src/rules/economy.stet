@@ -35,12 +35,19 @@ pub type Economy {
   next_id: Int = 0,
   rng: random.Rng,
 }
+  // No town is credited with making or carrying another town's goods.
+  claim every town: TownId {
+    every stock in @shops[town].shelf { stock.item.was_last_worked_in(town) }
+  }
+  claim every wagon in @wagons { wagon.item.was_last_worked_in(wagon.seller) }
 
 pub fn Economy.new(
   take roads: List<Road>,
   take shops: [Workshop; town_count],
   seed: Int,
 ) -> Economy {
+  require shops.all(shop => shop.shelf.is_empty())
+
   Economy { roads, shops, rng: random.new(seed) }
 }
 
@@ -99,9 +106,23 @@ fn Economy.shop_around(edit self, buyer: TownId, law: Law) -> Event? {
 // Every purchase is made here, so no caller can buy anything but the cheapest stock.
 fn Economy.buy(edit self, offer: Offer, buyer: TownId, good: Good, law: Law) {
   proved require Inquiry { buyer, good, roads: @roads, law }.is_best(offer, @shops)
-  claim @wagons.last() is some(sent)
-    and sent.buyer == buyer
-    and sent.item == (old @shops)[offer.seller].shelf[offer.slot].item
+  proved require @shops[buyer].trade.buys == good
+
+  // The chosen item moves from its shelf to a new wagon, which sets out by the quoted route.
+  spec shelf = (old @shops)[offer.seller].shelf
+  claim @shops[offer.seller].shelf == shelf.without(offer.slot)
+  claim @wagons
+    == old @wagons + [
+      Wagon {
+        id: old @next_id,
+        item: shelf[offer.slot].item,
+        seller: offer.seller,
+        buyer,
+        hop: offer.route.hops[0],
+        paces: 0,
+        carriage: 0,
+      },
+    ]
 
   item = @shops[offer.seller].sell(offer.slot, @now)
   @wagons.push(Wagon { id: @next_id, item, seller: offer.seller, buyer, hop: offer.route.hops[0] })

@@ -1,4 +1,4 @@
-import ./customs { Crossing, Post }
+import ./customs { Crossing, Post, Verdict }
 import ./samples
 import ./units { Percent }
 import ./workshop { Trade }
@@ -32,6 +32,25 @@ test "timber becomes a table, and pays duty again each time that it's worked and
   sold = tables(run(edit economy, tariff(10, 2), 60))
   expect sold.size >= 5
   expect sold.all(item => (item.good, item.value, item.duty) == (:table, 4400, 100 + 210))
+}
+
+test "each maker is credited with its wage and with the carriage to its buyer" {
+  var economy = chain()
+  sold = tables(run(edit economy, tariff(10, 2), 30))
+  expect sold[0].record.map(work => (work.town, work.cents))
+    == [(0, 1000), (0, 100), (1, 1000), (1, 100), (2, 1000), (2, 100), (3, 1000), (3, 100)]
+}
+
+test "carriage to a member's workshop doesn't count toward an exemption" {
+  // Of the makers, only the joinery is in the club. It adds 1000 of a table's 4300, or 23.3%.
+  (threshold, verdict) = each((23, Verdict.exempt), (24, Verdict.charged(430)))
+  var economy = chain(), law = samples.law(threshold: threshold)
+  law.owners = [0; town_count]
+  (law.owners[3], law.owners[4]) = (1, 2)
+  law.crossings = [Crossing { post: Post { road: 3, pace: 25 }, before: 1, after: 2, rate: 10 }]
+  seen =
+    run(edit economy, law, 30).filter_map(event => if event is :inspected(it) { it } else { none })
+  expect seen[0].verdict == verdict
 }
 
 test "supply grows until every shopper gets a table" {

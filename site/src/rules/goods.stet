@@ -28,9 +28,12 @@ pub fn standing_tree() -> Item { Item { good: :timber, record: [], value: 0, dut
 // A seller passes on every cost, including the duty.
 pub fn Item.price(self) -> Cents { @value + @duty }
 
+pub spec fn Item.was_last_worked_in(self, town: TownId) -> Bool { @record.last()?.town == town }
+
 pub fn Item.add_work(edit self, work: Work) {
   claim @record == old @record + [work]
   claim @value == old @value + work.cents and @duty == old @duty
+  claim @good == if work.job is :making(good) { good } else { old @good }
 
   if work.job is :making(good) { @good = good }
   @record.push(work)

@@ -2,7 +2,7 @@
 import ./customs { Crossing, Law, Post, Verdict, owed }
 import ./goods { Item, Work }
 import ./market { Road }
-import ./routes { Hop }
+import ./routes { Hop, cost_of, leads }
 import ./units { Cents, TownId }
 
 // `paces` is how far it has gone on this hop, and `carriage` is what its finished hops have cost.
@@ -85,6 +85,21 @@ pub proof fn a_road_charges_what_it_quotes(wagon: Wagon, roads: [Road], law: Law
 // Call this at the end of a hop. It returns true if the item has been delivered. Otherwise the
 // driver chooses the next road afresh, since the borders may have moved.
 pub fn Wagon.reach_town(edit self, roads: [Road], law: Law) -> Bool {
+  claim result == (old @hop.to == @buyer)
+  claim @carriage == old @carriage + old @hop.carriage
+  claim (@id, @seller, @buyer) == old (@id, @seller, @buyer)
+
+  // All the carriage, and no duty, is recorded as the seller's work.
+  claim if result {
+    @item.record == old @item.record + [Work { town: @seller, job: :carriage, cents: @carriage }]
+      and (@item.good, @item.duty, @hop) == old (@item.good, @item.duty, @hop)
+  } else {
+    identical(@item, old @item)
+      and @paces == 0
+      and @hop.from == old @hop.to
+      and market.is_true_hop(@hop, roads, law, @item)
+  }
+
   @carriage += @hop.carriage
   if @hop.to == @buyer {
     @item.add_work(Work { town: @seller, job: :carriage, cents: @carriage })
@@ -97,6 +112,12 @@ pub fn Wagon.reach_town(edit self, roads: [Road], law: Law) -> Bool {
 
 // The rest of its journey after this hop, as the law stands.
 pub fn Wagon.hops_ahead(self, roads: [Road], law: Law) -> List<Hop> {
+  spec network = market.network(roads, law, @item)
+  claim leads(network, result, @hop.to, @buyer)
+  claim every way: List<Hop> {
+    if leads(network, way, @hop.to, @buyer) { cost_of(result) <= cost_of(way) }
+  }
+
   route = routes.cheapest(market.network(roads, law, @item), @hop.to, @buyer)
   route?.hops else panic("a wagon only sets out for a town that it can reach")
 }

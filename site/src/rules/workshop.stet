@@ -42,6 +42,11 @@ pub fn Workshop.has_work(self) -> Bool {
 
 // Does one tick of work.
 pub fn Workshop.work(edit self, town: TownId, now: Int) {
+  // An item is made from the oldest part in the yard, and gains just this town's wage.
+  claim identical(@shelf, old @shelf) and identical(@yard, old @yard)
+    or (old self).has_made_one(self, town, now)
+  claim @trade == old @trade and @wage == old @wage
+
   good = @trade.makes else return
   if not @has_work() { return }
   @progress += 1
@@ -51,6 +56,21 @@ pub fn Workshop.work(edit self, town: TownId, now: Int) {
   var item = if @trade == :forest { goods.standing_tree() } else { @yard.remove(0) }
   item.add_work(Work { town, job: :making(good), cents: @wage })
   @shelf.push(Stock { item, made_at: now })
+}
+
+spec fn Workshop.has_made_one(self, after: Workshop, town: TownId, now: Int) -> Bool {
+  (some(good), some(made)) = (@trade.makes, after.shelf.last()) else return false
+  work = Work { town, job: :making(good), cents: @wage }
+  is_from_part = if @trade == :forest {
+    made.item.record == [work] and made.item.duty == 0 and after.yard == @yard
+  } else {
+    @yard.first() is some(part)
+      and made.item.record == part.record + [work]
+      and made.item.duty == part.duty
+      and after.yard == @yard[1..]
+  }
+
+  is_from_part and made.item.good == good and made.made_at == now and after.shelf == @shelf + [made]
 }
 
 pub fn Workshop.sell(edit self, slot: Size, now: Int) -> Item {
