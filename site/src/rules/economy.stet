@@ -53,6 +53,9 @@ pub fn Economy.new(
 
 // Runs one tick, and returns what happened in it.
 pub fn Economy.tick(edit self, law: Law) -> List<Event> {
+  // Nothing is sold behind the back of `buy`, which has to prove that it's the cheapest.
+  claim never uses Workshop.sell except [Economy.buy]
+
   @now += 1
   var events = List<Event>()
   @move_wagons(law, edit events)
@@ -93,6 +96,22 @@ fn Economy.is_buying(self, town: TownId) -> Bool {
 }
 
 fn Economy.shop_around(edit self, buyer: TownId, law: Law) -> Event? {
+  // A workshop orders whenever there's stock that can reach it, and only a shopper turns it down.
+  spec wanted = (old @shops)[buyer].trade.buys
+  claim if wanted is some(good) {
+    inquiry = Inquiry { buyer, good, roads: @roads, law }
+    match result {
+      none => inquiry.is_best(none, old @shops)
+      some(:ordered(town, offer)) => town == buyer
+        and inquiry.is_best(offer, old @shops)
+        and (good != :table or offer.price + offer.route.cost <= 20_000)
+      some(:priced_out(town)) => town == buyer and good == :table
+      else => false
+    }
+  }
+
+  claim @wagons.size == old @wagons.size + (if result is some(:ordered(_, _)) { 1 } else { 0 })
+
   good = try @shops[buyer].trade.buys
   offer = try Inquiry { buyer, good, roads: @roads, law }.choose(@shops)
   if good == :table and offer.delivered() > @rng.between(least_budget, greatest_budget) {

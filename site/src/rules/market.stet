@@ -75,6 +75,11 @@ pub data Inquiry { buyer: TownId, good: Good, roads: [Road], law: read Law }
 // The offer with the lowest delivered cost. A tie goes to the town that's listed first.
 pub fn Inquiry.choose(self, shops: [Workshop; town_count]) -> Offer? {
   claim @is_best(result, shops)
+  claim if result is some(offer) {
+    every earlier in 0..offer.seller {
+      every stock in shops[earlier].shelf { @is_dearer(offer, earlier, stock.item) }
+    }
+  }
 
   var best: Offer? = none
   for seller, shop in shops {
@@ -127,6 +132,15 @@ spec fn Inquiry.is_unbeaten(self, choice: Offer?, seller: TownId, item: Item) ->
     if item.good == @good and leads(network(@roads, @law, item), way, seller, @buyer) {
       choice is some(offer)
         and offer.price + offer.route.cost <= item.value + item.duty + cost_of(way)
+    }
+  }
+}
+
+// If the item is of the right kind, it costs more than the offer by every way.
+spec fn Inquiry.is_dearer(self, offer: Offer, seller: TownId, item: Item) -> Bool {
+  every way: List<Hop> {
+    if item.good == @good and leads(network(@roads, @law, item), way, seller, @buyer) {
+      offer.price + offer.route.cost < item.value + item.duty + cost_of(way)
     }
   }
 }
