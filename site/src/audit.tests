@@ -1,0 +1,116 @@
+// Follows every wagon on the real island, under borders that are drawn at random, and checks its
+// papers against the towns' wages and the price that it was quoted.
+import ./map/lessons { Lesson }
+import ./map/policy { Policy }
+import ./map/roads
+import ./map/scribbles
+import ./map/towns
+import ./rules/customs { Law }
+import ./rules/economy { Economy, Event }
+import ./rules/goods { Good, Item, Work }
+import ./rules/units { Cents, Percent, TownId, ticks_per_second }
+import ./rules/wagon { Wagon }
+
+// `paces` is how far the wagon has been seen to go, and `duty` is what it has owed on the way.
+data Trip { sent: Wagon, quote: Cents, paces: Int = 0, duty: Cents = 0 }
+
+// Returns how many tables were sold.
+fn audit(law: Law, seconds: Int) -> Int {
+  var economy = Economy(roads.all, towns.workshops(), 3), trips = Map<Int, Trip>(), tables = 0
+  for _ in 0..seconds * ticks_per_second {
+    before = copy economy.wagons
+    events = economy.tick(law)
+    for was in before {
+      now = economy.find_wagon(was.id)
+      if now?.paces == was.paces { continue }
+      edit trip = trips[was.id]
+      trip.paces += 1
+      trip.duty += duty_in_next_pace(was, law)
+      if now is none { check_arrival(trip, economy, events) }
+    }
+
+    for event in events {
+      if event is :table_sold(_, item) {
+        check_makers(item)
+        tables += 1
+      }
+
+      :ordered(buyer, offer) = event else continue
+      sent = economy.wagons.last_where(wagon => wagon.buyer == buyer) else panic("none was sent")
+      expect not trips.has(sent.id) and sent.seller == offer.seller
+      trips[sent.id] = Trip { sent, quote: offer.delivered() }
+    }
+
+    expect economy.wagons.all(wagon => trips.has(wagon.id))
+  }
+
+  tables
+}
+
+// The rules of customs, worked out afresh from the stripes that the viewer sees.
+fn duty_in_next_pace(wagon: Wagon, law: Law) -> Cents {
+  (item, hop) = (wagon.item, wagon.hop)
+  pace = if hop.is_forward { wagon.paces } else { roads.all[hop.road].paces - wagon.paces - 1 }
+  var total = 0
+  for crossing in law.crossings {
+    if (crossing.post.road, crossing.post.pace) != (hop.road, pace) { continue }
+    var by_members = 0
+    for country, share in item.shares(law.owners) {
+      if law.club.members[country] { by_members += share }
+    }
+
+    is_exempt = item.good == :table
+      and law.club.members[if hop.is_forward { crossing.after } else { crossing.before }]
+      and by_members * 100 >= item.value * law.club.threshold
+    if not is_exempt { total += item.value * crossing.rate / 100 }
+  }
+
+  total
+}
+
+fn check_arrival(trip: Trip, economy: Economy, events: [Event]) {
+  sent = trip.sent
+  var expected = copy sent.item
+  expected.pay_duty(trip.duty)
+  expected.add_work(Work { town: sent.seller, job: :carriage, cents: trip.paces * 2 })
+  expect expected.price() == trip.quote
+  if expected.good == :table {
+    expect events.has(:table_sold(sent.buyer, expected))
+  } else {
+    expect economy.shops[sent.buyer].yard.has(expected)
+  }
+}
+
+// A table has four makers, each of whom added its wage and then carried its work to the next.
+fn check_makers(item: Item) {
+  expect item.record.size == 8
+  for stage, good in Good.all {
+    (making, carrying) = (item.record[stage * 2], item.record[stage * 2 + 1])
+    town = towns.named(making.town)
+    expect (making.job, making.cents, town.trade.makes) == (:making(good), town.wage, some(good))
+    expect (carrying.job, carrying.town) == (:carriage, making.town)
+  }
+}
+
+test "on each ready-made map, every load arrives with the right papers, at its quoted price" {
+  set_time_limit(120s)
+  expect audit(each(Lesson.all).policy().law, 60) >= 10
+}
+
+test "so it does under any borders, rates and club" (
+  lines: [[(u8, u8); 4]; 3],
+  rates: [Percent; 5],
+  members: [TownId; 2],
+  threshold: Percent,
+) {
+  set_time_limit(120s)
+  var chosen = Policy()
+  for corners in lines {
+    chosen.draw_border(scribbles.line(corners)) catch _ { continue }
+  }
+
+  for k, crossing in copy chosen.law.crossings { chosen.set_rate(crossing.post, rates[k % 5]) }
+  for town in members { chosen.set_member(chosen.law.owners[town], true) }
+  chosen.set_threshold(threshold)
+  _ = audit(chosen.law, 60)
+}
