@@ -5,7 +5,7 @@ import ./map/policy { Policy }
 import ./map/roads
 import ./map/scribbles
 import ./map/towns
-import ./rules/customs { Law }
+import ./rules/customs { Crossing, Law, Post }
 import ./rules/economy { Economy, Event }
 import ./rules/goods { Good, Item, Work }
 import ./rules/units { Cents, Percent, TownId, ticks_per_second }
@@ -20,14 +20,25 @@ fn audit(law: Law, seconds: Int) -> Int {
   for _ in 0..seconds * ticks_per_second {
     before = copy economy.wagons
     events = economy.tick(law)
+    var passed = List<Post>()
     for was in before {
       now = economy.find_wagon(was.id)
       if now?.paces == was.paces { continue }
       edit trip = trips[was.id]
       trip.paces += 1
-      trip.duty += duty_in_next_pace(was, law)
+      for crossing in law.crossings.filter(crossing => crossing.post == next_post(was)) {
+        trip.duty += duty_at(crossing, was, law)
+        passed.push(crossing.post)
+      }
+
       if now is none { check_arrival(trip, economy, events) }
     }
+
+    expect events.filter_map(event => if event is :inspected(seen) {
+      seen.crossing.post
+    } else {
+      none
+    }) == passed
 
     for event in events {
       if event is :table_sold(_, item) {
@@ -42,30 +53,30 @@ fn audit(law: Law, seconds: Int) -> Int {
     }
 
     expect economy.wagons.all(wagon => trips.has(wagon.id))
+    for shop in economy.shops {
+      expect shop.shelf.all(stock => economy.now - stock.made_at < 30 * ticks_per_second)
+    }
   }
 
   tables
 }
 
-// The rules of customs, worked out afresh from the stripes that the viewer sees.
-fn duty_in_next_pace(wagon: Wagon, law: Law) -> Cents {
-  (item, hop) = (wagon.item, wagon.hop)
-  pace = if hop.is_forward { wagon.paces } else { roads.all[hop.road].paces - wagon.paces - 1 }
-  var total = 0
-  for crossing in law.crossings {
-    if (crossing.post.road, crossing.post.pace) != (hop.road, pace) { continue }
-    var by_members = 0
-    for country, share in item.shares(law.owners) {
-      if law.club.members[country] { by_members += share }
-    }
+fn next_post(wagon: Wagon) -> Post {
+  (road, gone) = (wagon.hop.road, wagon.paces)
+  Post { road, pace: if wagon.hop.is_forward { gone } else { roads.all[road].paces - gone - 1 } }
+}
 
-    is_exempt = item.good == :table
-      and law.club.members[if hop.is_forward { crossing.after } else { crossing.before }]
-      and by_members * 100 >= item.value * law.club.threshold
-    if not is_exempt { total += item.value * crossing.rate / 100 }
+// The rules of customs, worked out afresh from the stripes that the viewer sees.
+fn duty_at(crossing: Crossing, wagon: Wagon, law: Law) -> Cents {
+  var by_members = 0
+  for country, share in wagon.item.shares(law.owners) {
+    if law.club.members[country] { by_members += share }
   }
 
-  total
+  is_exempt = wagon.item.good == :table
+    and law.club.members[if wagon.hop.is_forward { crossing.after } else { crossing.before }]
+    and by_members * 100 >= wagon.item.value * law.club.threshold
+  if is_exempt { 0 } else { wagon.item.value * crossing.rate / 100 }
 }
 
 fn check_arrival(trip: Trip, economy: Economy, events: [Event]) {

@@ -41,6 +41,11 @@ pub type Economy {
   }
   claim every wagon in @wagons { wagon.item.was_last_worked_in(wagon.seller) }
 
+  // No two wagons share an id, so the papers that are shown are those of the one that was picked.
+  claim every later, wagon in @wagons {
+    wagon.id < @next_id and every earlier in 0..later { @wagons[earlier].id < wagon.id }
+  }
+
 pub fn Economy.new(
   take roads: List<Road>,
   take shops: [Workshop; town_count],
@@ -73,10 +78,23 @@ pub fn Economy.find_wagon(self, id: Int) -> Wagon? { @wagons.first_where(wagon =
 
 // Each supplier's best offer to a town, from the cheapest to the dearest.
 pub fn Economy.offers_to(self, buyer: TownId, law: Law) -> List<Offer> {
+  claim every k in 1..result.size { result[k - 1].delivered() <= result[k].delivered() }
+  claim if @shops[buyer].trade.buys is some(wanted) {
+    Inquiry { buyer, good: wanted, roads: @roads, law }.is_best(result.first(), @shops)
+  }
+
   good = @shops[buyer].trade.buys else return []
   inquiry = Inquiry { buyer, good, roads: @roads, law }
   var offers = List<Offer>()
   for seller, shop in @shops {
+    invariant every offer in offers { inquiry.is_honest(offer, @shops[offer.seller]) }
+    invariant every done in 0..seller {
+      every stock in @shops[done].shelf {
+        inquiry.is_unbeaten(none, done, stock.item)
+          or any offer in offers { inquiry.is_unbeaten(offer, done, stock.item) }
+      }
+    }
+
     if inquiry.quote(seller, shop) is some(offer) { offers.push(offer) }
   }
 

@@ -91,6 +91,18 @@ test "a workshop pays whatever its parts cost" {
   expect economy.shop_around(3, tariff(0, 0)) is some(:ordered(3, _))
 }
 
+test "a town buys the first of the offers that it shows, even if two are tied" {
+  var economy = chain()
+  for (town, cents) in [(0, 802), (1, 901), (2, 1001), (4, 1001)] {
+    economy.shops[town].shelf = [Stock { item: samples.item(:legs, [(town, cents)]), made_at: 0 }]
+  }
+
+  offers = economy.offers_to(3, tariff(0, 0))
+  expect offers.map(offer => (offer.seller, offer.delivered()))
+    == [(1, 1101), (2, 1101), (4, 1101), (0, 1102)]
+  expect economy.shop_around(3, tariff(0, 0)) == :ordered(3, offers[0])
+}
+
 test "wagons never run into each other" {
   var economy = chain()
   for _ in 0..1200 {

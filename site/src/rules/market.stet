@@ -117,7 +117,7 @@ pub spec fn Inquiry.is_best(self, choice: Offer?, shops: [Workshop; town_count])
 }
 
 // The item is in stock, and the offer has its true price and the true cost of a route for it.
-spec fn Inquiry.is_honest(self, offer: Offer, shop: Workshop) -> Bool {
+pub spec fn Inquiry.is_honest(self, offer: Offer, shop: Workshop) -> Bool {
   stock = shop.shelf.get(offer.slot) else return false
   stock.item.good == @good
     and offer.price == stock.item.value + stock.item.duty
@@ -127,7 +127,7 @@ spec fn Inquiry.is_honest(self, offer: Offer, shop: Workshop) -> Bool {
 
 // If the item is of the right kind and any way leads from it to the buyer, then something was
 // chosen, and it costs no more than the item would by that way.
-spec fn Inquiry.is_unbeaten(self, choice: Offer?, seller: TownId, item: Item) -> Bool {
+pub spec fn Inquiry.is_unbeaten(self, choice: Offer?, seller: TownId, item: Item) -> Bool {
   every way: List<Hop> {
     if item.good == @good and leads(network(@roads, @law, item), way, seller, @buyer) {
       choice is some(offer)

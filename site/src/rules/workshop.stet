@@ -80,6 +80,12 @@ pub fn Workshop.sell(edit self, slot: Size, now: Int) -> Item {
 
 // Forgets old sales, and returns the oldest item if it has been on the shelf too long.
 pub fn Workshop.clear_out(edit self, now: Int) -> Item? {
+  claim if (old @shelf).first() is some(stock) and now - stock.made_at >= 30 * ticks_per_second {
+    result == stock.item and @shelf == (old @shelf)[1..]
+  } else {
+    result is none and identical(@shelf, old @shelf)
+  }
+
   @sales.retain(sold_at => now - sold_at < memory_ticks)
   oldest = try @shelf.first()
   if now - oldest.made_at < shelf_life_ticks { return none }
