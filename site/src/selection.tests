@@ -17,6 +17,16 @@ test "a town lists its offers from the cheapest, and a higher duty reorders them
     == ["Yewdale", "$17.00", "$1.76", "$0.00", "$18.76"]
 }
 
+test "a wagon's marked route runs from the road that it's on to its buyer" {
+  economy = viewer.first_world().economy
+  expect economy.wagons.any(wagon => wagon.hop.to != wagon.buyer)
+  for wagon in economy.wagons {
+    hops = Selection.wagon(wagon).route(economy, viewer.first_law())
+    expect hops.first() == wagon.hop and hops.last()?.to == wagon.buyer
+    for k in 1..hops.size { expect hops[k].from == hops[k - 1].to }
+  }
+}
+
 test "a wagon's papers give each country's share, and the value before duty" {
   set_time_limit(3m)
   (tab, world) = (viewer.open(), viewer.first_world())

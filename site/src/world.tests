@@ -1,7 +1,9 @@
 import ./map/lessons { Lesson }
 import ./map/towns { Town }
+import ./rules/books { Till }
 import ./rules/goods { Item }
 import ./rules/units { Percent }
+import ./rules/wagon { Inspection }
 
 fn fortune_of(world: World, town: Town) -> F32 { world.fortune[Int(town)] }
 
@@ -49,4 +51,36 @@ test "while the law keeps changing, every cent that customs takes is in some ite
   }
 
   expect used_up > 0
+}
+
+test "the world trades under the whole of the law, and each till holds what its wagons paid" {
+  set_time_limit(120s)
+  var club = Lesson.the_club.policy(), world = World(Policy().law), twin = copy world.economy
+  club.set_threshold(each(30, 90))
+  world.advance(club.law, 60.0)
+
+  var seen = List<Inspection>()
+  for _ in 0..60 * ticks_per_second {
+    for event in twin.tick(club.law) {
+      if event is :inspected(it) { seen.push(it) }
+    }
+  }
+
+  expect world.economy.wagons == twin.wagons and seen.size > 30
+  for crossing in club.law.crossings {
+    verdicts = seen.filter(it => it.crossing == crossing).map(it => it.verdict)
+    expect world.books.till(crossing.post) == Till {
+      cents: verdicts.sum(verdict => verdict.cents()),
+      charged: verdicts.count(verdict => verdict is :charged(_)),
+      exempted: verdicts.count(verdict => verdict is :exempt),
+    }
+  }
+}
+
+test "a border that's removed takes its coins with it, even while the world is paused" {
+  law = Lesson.one_border.policy().law
+  var world = World(law)
+  expect law.crossings.any(crossing => world.books.till(crossing.post).cents > 0)
+  world.advance(Policy().law, 0.0)
+  expect law.crossings.all(crossing => world.books.till(crossing.post) == Till {})
 }

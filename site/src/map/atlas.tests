@@ -95,3 +95,12 @@ test "a union gives the larger country all of the other's land, and moves nothin
     atlas = union
   }
 }
+
+test "a stroke that only passes a country at sea leaves it whole" {
+  // This comes in from the western sea and stops at the coast. Carried on, it would part towns.
+  expect Atlas().divided(slash(-20, 58, 4, 58)) fails Refusal.divides_no_towns
+}
+
+test "an endless scribble runs out of ink" {
+  expect stroke.through(List.filled_by(99, k => vec2(F32(k % 2 * 150), F32(k)))).points.size == 400
+}

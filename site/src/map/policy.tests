@@ -16,6 +16,13 @@ test "each road that a border cuts gets a customs house" {
     == [(0, 1, 0, 25), (1, 1, 0, 25), (2, 1, 0, 25)]
 }
 
+test "a customs house stands within half a pace of the line that was drawn" {
+  var policy = Policy()
+  policy.draw_border(slash(50, 20, 50, 80))
+  expect policy.law.crossings.size == 5
+  for crossing in policy.law.crossings { expect (roads.place_of(crossing.post).x - 50).abs() < 0.2 }
+}
+
 test "a road that a border crosses three times gets three" {
   var policy = Policy()
   zigzag = [vec2(38, 0), vec2(38, 27), vec2(44, 27), vec2(44, 12), vec2(50, 12), vec2(50, 60)]

@@ -1,4 +1,6 @@
 import ./customs { Crossing, Verdict }
+import ./market { Offer }
+import ./routes { Route }
 import ./samples
 
 fn crossing(road: Size) -> Crossing {
@@ -29,6 +31,22 @@ test "a till closes with its customs house" {
   var books = busy_day()
   books.close_missing_tills(samples.law(crossings: [crossing(1)]))
   expect (books.till(crossing(0).post).cents, books.till(crossing(1).post).cents) == (0, 50)
+}
+
+test "a till closes even if another customs house stands on its road" {
+  var books = busy_day()
+  neighbor = Crossing { ..crossing(0), post: Post { road: 0, pace: 6 } }
+  books.close_missing_tills(samples.law(crossings: [neighbor]))
+  expect books.till(crossing(0).post) == Till {}
+}
+
+test "a supply line runs from the seller to the buyer, and counts their orders" {
+  var books = Books()
+  for (seller, buyer) in [(5, 2), (1, 2), (5, 2)] {
+    books.record([:ordered(buyer, Offer { seller, slot: 0, price: 100, route: Route {} })], 1)
+  }
+
+  expect books.supply_lines() == [(1, 2, 1), (5, 2, 2)]
 }
 
 test "the history gains a sample every two seconds, and keeps three minutes of them" {
