@@ -1,5 +1,6 @@
 import shading { vec2 }
 import test_tabs { css, open_tab, wait }
+import ../map/roads
 import ../map/towns { Town }
 import ../viewer { is_painted }
 
@@ -26,6 +27,34 @@ test "the club keeps its members and its threshold when a border is drawn" {
   viewer.draw(tab, [vec2(50, 25), vec2(50, 60)])
   expect ["Verdany", "Rubria", "Azuria"].map(name => tab.is_checked(name)) == [true, false, false]
   expect tab.value("Tables enter free if the club added") == "90"
+}
+
+test "a country can leave the club" {
+  tab = open_tab("/")
+  tab.click("A club")
+  tab.click("Rubria")
+  expect ["Verdany", "Rubria", "Azuria"].map(name => tab.is_checked(name)) == [false, false, true]
+  tab.click("Undo")
+  expect tab.is_checked("Rubria")
+}
+
+test "of two equal countries the button's first survives, and undoing it restores the club" {
+  set_time_limit(3m)
+  map = Lesson.patchwork.policy()
+  crossing = map.law.crossings.first_where(crossing => {
+    map.atlas.towns_of(crossing.before).size == map.atlas.towns_of(crossing.after).size
+  }) else panic("two neighbors have as many towns")
+
+  (first, second) = (nations.title(crossing.before), nations.title(crossing.after))
+  tab = viewer.open()
+  tab.set_gpu_drawing(false)
+  tab.click("Patchwork")
+  tab.click(second)
+  tab.click("25% between {roads.ends_of(crossing.post.road)}")
+  tab.click("Unite {first} and {second}")
+  expect not tab.is_checked(first) and not tab.texts(css(".members label")).has(second)
+  tab.click("Undo")
+  expect tab.is_checked(second)
 }
 
 test "each use of a slider is a step to undo" {
