@@ -6,6 +6,8 @@ import ./atlas { Atlas }
 import ./roads
 import ./stroke { Stroke }
 
+part policy_proofs
+
 // A new crossing charges `usual_rate` until it's given its own.
 pub type Policy {
   pub readonly atlas: Atlas,
@@ -40,46 +42,6 @@ pub type Policy {
       }
     }
   }
-
-// The country that a wagon is in when it's this many paces from the road's start.
-spec fn country_along(atlas: Atlas, road: Size, paces: Size) -> Country {
-  if paces == 0 { return atlas.owners[roads.all[road].from] }
-  if paces == roads.all[road].paces { return atlas.owners[roads.all[road].to] }
-  atlas.country_at(roads.point(road, F32(paces)))
-}
-
-spec fn stands_on_border(crossing: Crossing, atlas: Atlas) -> Bool {
-  Post { road, pace } = crossing.post
-  road < roads.all.size
-    and pace < roads.all[road].paces
-    and crossing.before == country_along(atlas, road, pace)
-    and crossing.after == country_along(atlas, road, pace + 1)
-    and crossing.before != crossing.after
-}
-
-spec fn is_guarded(road: Size, crossings: [Crossing], atlas: Atlas) -> Bool {
-  every pace in 0..roads.all[road].paces {
-    country_along(atlas, road, pace) == country_along(atlas, road, pace + 1)
-      or any crossing in crossings { crossing.post == Post { road, pace } }
-  }
-}
-
-spec fn are_in_order(crossings: [Crossing]) -> Bool {
-  every later in 0..crossings.size {
-    every earlier in 0..later {
-      (a, b) = (crossings[earlier].post, crossings[later].post)
-      a.road < b.road or (a.road == b.road and a.pace < b.pace)
-    }
-  }
-}
-
-// A customs house that stays where it was keeps its rate, and a new one charges the usual rate.
-spec fn Policy.gives_rate_of(self, crossing: Crossing) -> Bool {
-  if @law.crossings.all(was => was.post != crossing.post) { return crossing.rate == @usual_rate }
-  every was in @law.crossings {
-    if was.post == crossing.post { crossing.rate == was.rate }
-  }
-}
 
 pub fn Policy.new() -> Policy {
   whole = Atlas()
@@ -184,54 +146,44 @@ fn Policy.crossings_on(self, road: Size, redrawn: Atlas) -> List<Crossing> {
   crossings
 }
 
-// Whatever has been drawn, a road's crossings lead from its first town's country to its last's.
-pub proof fn crossings_lead_from_town_to_town(policy: Policy, road: Size) {
-  require road < roads.all.size
+// ## What the claims mean
 
-  spec crossings = policy.law.crossings
-  spec first_country = policy.law.owners[roads.all[road].from]
-  spec last_country = policy.law.owners[roads.all[road].to]
-
-  claim if crossings.all(crossing => crossing.post.road != road) { first_country == last_country }
-  claim every k, crossing in crossings {
-    if crossing.post.road == road {
-      crossing.before
-        == if k > 0 and crossings[k - 1].post.road == road {
-          crossings[k - 1].after
-        } else {
-          first_country
-        }
-    }
-  } by {
-    start = if k > 0 and crossings[k - 1].post.road == road {
-      crossings[k - 1].post.pace + 1
-    } else {
-      0
-    }
-
-    same_country_between(policy, road, start, crossing.post.pace)
-  }
-
-  claim every k, crossing in crossings {
-    if crossing.post.road == road
-        and (k + 1 == crossings.size or crossings[k + 1].post.road != road) {
-      crossing.after == last_country
-    }
-  } by {
-    same_country_between(policy, road, crossing.post.pace + 1, roads.all[road].paces)
-  }
-
-  same_country_between(policy, road, 0, roads.all[road].paces)
+// The country that a wagon is in when it's this many paces from the road's start.
+spec fn country_along(atlas: Atlas, road: Size, paces: Size) -> Country {
+  if paces == 0 { return atlas.owners[roads.all[road].from] }
+  if paces == roads.all[road].paces { return atlas.owners[roads.all[road].to] }
+  atlas.country_at(roads.point(road, F32(paces)))
 }
 
-proof fn same_country_between(policy: Policy, road: Size, start: Size, end: Size) {
-  require road < roads.all.size and start <= end <= roads.all[road].paces
-  claim if policy.law.crossings.all(c => c.post.road != road or not (start <= c.post.pace < end)) {
-    country_along(policy.atlas, road, start) == country_along(policy.atlas, road, end)
-  }
-
-  if start < end { same_country_between(policy, road, start, end - 1) }
+spec fn stands_on_border(crossing: Crossing, atlas: Atlas) -> Bool {
+  Post { road, pace } = crossing.post
+  road < roads.all.size
+    and pace < roads.all[road].paces
+    and crossing.before == country_along(atlas, road, pace)
+    and crossing.after == country_along(atlas, road, pace + 1)
+    and crossing.before != crossing.after
 }
 
-// This is what a wagon needs of the law, to be charged at every crossing that it was quoted.
-pub proof fn law_fits_the_roads(policy: Policy) { claim market.fits(policy.law, roads.all) }
+spec fn is_guarded(road: Size, crossings: [Crossing], atlas: Atlas) -> Bool {
+  every pace in 0..roads.all[road].paces {
+    country_along(atlas, road, pace) == country_along(atlas, road, pace + 1)
+      or any crossing in crossings { crossing.post == Post { road, pace } }
+  }
+}
+
+spec fn are_in_order(crossings: [Crossing]) -> Bool {
+  every later in 0..crossings.size {
+    every earlier in 0..later {
+      (a, b) = (crossings[earlier].post, crossings[later].post)
+      a.road < b.road or (a.road == b.road and a.pace < b.pace)
+    }
+  }
+}
+
+// A customs house that stays where it was keeps its rate, and a new one charges the usual rate.
+spec fn Policy.gives_rate_of(self, crossing: Crossing) -> Bool {
+  if @law.crossings.all(was => was.post != crossing.post) { return crossing.rate == @usual_rate }
+  every was in @law.crossings {
+    if was.post == crossing.post { crossing.rate == was.rate }
+  }
+}

@@ -114,7 +114,7 @@ fn Economy.is_buying(self, town: TownId) -> Bool {
 }
 
 fn Economy.shop_around(edit self, buyer: TownId, law: Law) -> Event? {
-  // A workshop orders whenever there's stock that can reach it, and only a shopper turns it down.
+  // If any stock can reach the town, the best is ordered, unless a shopper can't afford it.
   spec wanted = (old @shops)[buyer].trade.buys
   claim if wanted is some(good) {
     inquiry = Inquiry { buyer, good, roads: @roads, law }

@@ -97,6 +97,7 @@ pub fn Wagon.reach_town(edit self, roads: [Road], law: Law) -> Bool {
     identical(@item, old @item)
       and @paces == 0
       and @hop.from == old @hop.to
+      and @hop == (old self).hops_ahead(roads, law).first()
       and market.is_true_hop(@hop, roads, law, @item)
   }
 
