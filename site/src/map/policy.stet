@@ -21,6 +21,12 @@ pub type Policy {
   claim every road in 0..roads.all.size { is_guarded(road, @law.crossings, @atlas) }
   claim are_in_order(@law.crossings)
 
+  // Only a slider changes a rate.
+  claim every method except [set_rate, set_every_rate] {
+    @usual_rate == (old self).usual_rate
+      and every crossing in @law.crossings { (old self).gives_rate_of(crossing) }
+  }
+
   // A name that's free is outside the club, so no country is born a member.
   claim every country: Country {
     if @law.club.members[country] { @law.owners.has(country) }
@@ -99,9 +105,6 @@ pub fn Policy.set_threshold(edit self, threshold: Percent) {
 
 // A country that's gone leaves the club, so that the next one to take its name begins outside.
 fn Policy.adopt(edit self, take redrawn: Atlas) {
-  claim @usual_rate == old @usual_rate
-  claim every crossing in @law.crossings { (old self).gives_rate_of(crossing) }
-
   var crossings = List<Crossing>()
   for road in 0..roads.all.size { crossings.append(@crossings_on(road, redrawn)) }
   for country in 0..most_countries {

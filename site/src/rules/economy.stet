@@ -143,6 +143,7 @@ fn Economy.shop_around(edit self, buyer: TownId, law: Law) -> Event? {
 // Every purchase is made here, so no caller can buy anything but the cheapest stock.
 fn Economy.buy(edit self, offer: Offer, buyer: TownId, good: Good, law: Law) {
   proved require Inquiry { buyer, good, roads: @roads, law }.is_best(offer, @shops)
+  proved require Inquiry { buyer, good, roads: @roads, law }.is_first_best(offer, @shops)
   proved require @shops[buyer].trade.buys == good
 
   // The chosen item moves from its shelf to a new wagon, which sets out by the quoted route.

@@ -75,11 +75,7 @@ pub data Inquiry { buyer: TownId, good: Good, roads: [Road], law: read Law }
 // The offer with the lowest delivered cost. A tie goes to the town that's listed first.
 pub fn Inquiry.choose(self, shops: [Workshop; town_count]) -> Offer? {
   claim @is_best(result, shops)
-  claim if result is some(offer) {
-    every earlier in 0..offer.seller {
-      every stock in shops[earlier].shelf { @is_dearer(offer, earlier, stock.item) }
-    }
-  }
+  claim if result is some(offer) { @is_first_best(offer, shops) }
 
   var best: Offer? = none
   for seller, shop in shops {
@@ -133,6 +129,13 @@ pub spec fn Inquiry.is_unbeaten(self, choice: Offer?, seller: TownId, item: Item
       choice is some(offer)
         and offer.price + offer.route.cost <= item.value + item.duty + cost_of(way)
     }
+  }
+}
+
+// No town that's listed before the seller could match its offer.
+pub spec fn Inquiry.is_first_best(self, offer: Offer, shops: [Workshop; town_count]) -> Bool {
+  every earlier in 0..offer.seller {
+    every stock in shops[earlier].shelf { @is_dearer(offer, earlier, stock.item) }
   }
 }
 
