@@ -155,7 +155,7 @@ test "a new country is outside the club, though it takes the name of a member th
   expect members(policy) == []
 }
 
-test "when the last border goes the island is Verdany again, and a member only if Verdany was" {
+test "the last union follows the larger country too, in its name and in the club" {
   var policy = three_strips()
   policy.draw_border(slash(90, 20, 90, 80))
   policy.remove_border(2, 3)
@@ -164,6 +164,6 @@ test "when the last border goes the island is Verdany again, and a member only i
   member = each(0, 3)
   policy.set_member(member, true)
   policy.remove_border(0, 3)
-  expect policy.atlas.countries() == [0]
-  expect members(policy) == (if member == 0 { [0] } else { [] })
+  expect policy.atlas.countries() == [3]
+  expect members(policy) == (if member == 3 { [3] } else { [] })
 }
