@@ -1,7 +1,7 @@
 // All that the student decides: the borders, the duty at each crossing, and the club.
 import ../rules/customs { Club, Crossing, Law, Post }
 import ../rules/market
-import ../rules/units { Country, Percent, most_countries }
+import ../rules/units { Country, Percent, TownId, most_countries }
 import ./atlas { Atlas }
 import ./roads
 import ./stroke { Stroke }
@@ -61,6 +61,21 @@ pub fn Policy.draw_border(edit self, line: Stroke) {
 }
 
 pub fn Policy.remove_border(edit self, a: Country, b: Country) {
+  // The towns of both countries go with the one that had more, and no other town moves.
+  spec was = old @law
+  spec kept = if was.owners.count(it => it == a) >= was.owners.count(it => it == b) { a } else { b }
+  claim every town: TownId {
+    @law.owners[town]
+      == if was.owners[town] == a or was.owners[town] == b { kept } else { was.owners[town] }
+  }
+
+  // Whatever the countries are called, no town enters or leaves the club except to follow that one.
+  claim every town: TownId {
+    @law.club.members[@law.owners[town]] == was.club.members[was.owners[town]]
+      or (was.owners[town] != kept
+        and @law.club.members[@law.owners[town]] == was.club.members[kept])
+  }
+
   union = @atlas.united(a, b)
   @adopt(if union.countries().size == 1 { Atlas() } else { union })
 }
