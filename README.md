@@ -22,7 +22,6 @@ The brief leaves these open, so they were decided here.
 - Membership of the club goes with a country's name, and no change of borders moves the threshold.
   - When a country is split, the side with more towns keeps its name, or either side if they're equal. The other is a new country, and begins outside the club.
   - When two unite, the one with more towns keeps its name, or the one that the button names first if they're equal. The union is a member only if that one was.
-  - When the last border goes, the island is Verdany again whichever was larger, and is a member only if Verdany was.
 - A wagon pays under the law that it meets, and chooses its road again at each town.
 - A tie between suppliers goes to the town that's listed first in map/towns.stet.
 - Shoppers have from $75 to $200, and leave if a table costs more. Stock that's unsold after 30 seconds is used up in its own town.
@@ -35,7 +34,7 @@ Each of these holds for any call that returns, and says nothing of one that pani
 - **Nobody buys dearer.** At each purchase, no item of that kind on any shelf could be delivered for less, by any chain of roads, counting carriage and the duty at every crossing on the way. A tie goes to the town that's listed first. The chosen item leaves its shelf, and sets out by the first road of its quoted route. A town's list of offers begins with one that can't be beaten. When a town goes shopping is only tested.
 - **No border is left open.** Whatever is drawn or removed, a road has one customs house in each pace where its country changes, and no others. So its crossings lead from its first town's country to its last town's. The proof takes the map's word for which country a place is in.
 - **Every duty is paid once.** A wagon is inspected just when its pace passes a customs house, and pays just what's assessed. While the law stands still, what it pays along a road is the duty that the road was priced with. At each town on the way, it takes the first road of a cheapest route.
-- **Only you change the club.** Drawing or removing a border admits nobody, expels no country whose name is still on the map, and leaves the threshold alone. A name that's free is never a member, so no country is born in the club. Which country keeps its name is only tested. Undo and the starting maps replace the whole policy, club and all.
+- **Only you change the club.** Drawing or removing a border admits nobody, expels no country whose name is still on the map, and leaves the threshold alone. A name that's free is never a member, so no country is born in the club. A union moves just the two countries' towns, which all take the name and the membership of the one that had more. Which side of a split keeps its name is only tested. Undo and the starting maps replace the whole policy, club and all.
 - **Rates stay put.** A crossing's slider changes no other rate, and a new border changes no rate at a customs house that stays. A stroke that's refused changes nothing.
 
 The proofs stop at one wagon, one purchase or one change of policy. None says that each tick hands them the right road and the law that's on the screen, and none covers the page.
@@ -46,7 +45,7 @@ The proofs stop at one wagon, one purchase or one change of policy. None says th
 
 ### Only tested
 - That the ticks put those steps together. audit.tests follows every wagon for a minute, on each starting map and under random borders, rates and clubs. Each must be inspected at every crossing, and reach its buyer with the right record, at the quoted price. No stock may outstay its 30 seconds.
-- Turning strokes into countries, which side of a split or a union keeps its name, and that a customs house stands on the line that was drawn.
+- Turning strokes into countries, which side of a split keeps its name, that the land goes with its towns, and that a customs house stands on the line that was drawn.
 - That every cent that customs takes is in some item's price and in the right till, and what shoppers can afford.
 - That trade moves and recovers, and that each challenge can be met.
 - The page: its controls, its figures, and its picture, in which the tests look for land, sea, borders, roads, towns, striped loads, coins, stars, bubbles and marks. No test looks for the smoke, machinery, horses, gates, flying coins or a priced-out shopper's bubble. The page has only been run on Chromium's software GPU.

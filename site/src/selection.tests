@@ -1,4 +1,4 @@
-import test_tabs { css }
+import test_tabs { css, wait }
 import ./ui/parts { dollars }
 import ./viewer
 
@@ -63,4 +63,21 @@ test "a customs house can be given its own rate, or have its border removed" {
   tab.click("25% between Norwick and Spindle")
   tab.click("Unite Verdany and Rubria")
   expect tab.count(css(".rate")) == 0
+}
+
+test "an island that's united under Rubria is painted red" {
+  set_time_limit(3m)
+  tab = viewer.open()
+  tab.set_gpu_drawing(false)
+  viewer.draw(tab, [vec2(50, 25), vec2(50, 60)])
+  tab.click("25% between Norwick and Spindle")
+  tab.click("Unite Verdany and Rubria")
+  tab.click("25% between Firwood and Millrace")
+
+  // The ground is only painted when a border moves.
+  tab.set_gpu_drawing(true)
+  tab.click("Unite Azuria and Rubria")
+  wait(200ms)
+  expect tab.texts(css(".members label")) == ["Rubria"]
+  expect viewer.tint_at(tab, 48, 12) == :red
 }

@@ -12,12 +12,12 @@ const band_width = 5
 
 // Its color is the country's, and its alpha rises from 0 to 1 toward a border.
 pub fn paint(land: Atlas, stretches: [Stretch]) -> Texture {
-  (cuts, corners) = (gpu.Buffer.of(land.cuts), gpu.Buffer.of(land.corners))
+  (uncut, cuts, corners) = (land.uncut, gpu.Buffer.of(land.cuts), gpu.Buffer.of(land.corners))
   sampler = Sampler { repeats: false, mipmaps: false }
   graphics.create_texture_by_drawing(504, 354, transparent, sampler: sampler, (edit pass) => {
     pass.camera = Camera2d { top_left: island.top_left, size: island.size }
     pass.fill_with_alpha(:replace, pixel => {
-      country = atlas.country_among(cuts.items(), corners.items(), pixel.position_2d())
+      country = atlas.country_among(uncut, cuts.items(), corners.items(), pixel.position_2d())
       nations.land_color(country).with_alpha(0)
     })
 

@@ -19,7 +19,9 @@ pub data Cut { start: u32, end: u32, inside: Renaming, outside: Renaming }
 
 pub type Refusal = too_short | divides_no_towns | too_many_countries
 
+// `uncut` is the country that the whole island is in before the first cut.
 pub type Atlas {
+  pub readonly uncut: Country = 0,
   pub readonly corners: List<Vec2> = [],
   pub readonly cuts: List<Cut> = [],
   pub readonly owners: Owners = [0; town_count],
@@ -28,8 +30,8 @@ pub type Atlas {
 pub fn Atlas.new() -> Atlas { Atlas {} }
 
 // The shader that colors the map calls this too.
-pub fn country_among(cuts: [Cut], corners: [Vec2], at: Vec2) -> Country {
-  var country: Country = 0
+pub fn country_among(uncut: Country, cuts: [Cut], corners: [Vec2], at: Vec2) -> Country {
+  var country = uncut
   for cut in cuts {
     is_inside = stroke.encloses(corners, cut.start, cut.end, at)
     country = if is_inside { cut.inside[country] } else { cut.outside[country] }
@@ -38,7 +40,7 @@ pub fn country_among(cuts: [Cut], corners: [Vec2], at: Vec2) -> Country {
   country
 }
 
-pub fn Atlas.country_at(self, at: Vec2) -> Country { country_among(@cuts, @corners, at) }
+pub fn Atlas.country_at(self, at: Vec2) -> Country { country_among(@uncut, @cuts, @corners, at) }
 
 pub fn Atlas.countries(self) -> List<Country> { unchanged.filter(country => @owners.has(country)) }
 
@@ -68,7 +70,7 @@ pub fn Atlas.divided(self, line: Stroke) -> Atlas {
   }
 
   if cut.inside == cut.outside { fail Refusal.divides_no_towns }
-  surveyed(corners, @cuts + [cut])
+  surveyed(@uncut, corners, @cuts + [cut])
 }
 
 fn Atlas.is_crossed(self, country: Country, line: Stroke) -> Bool {
@@ -80,7 +82,12 @@ fn Atlas.is_crossed(self, country: Country, line: Stroke) -> Bool {
 pub fn Atlas.united(self, a: Country, b: Country) -> Atlas {
   is_a_larger = @owners.count(owner => owner == a) >= @owners.count(owner => owner == b)
   (kept, lost) = if is_a_larger { (a, b) } else { (b, a) }
-  var cuts = @cuts
+  var cuts = @cuts, owners = @owners
+  for edit owner in owners {
+    if owner == lost { owner = kept }
+  }
+
+  if owners.all(owner => owner == kept) { return Atlas { uncut: kept, owners } }
   if edit cuts.last() is some(cut) {
     for edit country in cut.inside {
       if country == lost { country = kept }
@@ -91,11 +98,11 @@ pub fn Atlas.united(self, a: Country, b: Country) -> Atlas {
     }
   }
 
-  surveyed(@corners, cuts)
+  Atlas { ..self, cuts, owners }
 }
 
-fn surveyed(take corners: List<Vec2>, take cuts: List<Cut>) -> Atlas {
+fn surveyed(uncut: Country, take corners: List<Vec2>, take cuts: List<Cut>) -> Atlas {
   var owners: Owners = [0; town_count]
-  for id, town in Town.all { owners[id] = country_among(cuts, corners, town.at()) }
-  Atlas { corners, cuts, owners }
+  for id, town in Town.all { owners[id] = country_among(uncut, cuts, corners, town.at()) }
+  Atlas { uncut, corners, cuts, owners }
 }

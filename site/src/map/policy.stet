@@ -76,8 +76,7 @@ pub fn Policy.remove_border(edit self, a: Country, b: Country) {
         and @law.club.members[@law.owners[town]] == was.club.members[kept])
   }
 
-  union = @atlas.united(a, b)
-  @adopt(if union.countries().size == 1 { Atlas() } else { union })
+  @adopt(@atlas.united(a, b))
 }
 
 pub fn Policy.crossing_at(self, post: Post) -> Crossing? {
@@ -120,6 +119,8 @@ pub fn Policy.set_threshold(edit self, threshold: Percent) {
 
 // A country that's gone leaves the club, so that the next one to take its name begins outside.
 fn Policy.adopt(edit self, take redrawn: Atlas) {
+  claim @law.owners == redrawn.owners
+
   var crossings = List<Crossing>()
   for road in 0..roads.all.size { crossings.append(@crossings_on(road, redrawn)) }
   for country in 0..most_countries {
