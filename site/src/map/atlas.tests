@@ -96,6 +96,13 @@ test "a union gives the larger country all of the other's land, and moves nothin
   }
 }
 
+test "a border that's drawn and removed many times doesn't weigh the map down" {
+  halves = Atlas().divided(slash(90, 20, 90, 80))
+  var atlas = copy halves
+  for _ in 0..20 { atlas = atlas.divided(slash(35, 20, 35, 80)).united(0, 2) }
+  expect atlas.corners.size == halves.corners.size
+}
+
 test "a stroke that only passes a country at sea leaves it whole" {
   // This comes in from the western sea and stops at the coast. Carried on, it would part towns.
   expect Atlas().divided(slash(-20, 58, 4, 58)) fails Refusal.divides_no_towns
