@@ -103,6 +103,27 @@ test "a border that's drawn and removed many times doesn't weigh the map down" {
   expect atlas.corners.size == halves.corners.size
 }
 
+test "removing the newest borders gives back the map that they were drawn on, and no more" (
+  lines: [[(u8, u8); 3]; 4],
+  place: (u8, u8),
+) {
+  var atlas = Atlas(), earlier = List<Atlas>()
+  for corners in lines {
+    split = atlas.divided(scribbles.line(corners)) catch _ { continue }
+    earlier.push(replace(edit atlas, split))
+  }
+
+  for before in reverse earlier {
+    for town in 0..town_count {
+      atlas = atlas.united(before.owners[town], atlas.owners[town])
+    }
+
+    expect atlas.country_at(on_map(place)) == before.country_at(on_map(place))
+    expect atlas.owners == before.owners
+    expect atlas.cuts.size == before.cuts.size and atlas.corners == before.corners
+  }
+}
+
 test "a stroke that only passes a country at sea leaves it whole" {
   // This comes in from the western sea and stops at the coast. Carried on, it would part towns.
   expect Atlas().divided(slash(-20, 58, 4, 58)) fails Refusal.divides_no_towns
