@@ -82,23 +82,30 @@ fn Atlas.is_crossed(self, country: Country, line: Stroke) -> Bool {
 pub fn Atlas.united(self, a: Country, b: Country) -> Atlas {
   is_a_larger = @owners.count(owner => owner == a) >= @owners.count(owner => owner == b)
   (kept, lost) = if is_a_larger { (a, b) } else { (b, a) }
-  var cuts = @cuts, owners = @owners
-  for edit owner in owners {
-    if owner == lost { owner = kept }
+  var merging = unchanged, union = self
+  merging[lost] = kept
+  union.rename_land(merging)
+  for edit owner in union.owners { owner = merging[owner] }
+  union.forget_idle_cuts()
+  union
+}
+
+fn Atlas.rename_land(edit self, names: Renaming) {
+  if edit @cuts.last() is some(cut) {
+    for edit country in cut.inside { country = names[country] }
+    for edit country in cut.outside { country = names[country] }
+  } else {
+    @uncut = names[@uncut]
   }
+}
 
-  if owners.all(owner => owner == kept) { return Atlas { uncut: kept, owners } }
-  if edit cuts.last() is some(cut) {
-    for edit country in cut.inside {
-      if country == lost { country = kept }
-    }
-
-    for edit country in cut.outside {
-      if country == lost { country = kept }
-    }
+// Every cut slows the drawing of the next, so the newest go once they divide nothing.
+fn Atlas.forget_idle_cuts(edit self) {
+  while @cuts.last() is some(cut) and cut.inside == cut.outside {
+    @corners.truncate(cut.start)
+    _ = @cuts.pop()
+    @rename_land(cut.inside)
   }
-
-  Atlas { ..self, cuts, owners }
 }
 
 fn surveyed(uncut: Country, take corners: List<Vec2>, take cuts: List<Cut>) -> Atlas {
