@@ -13,6 +13,11 @@ test "a loop makes an enclave" {
   expect Atlas().divided(ring).towns_of(1) == [:mortise]
 }
 
+test "so does a loop that goes on past its start" {
+  line = scribbles.ring(Town.mortise.at(), 10, each(1.6, 2.0))
+  expect Atlas().divided(line).towns_of(1) == [:mortise]
+}
+
 test "a slash divides only the countries that it really runs through" {
   halves = Atlas().divided(slash(50, 40, 50, 60))
   expect halves.divided(slash(20, 58, 55, 58)).towns_of(2) == [:bobbin, :oakham]

@@ -1,5 +1,6 @@
 // Strokes for the tests that draw at random.
-import shading { Vec2, vec2 }
+import math { tau }
+import shading { Vec2, direction, vec2 }
 import ./stroke { Stroke }
 
 // Generated numbers lean toward small ones, so this scatters them over the map.
@@ -11,4 +12,11 @@ pub fn line(corners: [(u8, u8)]) -> Stroke { stroke.through(corners.map(on_map))
 
 pub fn slash(x1: F32, y1: F32, x2: F32, y2: F32) -> Stroke {
   stroke.through([vec2(x1, y1), vec2(x2, y2)])
+}
+
+// `start` and `turns` are in whole turns, and the ring goes the other way if `turns` is negative.
+pub fn ring(center: Vec2, radius: F32, turns: F32, start: F32 = 0) -> Stroke {
+  stroke.through(
+    List.filled_by(101, k => center + direction((start + turns * F32(k) / 100) * tau) * radius)
+  )
 }
