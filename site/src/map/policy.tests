@@ -47,6 +47,26 @@ test "a border that passes right beside a town has a customs house on each of it
   expect policy.law.crossings.map(c => (c.post.road, c.post.pace, c.after)) == expected
 }
 
+type Tenths = Int where 10 <= it <= 40
+type Radius = Int where 5 <= it <= 10
+
+test "however often and whichever way a town is circled, it's an enclave with a house on each road" (
+  id: TownId,
+  radius: Radius,
+  tenths: Tenths,
+  start: Percent,
+  is_clockwise: Bool,
+) {
+  (town, turns) = (towns.named(id), F32(if is_clockwise { tenths } else { -tenths }) / 10)
+  var policy = Policy()
+  policy.draw_border(scribbles.ring(town.at(), F32(radius), turns, start: F32(start) / 100))
+  expect policy.atlas.towns_of(1) == [town]
+  expect policy.law.crossings.size == roads.all.count(road => road.from == id or road.to == id)
+  for crossing in policy.law.crossings {
+    expect ((roads.place_of(crossing.post) - town.at()).length() - F32(radius)).abs() < 1
+  }
+}
+
 test "after any scribbles, each road's crossings lead from one town's country to the other's" (
   lines: [[(u8, u8); 4]; 3],
   pair: (TownId, TownId),
