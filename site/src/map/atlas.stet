@@ -15,7 +15,14 @@ type Renaming = [Country; most_countries]
 const unchanged: Renaming = [0, 1, 2, 3, 4, 5, 6, 7]
 
 // One stroke's outline, which is corners[start..end], and its effect on the land to each side.
-pub data Cut { start: u32, end: u32, inside: Renaming, outside: Renaming }
+pub data Cut { start: u32, end: u32, is_ring: Bool, inside: Renaming, outside: Renaming }
+
+// A ring holds whatever it goes round, however many times. Any other outline changes sides wherever
+// it's crossed, which gives an answer even for a scribble that crosses itself.
+fn Cut.encloses(self, corners: [Vec2], at: Vec2) -> Bool {
+  turns = stroke.winding(corners, @start, @end, at)
+  if @is_ring { turns != 0 } else { turns % 2 != 0 }
+}
 
 pub type Refusal = too_short | divides_no_towns | too_many_countries
 
@@ -33,8 +40,7 @@ pub fn Atlas.new() -> Atlas { Atlas {} }
 pub fn country_among(uncut: Country, cuts: [Cut], corners: [Vec2], at: Vec2) -> Country {
   var country = uncut
   for cut in cuts {
-    is_inside = stroke.encloses(corners, cut.start, cut.end, at)
-    country = if is_inside { cut.inside[country] } else { cut.outside[country] }
+    country = if cut.encloses(corners, at) { cut.inside[country] } else { cut.outside[country] }
   }
 
   country
@@ -56,6 +62,7 @@ pub fn Atlas.divided(self, line: Stroke) -> Atlas {
   var cut = Cut {
     start: u32(@corners.size),
     end: u32(corners.size),
+    is_ring: line.is_ring(),
     inside: unchanged,
     outside: unchanged,
   }
@@ -63,7 +70,7 @@ pub fn Atlas.divided(self, line: Stroke) -> Atlas {
   var unused = unchanged.filter(country => not @owners.has(country)).reversed()
   for country in @countries() {
     own = @towns_of(country)
-    within = own.count(town => stroke.encloses(outline, 0, outline.size, town.at()))
+    within = own.count(town => cut.encloses(corners, town.at()))
     if within == 0 or within == own.size or not @is_crossed(country, line) { continue }
     edit smaller = if within * 2 <= own.size { cut.inside } else { cut.outside }
     smaller[country] = unused.pop() else fail Refusal.too_many_countries

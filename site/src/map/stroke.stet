@@ -34,13 +34,19 @@ pub fn Stroke.reach(edit self, goal: Vec2) -> Bool {
   @points.size > before
 }
 
-// A stroke that comes back toward its start is closed as a loop. Any other is carried straight on
-// from both ends, and closed out at sea. A stroke that's too short to have a direction gives none.
+// Whether it comes back toward its start.
+pub fn Stroke.is_ring(self) -> Bool {
+  (some(first), some(last)) = (@points.first(), @points.last()) else return false
+  (last - first).length() < F32(@points.size) * spacing * 0.25
+}
+
+// A ring is closed as a loop. Any other stroke is carried straight on from both ends, and closed
+// out at sea. A stroke that's too short to have a direction gives none.
 pub fn Stroke.outline(self) -> List<Vec2>? {
   count = @points.size
   if count < 4 { return none }
   (first, last) = (@points[0], @points[count - 1])
-  if (last - first).length() < F32(count) * spacing * 0.25 { return @points }
+  if @is_ring() { return @points }
 
   far_start = first + (first - @points[3]).normalize_or_zero() * horizon
   far_end = last + (last - @points[count - 4]).normalize_or_zero() * horizon
@@ -55,18 +61,18 @@ fn round_the_horizon(from: Vec2, to: Vec2) -> List<Vec2> {
 
 fn bearing(at: Vec2) -> F32 { (at.y - island.center.y).atan2(at.x - island.center.x) }
 
-// A place is inside an outline if a ray from it crosses the outline an odd number of times. That
-// gives an answer even for a scribble that crosses itself. The outline is corners[start..end].
-pub fn encloses(corners: [Vec2], start: Size, end: Size, at: Vec2) -> Bool {
-  var is_inside = false, from = corners[end - 1]
+// How many times an outline goes round a place, one way less the other. It counts where the outline
+// crosses a ray from the place. The outline is corners[start..end].
+pub fn winding(corners: [Vec2], start: Size, end: Size, at: Vec2) -> i32 {
+  var turns: i32 = 0, from = corners[end - 1]
   for k in start..end {
     to = corners[k]
     if (from.y > at.y) != (to.y > at.y) and ((to - from).cross(at - from) > 0) == (to.y > from.y) {
-      is_inside = not is_inside
+      turns += if to.y > from.y { 1 } else { -1 }
     }
 
     from = to
   }
 
-  is_inside
+  turns
 }
