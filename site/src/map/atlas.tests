@@ -18,6 +18,21 @@ test "so does a loop that goes on past its start" {
   expect Atlas().divided(line).towns_of(1) == [:mortise]
 }
 
+test "a hook at the end of a line, out at sea, doesn't come back to cut the island again" {
+  hooked = stroke.through([vec2(50, 0), vec2(50, 116), vec2(58, 112)])
+  expect Atlas().divided(hooked).towns_of(1) == [:firwood, :westhaven, :dovetail, :bobbin, :oakham]
+}
+
+test "a winding line from coast to coast isn't closed across the island as if it were a ring" {
+  winding = stroke.through([
+    vec2(80, 0), vec2(80, 10), vec2(140, 14), vec2(140, 33), vec2(22, 33), vec2(22, 58),
+    vec2(138, 58), vec2(138, 80), vec2(80, 80), vec2(80, 112),
+  ])
+
+  expect Atlas().divided(winding).towns_of(1)
+    == [:dovetail, :lathebury, :sawley, :tenon, :eastmart, :kerf, :yewdale]
+}
+
 test "a slash divides only the countries that it really runs through" {
   halves = Atlas().divided(slash(50, 40, 50, 60))
   expect halves.divided(slash(20, 58, 55, 58)).towns_of(2) == [:bobbin, :oakham]
