@@ -1,5 +1,7 @@
-import shading { vec2 }
+import math { tau }
+import shading { Vec2, direction, vec2 }
 import ../rules/units { TownId }
+import ./island
 import ./lessons { Lesson }
 import ./scribbles { slash }
 import ./towns
@@ -45,6 +47,28 @@ test "a border that passes right beside a town has a customs house on each of it
   }
 
   expect policy.law.crossings.map(c => (c.post.road, c.post.pace, c.after)) == expected
+}
+
+// Two places in the open sea that are some way apart, at about this bearing from the island.
+fn offshore(bearing: Percent, heading: Percent) -> List<Vec2> {
+  at = island.center + direction(F32(bearing) * tau / 100) * vec2(105, 80)
+  [at, at + direction(F32(heading) * tau / 100) * 9]
+}
+
+test "a line that's drawn from the sea to the sea has customs houses only where it was drawn" (
+  start: (Percent, Percent),
+  corners: [(u8, u8); 4],
+  end: (Percent, Percent),
+) {
+  line = stroke.through(
+    offshore(start.0, start.1).reversed() + corners.map(scribbles.on_map) + offshore(end.0, end.1)
+  )
+
+  var policy = Policy()
+  policy.draw_border(line) catch _ { return }
+  for crossing in policy.law.crossings {
+    expect line.points.any(at => (at - roads.place_of(crossing.post)).length() < stroke.spacing)
+  }
 }
 
 type Tenths = Int where 10 <= it <= 40
