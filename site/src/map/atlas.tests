@@ -1,3 +1,4 @@
+import math
 import shading { vec2 }
 import ../rules/units { TownId }
 import ./scribbles { on_map, slash }
@@ -31,6 +32,15 @@ test "a winding line from coast to coast isn't closed across the island as if it
 
   expect Atlas().divided(winding).towns_of(1)
     == [:dovetail, :lathebury, :sawley, :tenon, :eastmart, :kerf, :yewdale]
+}
+
+test "from anywhere at sea, the way out from the island's center meets no more than the shore" {
+  for bearing in 0..720 {
+    way = shading.direction(F32(bearing) * math.tau / 720)
+    places = List.filled_by(240, k => island.center + way * F32(k) / 2)
+    coast = places.find_where(island.is_at_sea) else panic("the sea is all round")
+    expect places[coast..].all(at => island.inland(at) < 2)
+  }
 }
 
 test "a slash divides only the countries that it really runs through" {

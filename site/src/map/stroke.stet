@@ -1,5 +1,5 @@
 // Turns a line that someone drew into a closed outline, which has an inside and an outside.
-import math { tau }
+import math { pi, tau }
 import shading { Vec2, direction, mix, modulo }
 import ./island
 
@@ -40,22 +40,29 @@ pub fn Stroke.is_ring(self) -> Bool {
   (last - first).length() < F32(@points.size) * spacing * 0.25
 }
 
-// A ring is closed as a loop. Any other stroke is carried straight on from both ends, and closed
-// out at sea. A stroke that's too short to have a direction gives none.
+// A ring is closed as a loop, unless it runs from the sea to the sea and so is a whole border
+// already. Any other stroke is carried on from both ends, and closed far out at sea. A stroke
+// that's too short to have a direction gives none.
 pub fn Stroke.outline(self) -> List<Vec2>? {
   count = @points.size
   if count < 4 { return none }
   (first, last) = (@points[0], @points[count - 1])
-  if @is_ring() { return @points }
+  if @is_ring() and not (island.is_at_sea(first) and island.is_at_sea(last)) { return @points }
 
-  far_start = first + (first - @points[3]).normalize_or_zero() * horizon
-  far_end = last + (last - @points[count - 4]).normalize_or_zero() * horizon
+  (far_start, far_end) = (beyond(first, @points[3]), beyond(last, @points[count - 4]))
   @points + [far_end] + round_the_horizon(far_end, far_start) + [far_start]
 }
 
+// An end that's on land goes straight on. One that's at sea goes away from the island.
+fn beyond(tip: Vec2, behind: Vec2) -> Vec2 {
+  from = if island.is_at_sea(tip) { island.center } else { behind }
+  tip + (tip - from).normalize_or_zero() * horizon
+}
+
+// This goes the shorter way, or a ring that begins at sea could take in the whole island.
 fn round_the_horizon(from: Vec2, to: Vec2) -> List<Vec2> {
   start = bearing(from)
-  end = start + modulo(bearing(to) - start, tau)
+  end = start + modulo(bearing(to) - start + pi, tau) - pi
   List.filled_by(5, k => island.center + direction(mix(start, end, F32(k + 1) / 6)) * horizon)
 }
 
