@@ -1,6 +1,7 @@
 import shading { vec2 }
 import ./map/lessons { Lesson }
 import ./map/policy { Policy }
+import ./map/scribbles
 import ./map/stroke
 import ./rules/units { Percent }
 
@@ -19,6 +20,12 @@ fn met_under(take chosen: Policy, rate: Percent) -> List<Goal> {
 test "no goal is met by doing nothing, or by removing every border" {
   expect met_under(Lesson.one_border.policy(), 25) == []
   expect met_under(Policy(), 25) == []
+}
+
+test "a little-used border that charges nothing hasn't been taxed until it's quiet" {
+  var free = Policy()
+  free.draw_border(scribbles.ring(Town.oakham.at(), 8, 1))
+  expect met_under(free, 0) == []
 }
 
 test "every goal can be met" {
