@@ -25,6 +25,8 @@ pub type Books {
   pub readonly history: List<Figures> = [],
   tills: Map<Post, Till> = Map(),
 }
+  // Each wagon that a till counts as charged has paid at least a cent.
+  claim every _, till in @tills { till.charged <= till.cents }
 
 pub fn Books.new() -> Books { Books {} }
 
