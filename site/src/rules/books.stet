@@ -44,7 +44,8 @@ pub fn Books.record(edit self, take events: List<Event>, now: Int) {
 fn Books.ring_up(edit self, seen: Inspection) {
   edit till = @tills.get_or_insert(seen.crossing.post, Till {})
   till.cents += seen.verdict.cents()
-  if seen.verdict is :exempt { till.exempted += 1 } else { till.charged += 1 }
+  if seen.verdict is :exempt { till.exempted += 1 }
+  if seen.verdict.cents() > 0 { till.charged += 1 }
 }
 
 pub fn Books.forget_history(edit self) { @history.clear() }
