@@ -24,6 +24,7 @@ The brief leaves these open, so they were decided here.
   - When two unite, the one with more towns keeps its name, or the one that the button names first if they're equal. The union is a member only if that one was.
 - A wagon pays under the law that it meets, and chooses its road again at each town.
 - A tie between suppliers goes to the town that's listed first in map/towns.stet.
+- The panel's figures are rates: the last 30 seconds, doubled. The challenges go by the same figures.
 - Shoppers have from $75 to $200, and leave if a table costs more. Stock that's unsold after 30 seconds is used up in its own town.
 
 ### Proved

@@ -7,9 +7,9 @@ pub table Goal | title: Str {
   duty_free    | "Get a table through customs under the club's rule"
   boom_town    | "Protect Kerf's dear sawmill until it booms"
   four_flags   | "Sell a table that four countries worked on"
-  full_coffers | "Collect $2,500 of duty in a minute"
+  full_coffers | "Push the duty to a rate of $2,500 a minute"
   dear_tables  | "Push the price of a table past $110"
-  quiet_border | "Tax a border until fewer than 12 wagons cross in a minute"
+  quiet_border | "Tax the borders until crossings fall below 12 a minute"
 }
 
 pub fn Goal.is_met(self, world: World, law: Law) -> Bool {
