@@ -69,6 +69,34 @@ test "each use of a slider is a step to undo" {
   expect tab.value(duty) == "60"
 }
 
+test "closing a customs house's card while its slider is held doesn't spoil the next Undo" {
+  set_time_limit(3m)
+  tab = viewer.open()
+  tab.set_gpu_drawing(false)
+  tab.click("25% between Norwick and Spindle")
+  tab.point_at("Duty at this crossing", 200.0, 8.0)
+  tab.pointer_down()
+  tab.press("escape")
+  tab.pointer_up()
+
+  tab.click("Patchwork")
+  tab.type(duty, "60")
+  tab.click("Undo")
+  expect (tab.count(css(".members label")), tab.value(duty)) == (6, "25")
+}
+
+test "running a slider along with the arrow keys doesn't push a map out of Undo's reach" {
+  set_time_limit(3m)
+  tab = open_tab("/")
+  tab.click("Patchwork")
+  for key in ["right", "left"] {
+    for _ in 0..55 { tab.press_in(duty, key) }
+  }
+
+  for _ in 0..2 { tab.click("Undo") }
+  expect tab.count(css(".members label")) == 2
+}
+
 test "the map names each town and rate, and a member's towns fly the club's flag" {
   set_time_limit(3m)
   tab = viewer.open()
