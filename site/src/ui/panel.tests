@@ -1,5 +1,5 @@
 import shading { vec2 }
-import test_tabs { css, open_tab, wait }
+import test_tabs { BrowserTab, css, open_tab, wait }
 import ../map/roads
 import ../map/towns { Town }
 import ../viewer { is_painted }
@@ -69,16 +69,26 @@ test "each use of a slider is a step to undo" {
   expect tab.value(duty) == "60"
 }
 
+// Leaves the pointer down.
+fn drag(tab: BrowserTab, slider: Str) {
+  tab.point_at(slider, 230.0, 8.0)
+  tab.pointer_down()
+  tab.point_at(slider, 260.0, 8.0)
+}
+
+// The slider goes with its card, so it never hears the release.
+fn cut_a_drag_short(tab: BrowserTab) {
+  tab.click("25% between Norwick and Spindle")
+  drag(tab, "Duty at this crossing")
+  tab.press("escape")
+  tab.pointer_up()
+}
+
 test "closing a customs house's card while its slider is held doesn't spoil the next Undo" {
   set_time_limit(3m)
   tab = viewer.open()
   tab.set_gpu_drawing(false)
-  tab.click("25% between Norwick and Spindle")
-  tab.point_at("Duty at this crossing", 200.0, 8.0)
-  tab.pointer_down()
-  tab.press("escape")
-  tab.pointer_up()
-
+  cut_a_drag_short(tab)
   tab.click("Patchwork")
   tab.type(duty, "60")
   tab.click("Undo")
@@ -95,6 +105,31 @@ test "running a slider along with the arrow keys doesn't push a map out of Undo'
 
   for _ in 0..2 { tab.click("Undo") }
   expect tab.count(css(".members label")) == 2
+}
+
+// The countries, the club and the rates.
+fn settings(tab: BrowserTab) -> Text {
+  names = tab.texts(css(".members label")).map(name => "{name} {tab.is_checked(name)}")
+  (names + tab.texts(css(".slider b, .rate"))).join(", ")
+}
+
+test "whatever follows a drag that was cut short, Undo takes back the next drag and nothing else" {
+  set_time_limit(3m)
+  tab = viewer.open()
+  tab.set_gpu_drawing(false)
+  for slider in [duty, "Tables enter free if the club added"] {
+    for between in ["Pause", "Patchwork", "Rubria", "Undo"] {
+      tab.click("A club")
+      cut_a_drag_short(tab)
+      tab.click(between)
+      before = settings(tab)
+      drag(tab, slider)
+      tab.pointer_up()
+      expect settings(tab) != before and tab.is_disabled("Redo")
+      tab.click("Undo")
+      expect settings(tab) == before
+    }
+  }
 }
 
 test "the map names each town and rate, and a member's towns fly the club's flag" {
