@@ -23,7 +23,8 @@ pub data Draft { line: Stroke, preview: Atlas }
 
 pub type Dial = every_rate | rate_at(Post) | threshold
 
-var is_sliding = false
+// The slider whose moves are being gathered into one step to undo.
+var sliding: Dial? = none
 pub var selected: Selection? = none
 pub var shows_supply_lines = false
 pub var draft: Draft? = none
@@ -73,25 +74,36 @@ pub fn select_at(place: Vec2) { @selected = selection.pick(@world, @policy.law, 
 
 // ## Changing the policy
 
-pub fn take_back() { @history.undo(edit @policy) }
+pub fn take_back() {
+  end_slide()
+  @history.undo(edit @policy)
+}
 
-pub fn redo() { @history.redo(edit @policy) }
+pub fn redo() {
+  end_slide()
+  @history.redo(edit @policy)
+}
 
-pub fn start_lesson(lesson: Lesson) { @history.change(edit @policy, it => it = lesson.policy()) }
+fn change<E>(make_change: fn(edit Policy) fails E) {
+  end_slide()
+  @history.change(edit @policy, make_change)
+}
+
+pub fn start_lesson(lesson: Lesson) { change(it => it = lesson.policy()) }
 
 pub fn remove_border(a: Country, b: Country) {
-  @history.change(edit @policy, it => it.remove_border(a, b))
+  change(it => it.remove_border(a, b))
   @selected = none
 }
 
 pub fn set_member(country: Country, is_member: Bool) {
-  @history.change(edit @policy, it => it.set_member(country, is_member))
+  change(it => it.set_member(country, is_member))
 }
 
-// The world follows a slider while it's dragged, but the whole drag is one step to undo.
+// The world follows a slider as it moves, but a whole drag, or a run of keys, is one step to undo.
 pub fn slide(dial: Dial, percent: Percent) {
-  if not @is_sliding { @history.record(@policy) }
-  @is_sliding = true
+  if @sliding != dial { @history.record(@policy) }
+  @sliding = dial
   match dial {
     :every_rate => @policy.set_every_rate(percent)
     :rate_at(post) => @policy.set_rate(post, percent)
@@ -99,7 +111,7 @@ pub fn slide(dial: Dial, percent: Percent) {
   }
 }
 
-pub fn end_slide() { @is_sliding = false }
+pub fn end_slide() { @sliding = none }
 
 // ## Drawing a border
 
@@ -117,9 +129,7 @@ pub fn abandon_border() { @draft = none }
 
 pub fn finish_border() {
   drawn = @draft.take() else return
-  @history.change(edit @policy, it => it.draw_border(drawn.line)) catch refusal {
-    toasts.show(explain(refusal))
-  }
+  change(it => it.draw_border(drawn.line)) catch refusal { toasts.show(explain(refusal)) }
 }
 
 table explain(refusal: Refusal) -> Str {

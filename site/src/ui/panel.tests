@@ -95,6 +95,20 @@ test "closing a customs house's card while its slider is held doesn't spoil the 
   expect (tab.count(css(".members label")), tab.value(duty)) == (6, "25")
 }
 
+test "two drags of one slider are two steps, and so are the keys on either side of an Undo" {
+  set_time_limit(3m)
+  tab = open_tab("/")
+  drag(tab, duty)
+  tab.pointer_up()
+  dragged = tab.value(duty)
+  tab.point_at(duty, 20.0, 8.0)
+  tab.pointer_down()
+  tab.pointer_up()
+  expect dragged != "25" and tab.value(duty) != dragged
+  for key in ["ctrl+z", "right", "ctrl+z"] { tab.press_in(duty, key) }
+  expect tab.value(duty) == dragged
+}
+
 test "running a slider along with the arrow keys doesn't push a map out of Undo's reach" {
   set_time_limit(3m)
   tab = open_tab("/")

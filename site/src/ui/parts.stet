@@ -30,8 +30,8 @@ pub view Slider(label: Str, dial: Dial, percent: Percent) {
       aria-label={label}
       value={percent}
       on.input={game.slide(dial, value)}
-      on.change={game.end_slide()}
-      on.pointerup={game.end_slide()}
+      on.pointerdown={game.end_slide()}
+      on.blur={game.end_slide()}
     />
   </label>
 }
