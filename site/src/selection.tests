@@ -45,6 +45,24 @@ test "a wagon's papers give each country's share, and the value before duty" {
   )
 }
 
+test "a wagon's papers show a duty that it paid at its buyer's door" {
+  set_time_limit(3m)
+  (tab, world) = (viewer.open(), viewer.first_world())
+  tab.set_gpu_drawing(false)
+  wagon = world.economy.wagons.first_where(wagon => {
+    wagon.buyer == Int(Town.millrace)
+      and wagon.hop.road == 0
+      and wagons.pose(world, wagon).opacity == 1
+  }) else panic("timber is on its way to Millrace")
+
+  viewer.draw(tab, [vec2(57.8, 2), vec2(57.8, 30)])
+  viewer.tap(tab, wagons.pose(world, wagon).at - vec2(0, 1.5))
+  expect tab.texts(css(".worth")) == ["It's worth $15.00 before duty, and has paid $0.00."]
+  tab.click("Hurry")
+  wait(2s)
+  expect tab.texts(css(".worth")) == ["It's worth $15.00 before duty, and has paid $3.75."]
+}
+
 test "a customs house can be given its own rate, or have its border removed" {
   set_time_limit(3m)
   tab = viewer.open()
