@@ -58,7 +58,7 @@ task run_world {
     // A hidden tab gets no frames, so the gap is limited.
     @world.advance(@policy.law, min(now - last_frame, 250.0) / 1000.0 * @speed.factor)
     last_frame = now
-    if @selected is some(:wagon(seen)) and @world.economy.find_wagon(seen.id) is some(wagon) {
+    if @selected is some(:wagon(seen)) and @world.latest_of(seen.id) is some(wagon) {
       if wagon.item != seen.item { @selected = :wagon(wagon) }
     }
   }

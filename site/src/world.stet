@@ -71,6 +71,9 @@ fn World.business(self, town: TownId) -> F32 {
   saturate(F32(@books.recent.count(entry => entry.event is :table_sold(at, _) and at == town)) / 10)
 }
 
+// A wagon as it is now.
+pub fn World.latest_of(self, id: Int) -> Wagon? { @economy.find_wagon(id) }
+
 // How far a town's machinery has gone round. It runs faster as the town does better.
 pub fn World.turn(self, town: TownId) -> F32 {
   F32(@turns[town] + @spare * @fortune[town] * turn_per_tick)

@@ -1,6 +1,7 @@
 import ./map/lessons { Lesson }
 import ./map/towns { Town }
 import ./rules/books { Till }
+import ./rules/customs { Crossing, Post }
 import ./rules/goods { Item }
 import ./rules/units { Percent }
 import ./rules/wagon { Inspection }
@@ -83,4 +84,30 @@ test "a border that's removed takes its coins with it, even while the world is p
   expect law.crossings.any(crossing => world.books.till(crossing.post).cents > 0)
   world.advance(Policy().law, 0.0)
   expect law.crossings.all(crossing => world.books.till(crossing.post) == Till {})
+}
+
+test "however long a frame is, a wagon is last seen with every duty that it paid" {
+  set_time_limit(120s)
+  (first, frame) = (World(Policy().law), each(0.05, 0.35, 1.0))
+  last_hops = first.economy.wagons.filter(wagon => wagon.hop.to == wagon.buyer)
+  expect last_hops.size > 10
+  for from_end in [1, 2, 7, 19] {
+    var law = copy Policy().law, world = copy first, papers = copy last_hops
+    for road, ends in roads.all {
+      for pace in [from_end - 1, ends.paces - from_end] {
+        law.crossings.push(Crossing { post: Post { road, pace }, before: 0, after: 1, rate: 50 })
+      }
+    }
+
+    while papers.any(seen => world.economy.find_wagon(seen.id) is not none) {
+      world.advance(law, frame)
+      for edit seen in papers { seen = world.latest_of(seen.id) else continue }
+    }
+
+    for k, was in last_hops {
+      houses = [from_end - 1, roads.all[was.hop.road].paces - from_end].count(at => at >= was.paces)
+      expect papers[k].item.duty == houses * (was.item.value / 2)
+      expect papers[k].item.record == was.item.record
+    }
+  }
 }
