@@ -71,8 +71,8 @@ fn World.business(self, town: TownId) -> F32 {
   saturate(F32(@books.recent.count(entry => entry.event is :table_sold(at, _) and at == town)) / 10)
 }
 
-// A wagon as it is now.
-pub fn World.latest_of(self, id: Int) -> Wagon? { @economy.find_wagon(id) }
+// A wagon as it is now, or as it was at its buyer's door if it has lately arrived.
+pub fn World.latest_of(self, id: Int) -> Wagon? { @economy.find_wagon(id) else @books.arrival(id) }
 
 // How far a town's machinery has gone round. It runs faster as the town does better.
 pub fn World.turn(self, town: TownId) -> F32 {

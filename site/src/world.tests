@@ -43,7 +43,7 @@ test "while the law keeps changing, every cent that customs takes is in some ite
         match event {
           :inspected(seen) => taken += seen.verdict.cents()
           :table_sold(_, item) | :cleared_out(item) => used_up += item.duty
-          :ordered(_, _) | :priced_out(_) => {}
+          :ordered(_, _) | :arrived(_) | :priced_out(_) => {}
         }
       }
     }

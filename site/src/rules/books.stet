@@ -3,7 +3,7 @@ import ./customs { Law, Post }
 import ./economy { Event }
 import ./goods { Item }
 import ./units { Cents, TownId, ticks_per_second }
-import ./wagon { Inspection }
+import ./wagon { Inspection, Wagon }
 
 // The running figures cover half a minute.
 const recent_ticks = 30 * ticks_per_second
@@ -63,6 +63,14 @@ pub fn Books.tables_sold(self) -> List<Item> {
 
 pub fn Books.inspections(self) -> List<Inspection> {
   @recent.filter_map(entry => if entry.event is :inspected(seen) { seen } else { none })
+}
+
+pub fn Books.arrival(self, id: Int) -> Wagon? {
+  for entry in @recent {
+    if entry.event is :arrived(wagon) and wagon.id == id { return wagon }
+  }
+
+  none
 }
 
 // Each seller and buyer that have lately traded, with the number of their orders.

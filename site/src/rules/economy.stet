@@ -23,6 +23,7 @@ const following_distance = 18
 pub type Event =
   | ordered(buyer: TownId, offer: Offer)
   | inspected(Inspection)
+  | arrived(Wagon)
   | table_sold(town: TownId, item: Item)
   | priced_out(town: TownId)
   | cleared_out(Item)
@@ -183,7 +184,9 @@ fn is_just_ahead(other: Wagon, wagon: Wagon) -> Bool {
 
 fn Economy.unload_wagons(edit self, law: Law, edit events: List<Event>) {
   for index in reverse 0..@wagons.size {
-    if @wagons[index].paces < @roads[@wagons[index].hop.road].paces { continue }
+    wagon = @wagons[index]
+    if wagon.paces < @roads[wagon.hop.road].paces { continue }
+    if wagon.hop.to == wagon.buyer { events.push(:arrived(wagon)) }
     if not @wagons[index].reach_town(@roads, law) { continue }
     Wagon { item, buyer, .. } = @wagons.remove(index)
     if item.good == :table {
