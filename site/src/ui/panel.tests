@@ -146,6 +146,21 @@ test "whatever follows a drag that was cut short, Undo takes back the next drag 
   }
 }
 
+test "a reload keeps the borders, the rates and the club" {
+  set_time_limit(3m)
+  tab = viewer.open()
+  tab.set_gpu_drawing(false)
+  viewer.draw(tab, [vec2(50, 25), vec2(50, 60)])
+  tab.click("Azuria")
+  tab.click("25% between Norwick and Spindle")
+  tab.type("Duty at this crossing", "80")
+  tab.click("Close")
+  before = settings(tab)
+  tab.reload()
+  wait(300ms)
+  expect settings(tab) == before
+}
+
 test "the map names each town and rate, and a member's towns fly the club's flag" {
   set_time_limit(3m)
   tab = viewer.open()
@@ -185,5 +200,10 @@ test "a goal is ticked once it's met, but nothing happens while the world is pau
   expect tab.count(css(".goals .met")) == 0
   tab.click("Play")
   wait(15s)
+  expect tab.texts(css(".goals .met")) == ["Done: {Goal.duty_free.title}"]
+
+  // It stays ticked after a reload, on a map where it couldn't be met again.
+  tab.click("Open roads")
+  tab.reload()
   expect tab.texts(css(".goals .met")) == ["Done: {Goal.duty_free.title}"]
 }
