@@ -13,6 +13,8 @@ An island of nineteen towns, where timber becomes boards, boards become legs and
 - **Pick a town** to see the offers that it's choosing among, or **a wagon** to read its papers. *Supply lines* shows who buys from whom.
 - Start from one of four maps, try the six challenges, undo, pause or hurry. Scroll or pinch to zoom, and then Shift-drag to pan. Press ? for the keys.
 
+A reload keeps your borders, rates, club and finished challenges, though not the wagons, the coins or what could be undone. Each tab has its own map, which goes when the tab is closed.
+
 ## The rules
 The brief leaves these open, so they were decided here.
 - An item's value is its makers' wages plus its carriage, which counts as the seller's work once the item arrives. Work is recorded by town, so moving a border restripes goods that already exist.
@@ -48,10 +50,11 @@ The proofs stop at one wagon, one purchase or one change of policy. None says th
 - That the ticks put those steps together. audit.tests follows every wagon for a minute, on each starting map and under random borders, rates and clubs. Each must be inspected at every crossing, and reach its buyer with the right record, at the quoted price. No stock may outstay its 30 seconds.
 - Turning strokes into countries, which side of a split keeps its name, that the land goes with its towns, and that a customs house stands on the line that was drawn.
 - That every cent that customs takes is in some item's price and in the right till, and what shoppers can afford.
+- That a reload brings back the same policy.
 - That trade moves and recovers, and that each challenge can be met.
 - The page: its controls, its figures, and its picture, in which the tests look for land, sea, borders, roads, towns, striped loads, coins, stars, bubbles and marks. No test looks for the smoke, machinery, horses, gates, flying coins or a priced-out shopper's bubble. The page has only been run on Chromium's software GPU.
 
 ## The code
-It's all in site/src. rules/ has the economy, in whole numbers, with its claims. map/ has the island and its borders, and its policy.stet has the claims about crossings and the club. art/ draws it all, and ui/ has the controls. world.stet runs the economy in real time, and game.stet holds the page's state. There are no images: one shader paints the ground, and another cuts out the boxes, ovals and wedges that everything else is made of.
+It's all in site/src. rules/ has the economy, in whole numbers, with its claims. map/ has the island and its borders, and its policy.stet has the claims about crossings and the club. art/ draws it all, and ui/ has the controls. world.stet runs the economy in real time, game.stet holds the page's state, and saved.stet is what a reload keeps. There are no images: one shader paints the ground, and another cuts out the boxes, ovals and wedges that everything else is made of.
 
 The page uses Stet's look, icons, data_table, gestures, undo, toasts, tooltips, dialog, shortcuts and zoom buttons. It leaves out `Zoomable` itself, since there a drag pans and here it has to draw, and tabs, since the panel fits in one column.

@@ -1,5 +1,6 @@
 // The page's state: the world, the student's policy, and how fast time runs.
 import shading { Vec2 }
+import storage
 import extra/undo { History }
 import widgets/toasts
 import ./goals { Goal }
@@ -9,6 +10,7 @@ import ./map/policy { Policy }
 import ./map/stroke { Stroke }
 import ./rules/customs { Post }
 import ./rules/units { Country, Percent }
+import ./saved
 import ./selection { Selection }
 import ./world { World }
 
@@ -23,20 +25,29 @@ pub data Draft { line: Stroke, preview: Atlas }
 
 pub type Dial = every_rate | rate_at(Post) | threshold
 
+// Each tab has its own, so that two of them can't overwrite each other's maps.
+live kept = storage.slot("game", saved.of(Lesson.one_border.policy(), Set()), area: :session)
+
 // The slider whose moves are being gathered into one step to undo.
 var sliding: Dial? = none
 pub var selected: Selection? = none
 pub var shows_supply_lines = false
 pub var draft: Draft? = none
 pub var history = History<Policy>.new(max_steps: 100)
-pub var policy = Lesson.one_border.policy()
+pub var policy = @kept.value.policy()
 pub var speed = Speed.normal
-pub var world = World(Lesson.one_border.policy().law)
-pub var goals_met = Set<Goal>()
+pub var world = World(@policy.law)
+pub var goals_met = Set.of(@kept.value.goals_met)
 
 // The panel reads this copy of the world, so that its numbers hold still long enough to be read.
 pub var report = @world
 pub live marked_route = @selected?.route(@report.economy, @policy.law) else []
+
+task save {
+  restart on @policy, @goals_met
+
+  @kept.set(saved.of(@policy, @goals_met))
+}
 
 task take_stock {
   loop {

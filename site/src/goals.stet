@@ -1,4 +1,5 @@
 // Things for a student to try, and how to tell that each has been done.
+import json { Json }
 import ./map/towns { Town }
 import ./rules/customs { Law }
 import ./world { World }
@@ -11,6 +12,8 @@ pub table Goal | title: Str {
   dear_tables  | "Push the price of a table past $110"
   quiet_border | "Tax the borders until crossings fall below 12 a minute"
 }
+
+pub Goal is Json
 
 pub fn Goal.is_met(self, world: World, law: Law) -> Bool {
   books = world.books

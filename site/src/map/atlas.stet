@@ -1,4 +1,5 @@
 // Which country each place is in, after all the borders that have been drawn and removed.
+import json { Json }
 import shading { Vec2 }
 import ../rules/units { Country, Owners, most_countries, town_count }
 import ./island
@@ -15,7 +16,7 @@ type Renaming = [Country; most_countries]
 const unchanged: Renaming = [0, 1, 2, 3, 4, 5, 6, 7]
 
 // One stroke's outline, which is corners[start..end], and its effect on the land to each side.
-pub data Cut { start: u32, end: u32, is_ring: Bool, inside: Renaming, outside: Renaming }
+pub data Cut is Json { start: u32, end: u32, is_ring: Bool, inside: Renaming, outside: Renaming }
 
 // A ring holds whatever it goes round, however many times. Any other outline changes sides wherever
 // it's crossed, which gives an answer even for a scribble that crosses itself.
@@ -115,7 +116,7 @@ fn Atlas.forget_idle_cuts(edit self) {
   }
 }
 
-fn surveyed(uncut: Country, take corners: List<Vec2>, take cuts: List<Cut>) -> Atlas {
+pub fn surveyed(uncut: Country, take corners: List<Vec2>, take cuts: List<Cut>) -> Atlas {
   var owners: Owners = [0; town_count]
   for id, town in Town.all { owners[id] = country_among(uncut, cuts, corners, town.at()) }
   Atlas { uncut, corners, cuts, owners }

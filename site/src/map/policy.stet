@@ -54,6 +54,12 @@ pub fn Policy.new() -> Policy {
   Policy { law: Law { owners: whole.owners, crossings: [], club: Club {} }, atlas: whole }
 }
 
+pub fn Policy.on(take map: Atlas) -> Policy {
+  var policy = Policy()
+  policy.adopt(map)
+  policy
+}
+
 pub fn Policy.draw_border(edit self, line: Stroke) {
   claim if fails { identical(self, old self) }
 

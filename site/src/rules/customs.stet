@@ -1,12 +1,16 @@
 // What a customs house charges, and whom it lets through free.
+import json { Json }
 import ./goods { Item }
 import ./units { Cents, Country, Owners, Percent, most_countries }
 
 // `threshold` is the least share of a table's value that the members must have added.
-pub data Club { members: [Bool; most_countries] = [false; most_countries], threshold: Percent = 60 }
+pub data Club is Json {
+  members: [Bool; most_countries] = [false; most_countries],
+  threshold: Percent = 60,
+}
 
 // A place on a road, counted in paces from the road's start.
-pub data Post { road: Size, pace: Size }
+pub data Post is Json { road: Size, pace: Size }
 
 // A border crosses a road at `post`. The country `before` is on the side of the road's start.
 pub data Crossing { post: Post, before: Country, after: Country, rate: Percent }

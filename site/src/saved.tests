@@ -1,0 +1,38 @@
+import ./map/lessons { Lesson }
+import ./map/scribbles
+import ./rules/units { TownId }
+
+type Change =
+  | draw([(u8, u8); 4])
+  | unite(TownId, TownId)
+  | join(TownId)
+  | set_rate(u8, Percent)
+  | set_every_rate(Percent)
+  | set_threshold(Percent)
+
+test "any policy that a student can make comes back just as it was" (
+  start: Lesson,
+  changes: [Change; 6],
+) {
+  set_time_limit(120s)
+  var made = start.policy()
+  for change in changes {
+    law = copy made.law
+    match change {
+      :draw(corners) => made.draw_border(scribbles.line(corners)) catch _ { continue }
+      :unite(a, b) => made.remove_border(law.owners[a], law.owners[b])
+      :join(town) => made.set_member(law.owners[town], true)
+      :set_rate(k, rate) => if law.crossings.get(k) is some(it) { made.set_rate(it.post, rate) }
+      :set_every_rate(rate) => made.set_every_rate(rate)
+      :set_threshold(threshold) => made.set_threshold(threshold)
+    }
+  }
+
+  expect json.decode<Saved>(json.encode(of(made, Set()))).policy() == made
+}
+
+test "a save whose cut has no outline can't be read" {
+  text = json.encode(of(Lesson.one_border.policy(), Set()))
+  expect json.try_decode<Saved>(text) is not none
+  expect json.try_decode<Saved>(text.replace(`"end":`, `"end":9`)) is none
+}
