@@ -1,4 +1,4 @@
-import test_tabs { css, wait }
+import test_tabs { BrowserTab, css, wait }
 import ../map/nations { Nation }
 import ../map/towns { Town }
 import ../viewer { is_painted, tint_at }
@@ -55,4 +55,58 @@ test "the borders are still there after the browser takes its GPU away" {
   viewer.look_after(tab, 1900ms)
   wait(300ms)
   expect is_painted(tab, westhaven_roof, Nation.azuria.flag)
+}
+
+// ## The keyboard
+
+fn press_times(tab: BrowserTab, key: Str, times: Int) {
+  for _ in 0..times { tab.press(key) }
+}
+
+// The pen begins at the island's center.
+fn open_with_keys() -> BrowserTab {
+  tab = viewer.open()
+  tab.set_gpu_drawing(false)
+  tab.focus(css("canvas"))
+  tab
+}
+
+test "the keys alone can draw a border, or drop one" {
+  set_time_limit(3m)
+  tab = open_with_keys()
+  press_times(tab, "left", 10)
+  for ending in ["escape", "space"] {
+    expect tab.is_disabled("Undo")
+    tab.press("space")
+    press_times(tab, "up", 5)
+    tab.press(ending)
+  }
+
+  expect tab.texts(css(".members label")) == ["Verdany", "Rubria", "Azuria"]
+  viewer.look_after(tab, 0s)
+  expect is_painted(tab, westhaven_roof, Nation.azuria.flag)
+  expect is_painted(tab, Town.millrace.at() - vec2(0, 2.6), Nation.verdany.flag)
+}
+
+test "the keys alone can pick a wagon" {
+  set_time_limit(3m)
+  tab = open_with_keys()
+
+  // This is halfway from Firwood to Millrace.
+  press_times(tab, "left", 12)
+  press_times(tab, "up", 12)
+  tab.press("enter")
+  expect tab.texts(css(".inspector h2")).join("").starts_with("Timber for")
+}
+
+test "the keys alone can bring any corner of a zoomed map into view" {
+  set_time_limit(3m)
+  tab = open_with_keys()
+  tab.press_in("Zoom in", "enter")
+  tab.focus(css("canvas"))
+  (map, name) = (tab.bounding_box(css("canvas")), css(".town-name", text: "Firwood"))
+  expect not tab.bounding_box(name).overlaps(map)
+  press_times(tab, "left", 36)
+  press_times(tab, "up", 24)
+  expect tab.bounding_box(name).overlaps(map)
 }
