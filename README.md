@@ -12,6 +12,7 @@ An island of nineteen towns, where timber becomes boards, boards become legs and
 - **Form a club,** and choose how much of a table's value its members must add.
 - **Pick a town** to see the offers that it's choosing among, or **a wagon** to read its papers. *Supply lines* shows who buys from whom.
 - Start from one of four maps, try the six challenges, undo, pause or hurry. Scroll or pinch to zoom, and then Shift-drag to pan. Press ? for the keys.
+- **With only a keyboard,** Tab to the map. The arrow keys move a pen, which the view follows. Space begins or ends a border, and Enter picks what's under the pen.
 
 A reload keeps your borders, rates, club and finished challenges, though not the wagons, the coins or what could be undone. Each tab has its own map, which goes when the tab is closed.
 

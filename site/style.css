@@ -21,6 +21,12 @@ canvas { position: absolute; width: 100%; height: 100%; touch-action: none; curs
   margin: 0; padding: 5px 16px; border-radius: 16px; pointer-events: none;
   background: var(--ink); color: var(--paper); text-align: center;
 }
+.pen {
+  position: absolute; z-index: 1; width: 18px; height: 18px; translate: -50% -50%; pointer-events: none;
+  border: 3px solid #b3122a; border-radius: 50%; box-shadow: 0 0 0 2px var(--paper), inset 0 0 0 2px var(--paper);
+}
+canvas:focus-visible { outline-offset: -3px; }
+canvas:not(:focus-visible) ~ :is(.pen, #pen-help), canvas:focus-visible ~ .hint:not(#pen-help) { display: none; }
 .town-name, .rate { position: absolute; font-weight: 700; line-height: 1.25; white-space: nowrap; }
 .town-name {
   translate: -50% 0; pointer-events: none; font-family: var(--font-heading);

@@ -26,6 +26,13 @@ pub fn Camera.follow(edit self, motion: Motion) {
   @focus = (@focus + held - @to_map(pixel)).max(island.center - slack).min(island.center + slack)
 }
 
+// Pans no further than it must to have this place well inside the window.
+pub fn Camera.bring_into_view(edit self, at: Vec2) {
+  pixel = @to_pixel(at)
+  shift = pixel.max(@window * 0.15).min(@window * 0.85) - pixel
+  @follow(Motion { x: 0.0, y: 0.0, dx: shift.x, dy: shift.y })
+}
+
 pub fn Camera.shown(self) -> Camera2d {
   Camera2d { top_left: @to_map(Vec2.zero()), size: @window / @scale() }
 }

@@ -2,6 +2,7 @@
 import widgets/dialog
 import widgets/shortcuts { Command }
 import ../game
+import ./map_view
 
 type Order = pause | hurry | supply_lines | undo | redo | cancel | help
 
@@ -36,6 +37,7 @@ pub view Help() {
     <dialog.Dialog aria-label="Keys" on.close={@shows_help = false}>
       <h2>"Keys"</h2>
       <shortcuts.Sheet commands={commands}/>
+      <p>"Tab to the map to draw on it. {map_view.pen_help}"</p>
       <button on.click={@shows_help = false}>"Done"</button>
     </dialog.Dialog>
   }

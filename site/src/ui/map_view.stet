@@ -1,16 +1,25 @@
-// The canvas, and what the pointer does on it.
+// The canvas, and what the pointer and the keys do on it.
 import browser
 import shading { Vec2, vec2 }
 import extra/gestures { Motion, Pointers }
 import extra/zoomable/buttons
 import ../camera { Camera, closest_zoom }
 import ../game
+import ../map/island
 
 const right_button = 2
+
+// How far an arrow key moves the pen, while the whole island shows.
+const pen_step = 3
+
+pub const pen_help = "Arrow keys move the pen. Space begins or ends a border, and Enter picks."
 
 pub var screen: HTMLCanvasElement? = none
 pub var viewpoint = Camera {}
 var pointers = Pointers()
+
+// The keyboard's place on the map.
+var pen = island.center
 
 pub fn measure(canvas: HTMLCanvasElement) {
   size = vec2(F32(max(canvas.client_width, 1)), F32(max(canvas.client_height, 1)))
@@ -57,9 +66,39 @@ fn zoom_by(scale: F64) {
   @viewpoint.follow(Motion { x: @viewpoint.window.x / 2, y: @viewpoint.window.y / 2, scale })
 }
 
+fn press_key(event: KeyEvent) {
+  if event.ctrl or event.alt or event.meta or @pointers.count() > 0 { return }
+  match event.key {
+    "ArrowLeft" => move_pen(vec2(-1, 0))
+    "ArrowRight" => move_pen(vec2(1, 0))
+    "ArrowUp" => move_pen(vec2(0, -1))
+    "ArrowDown" => move_pen(vec2(0, 1))
+    " " => if not event.repeat { begin_or_finish() }
+    "Enter" => game.select_at(@pen)
+    else => return
+  }
+
+  event.prevent_default()
+  @viewpoint.bring_into_view(@pen)
+}
+
+fn move_pen(way: Vec2) {
+  @pen = (@pen + way * pen_step / @viewpoint.zoom).max(island.top_left)
+    .min(island.top_left + island.size)
+  game.extend_border(@pen)
+}
+
+fn begin_or_finish() {
+  if game.draft is none { game.begin_border(@pen) } else { game.finish_border() }
+}
+
 pub view MapView() {
+  pen_pixel = @viewpoint.to_pixel(@pen)
+
   <canvas
-    role="img"
+    role="application"
+    tabindex="0"
+    aria-describedby="pen-help"
     aria-label="An island where wagons carry timber, boards, legs and tables between towns. Drag across it to draw a border."
     on.mount={@screen = element}
     on.pointerdown={press(event)}
@@ -67,7 +106,10 @@ pub view MapView() {
     on.pointerup={lift(event)}
     on.pointercancel={cancel(event)}
     on.wheel={scroll(event)}
+    on.keydown={press_key(event)}
   ></canvas>
+  <div class="pen" style.left="{pen_pixel.x}px" style.top="{pen_pixel.y}px"></div>
+  <p id="pen-help" class="hint">{pen_help}</p>
   <buttons.Buttons
     can_zoom_in={@viewpoint.zoom < closest_zoom}
     can_zoom_out={@viewpoint.zoom > 1}

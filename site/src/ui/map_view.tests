@@ -1,4 +1,5 @@
 import test_tabs { BrowserTab, css, wait }
+import ../art/wagons
 import ../map/nations { Nation }
 import ../map/towns { Town }
 import ../viewer { is_painted, tint_at }
@@ -29,6 +30,7 @@ test "a line that parts no towns changes nothing, and the page says why" {
   tab = viewer.open()
   viewer.draw(tab, [vec2(50, 2), vec2(110, 2)])
   expect tab.is_visible("A border needs a town on each side.")
+  expect not tab.is_visible(css(".pen"))
   expect tab.is_disabled("Undo")
 }
 
@@ -82,6 +84,7 @@ test "the keys alone can draw a border, or drop one" {
     tab.press(ending)
   }
 
+  expect tab.is_visible(pen_help) and tab.is_visible(css(".pen"))
   expect tab.texts(css(".members label")) == ["Verdany", "Rubria", "Azuria"]
   viewer.look_after(tab, 0s)
   expect is_painted(tab, westhaven_roof, Nation.azuria.flag)
@@ -90,13 +93,16 @@ test "the keys alone can draw a border, or drop one" {
 
 test "the keys alone can pick a wagon" {
   set_time_limit(3m)
-  tab = open_with_keys()
+  (tab, world) = (open_with_keys(), viewer.first_world())
+  wagon = world.economy.wagons.first_where(wagon => {
+    wagon.buyer == Int(Town.millrace) and wagons.pose(world, wagon).opacity == 1
+  }) else panic("timber is on its way to Millrace")
 
-  // This is halfway from Firwood to Millrace.
-  press_times(tab, "left", 12)
-  press_times(tab, "up", 12)
+  steps = (island.center - wagons.pose(world, wagon).at + vec2(0, 1.5)) / pen_step
+  press_times(tab, "left", steps.x.round().to_int_clamped(0, 99))
+  press_times(tab, "up", steps.y.round().to_int_clamped(0, 99))
   tab.press("enter")
-  expect tab.texts(css(".inspector h2")).join("").starts_with("Timber for")
+  expect tab.texts(css(".inspector h2")) == ["Timber for Millrace"]
 }
 
 test "the keys alone can bring any corner of a zoomed map into view" {
