@@ -33,15 +33,15 @@ The brief leaves these open, so they were decided here.
 ### Proved
 Each of these holds for any call that returns, and says nothing of one that panics or never ends.
 - **The shares add up.** Each country's share of an item is the work recorded in its towns, and the shares sum exactly to the item's value before duty. Paying duty changes neither.
-- **Work is credited to the town that did it.** Making an item adds just the workshop's wage. Delivering it adds the carriage of the roads that it took, as the work of the town whose shelf it left. That a delivered part reaches its buyer's yard is only tested.
+- **Work is credited to the town that did it.** Making an item adds just the workshop's wage, and a workshop that has a part gets on with it when it's given a tick. Delivering it adds the carriage of the roads that it took, as the work of the town whose shelf it left. That a delivered part reaches its buyer's yard is only tested.
 - **An exemption is earned.** Customs exempts an item exactly when it's a table that's entering a member, and the members' recorded work reaches the threshold. Otherwise it charges the rate, and never more than the item is worth.
-- **Nobody buys dearer.** At each purchase, no item of that kind on any shelf could be delivered for less, by any chain of roads, counting carriage and the duty at every crossing on the way. A tie goes to the town that's listed first. The chosen item leaves its shelf, and sets out by the first road of its quoted route. A town's list of offers begins with one that can't be beaten. When a town goes shopping is only tested.
+- **Nobody buys dearer.** At each purchase, no item of that kind on any shelf could be delivered for less, by any chain of roads, counting carriage and the duty at every crossing on the way. A tie goes to the town that's listed first. The chosen item leaves its shelf, and sets out by the first road of its quoted route. A town's list of offers begins with one that can't be beaten. A shopper never turns down a table at $75 or less, nor buys one for more than $200. When a town goes shopping is only tested.
 - **No border is left open.** Whatever is drawn or removed, a road has one customs house in each pace where its country changes, and no others. So its crossings lead from its first town's country to its last town's. The proof takes the map's word for which country a place is in.
 - **Every duty is paid once.** A wagon is inspected just when its pace passes a customs house, and pays just what's assessed. While the law stands still, what it pays along a road is the duty that the road was priced with. At each town on the way, it takes the first road of a cheapest route.
 - **Only you change the club.** Drawing or removing a border admits nobody, expels no country whose name is still on the map, and leaves the threshold alone. A name that's free is never a member, so no country is born in the club. A union moves just the two countries' towns, which all take the name and the membership of the one that had more. Which side of a split keeps its name is only tested. Undo and the starting maps replace the whole policy, club and all.
 - **Rates stay put.** A crossing's slider changes no other rate, and a new border changes no rate at a customs house that stays. A stroke that's refused changes nothing.
 
-The proofs stop at one wagon, one purchase or one change of policy. None says that each tick hands them the right road and the law that's on the screen, and none covers the page.
+Each tick buys, charges and chooses roads by the law that it's given, and moves each wagon along its own road. Beyond that, the proofs stop at one wagon, one purchase or one change of policy. None says that a tick is given the law that's on the screen, and none covers the page.
 
 ### Checked as it runs
 - Only a country that's on the map can join or leave the club, and an economy begins with empty shelves.
@@ -50,7 +50,7 @@ The proofs stop at one wagon, one purchase or one change of policy. None says th
 ### Only tested
 - That the ticks put those steps together. audit.tests follows every wagon for a minute, on each starting map and under random borders, rates and clubs. Each must be inspected at every crossing, and reach its buyer with the right record, at the quoted price. No stock may outstay its 30 seconds.
 - Turning strokes into countries, which side of a split keeps its name, that the land goes with its towns, and that a customs house stands on the line that was drawn.
-- That every cent that customs takes is in some item's price and in the right till, and what shoppers can afford.
+- That every cent that customs takes is in some item's price and in the right till, and how the shoppers' budgets are spread.
 - That a reload brings back the same policy.
 - That trade moves and recovers, and that each challenge can be met.
 - The page: its controls, its figures, and its picture, in which the tests look for land, sea, borders, roads, towns, striped loads, coins, stars, bubbles and marks. No test looks for the smoke, machinery, horses, gates, flying coins or a priced-out shopper's bubble. The page has only been run on Chromium's software GPU.

@@ -62,6 +62,11 @@ pub fn Economy.tick(edit self, law: Law) -> List<Event> {
   // Nothing is sold behind the back of `buy`, which has to prove that it's the cheapest.
   claim never uses Workshop.sell except [Economy.buy]
 
+  // Every purchase, duty and choice of road goes by the law that it was given.
+  claim before Economy.buy(law: used) { used == law }
+  claim before Wagon.roll(law: used) { used == law }
+  claim before Wagon.reach_town(law: used) { used == law }
+
   @now += 1
   var events = List<Event>()
   @move_wagons(law, edit events)
@@ -116,6 +121,7 @@ fn Economy.is_buying(self, town: TownId) -> Bool {
 
 fn Economy.shop_around(edit self, buyer: TownId, law: Law) -> Event? {
   // If any stock can reach the town, the best is ordered, unless a shopper can't afford it.
+  // Every shopper can afford $75, and none more than $200.
   spec wanted = (old @shops)[buyer].trade.buys
   claim if wanted is some(good) {
     inquiry = Inquiry { buyer, good, roads: @roads, law }
@@ -124,7 +130,8 @@ fn Economy.shop_around(edit self, buyer: TownId, law: Law) -> Event? {
       some(:ordered(town, offer)) => town == buyer
         and inquiry.is_best(offer, old @shops)
         and (good != :table or offer.price + offer.route.cost <= 20_000)
-      some(:priced_out(town)) => town == buyer and good == :table
+      some(:priced_out(town)) =>
+        town == buyer and good == :table and are_all_dear(inquiry, old @shops)
       else => false
     }
   }
@@ -139,6 +146,12 @@ fn Economy.shop_around(edit self, buyer: TownId, law: Law) -> Event? {
 
   @buy(offer, buyer, good, law)
   :ordered(buyer, offer)
+}
+
+spec fn are_all_dear(inquiry: Inquiry, shops: [Workshop; town_count]) -> Bool {
+  every offer: Offer {
+    if inquiry.is_honest(offer, shops[offer.seller]) { offer.price + offer.route.cost > 7500 }
+  }
 }
 
 // Every purchase is made here, so no caller can buy anything but the cheapest stock.
@@ -169,6 +182,8 @@ fn Economy.buy(edit self, offer: Offer, buyer: TownId, good: Good, law: Law) {
 }
 
 fn Economy.move_wagons(edit self, law: Law, edit events: List<Event>) {
+  claim before Wagon.roll(wagon, road, _) { road == (old @roads)[wagon.hop.road] }
+
   for index in 0..@wagons.size {
     if @wagons.any(other => is_just_ahead(other, @wagons[index])) { continue }
     edit wagon = @wagons[index]

@@ -47,6 +47,15 @@ pub fn Workshop.work(edit self, town: TownId, now: Int) {
     or (old self).has_made_one(self, town, now)
   claim @trade == old @trade and @wage == old @wage
 
+  // A workshop that has a part to work on never idles, and is done after `work_ticks`.
+  claim if old @trade is :sawmill | :turnery | :joinery and not (old @yard).is_empty() {
+    if old @progress + 1 < work_ticks {
+      @progress == old @progress + 1
+    } else {
+      @shelf.size == old @shelf.size + 1
+    }
+  }
+
   good = @trade.makes else return
   if not @has_work() { return }
   @progress += 1
