@@ -38,7 +38,7 @@ Each of these holds for any call that returns, and says nothing of one that pani
 - **Nobody buys dearer.** At each purchase, no item of that kind on any shelf could be delivered for less, by any chain of roads, counting carriage and the duty at every crossing on the way. A tie goes to the town that's listed first. The chosen item leaves its shelf, and sets out by the first road of its quoted route. A town's list of offers begins with one that can't be beaten. A shopper never turns down a table at $75 or less, nor buys one for more than $200. When a town goes shopping is only tested.
 - **No border is left open.** Whatever is drawn or removed, a road has one customs house in each pace where its country changes, and no others. So its crossings lead from its first town's country to its last town's. The proof takes the map's word for which country a place is in.
 - **Every duty is paid once.** A wagon is inspected just when its pace passes a customs house, and pays just what's assessed. While the law stands still, what it pays along a road is the duty that the road was priced with. At each town on the way, it takes the first road of a cheapest route.
-- **Only you change the club.** Drawing or removing a border admits nobody, expels no country whose name is still on the map, and leaves the threshold alone. A name that's free is never a member, so no country is born in the club. A union moves just the two countries' towns, which all take the name and the membership of the one that had more. Which side of a split keeps its name is only tested. Undo and the starting maps replace the whole policy, club and all.
+- **Only you change the club.** Drawing or removing a border admits no country, expels none whose name is still on the map, and leaves the threshold alone. A town that a new border moves goes to a new country, and no country is born in the club. A union moves just the two countries' towns, which all take the name and the membership of the one that had more. Which side of a split keeps its name is only tested. Undo and the starting maps replace the whole policy, club and all.
 - **Rates stay put.** A crossing's slider changes no other rate, and a new border changes no rate at a customs house that stays. A stroke that's refused changes nothing.
 
 Each tick buys, charges and chooses roads by the law that it's given, and moves each wagon along its own road. Beyond that, the proofs stop at one wagon, one purchase or one change of policy. None says that a tick is given the law that's on the screen, and none covers the page.

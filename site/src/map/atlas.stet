@@ -25,6 +25,11 @@ fn Cut.encloses(self, corners: [Vec2], at: Vec2) -> Bool {
   if @is_ring { turns != 0 } else { turns % 2 != 0 }
 }
 
+// What this cut makes of a place that was in this country.
+fn Cut.rename(self, country: Country, corners: [Vec2], at: Vec2) -> Country {
+  if @encloses(corners, at) { @inside[country] } else { @outside[country] }
+}
+
 pub type Refusal = too_short | divides_no_towns | too_many_countries
 
 // `uncut` is the country that the whole island is in before the first cut.
@@ -40,10 +45,7 @@ pub fn Atlas.new() -> Atlas { Atlas {} }
 // The shader that colors the map calls this too.
 pub fn country_among(uncut: Country, cuts: [Cut], corners: [Vec2], at: Vec2) -> Country {
   var country = uncut
-  for cut in cuts {
-    country = if cut.encloses(corners, at) { cut.inside[country] } else { cut.outside[country] }
-  }
-
+  for cut in cuts { country = cut.rename(country, corners, at) }
   country
 }
 
@@ -58,6 +60,10 @@ pub fn Atlas.towns_of(self, country: Country) -> List<Town> {
 // Splits each country that the stroke runs through, if it has towns on both sides. The side that
 // has fewer towns becomes a new country.
 pub fn Atlas.divided(self, line: Stroke) -> Atlas {
+  claim if succeeds {
+    every town in 0..town_count { @is_same_or_new(@owners[town], result.owners[town]) }
+  }
+
   outline = line.outline() else fail Refusal.too_short
   corners = @corners + outline
   var cut = Cut {
@@ -70,6 +76,11 @@ pub fn Atlas.divided(self, line: Stroke) -> Atlas {
 
   var unused = unchanged.filter(country => not @owners.has(country)).reversed()
   for country in @countries() {
+    invariant every name in unused { not @owners.has(name) }
+    invariant every was: Country {
+      @is_same_or_new(was, cut.inside[was]) and @is_same_or_new(was, cut.outside[was])
+    }
+
     own = @towns_of(country)
     within = own.count(town => cut.encloses(corners, town.at()))
     if within == 0 or within == own.size or not @is_crossed(country, line) { continue }
@@ -78,7 +89,18 @@ pub fn Atlas.divided(self, line: Stroke) -> Atlas {
   }
 
   if cut.inside == cut.outside { fail Refusal.divides_no_towns }
-  surveyed(@uncut, corners, @cuts + [cut])
+  var owners = @owners
+  for id, town in Town.all {
+    invariant every other in 0..town_count { @is_same_or_new(@owners[other], owners[other]) }
+
+    owners[id] = cut.rename(@owners[id], corners, town.at())
+  }
+
+  Atlas { ..self, corners, cuts: @cuts + [cut], owners }
+}
+
+spec fn Atlas.is_same_or_new(self, was: Country, now: Country) -> Bool {
+  now == was or not @owners.has(now)
 }
 
 fn Atlas.is_crossed(self, country: Country, line: Stroke) -> Bool {

@@ -91,6 +91,7 @@ test "a border splits each country in two at most, and the side with more towns 
   for corners in lines {
     split = atlas.divided(scribbles.line(corners)) catch _ { continue }
     expect split.countries().size > atlas.countries().size
+    expect split.owners[..] == Town.all.map(town => split.country_at(town.at()))
     for country in atlas.countries() {
       (had, has) = (atlas.towns_of(country), split.towns_of(country))
       gone = had.filter(town => not has.has(town))

@@ -63,6 +63,11 @@ pub fn Policy.on(take map: Atlas) -> Policy {
 pub fn Policy.draw_border(edit self, line: Stroke) {
   claim if fails { identical(self, old self) }
 
+  // A town that changes hands goes to a new country, so no stroke can draw one into the club.
+  claim every town: TownId {
+    @law.owners[town] == old @law.owners[town] or not (old @law.owners).has(@law.owners[town])
+  }
+
   @adopt(@atlas.divided(line))
 }
 
