@@ -50,6 +50,15 @@ test "a slash divides only the countries that it really runs through" {
   expect halves.divided(slash(20, 58, 75, 58)).countries().size == 4
 }
 
+test "a slash that goes right through a narrow country divides it" {
+  strips = Atlas().divided(slash(54, 0, 54, 110)).divided(slash(61, 0, 61, 110))
+  expect strips.towns_of(2) == [:millrace, :plankford]
+  expect strips.divided(slash(40, 55, 75, 55)).towns_of(2).size == 1
+
+  // A hand that only overshoots into it doesn't.
+  expect strips.divided(slash(20, 55, 60, 55)).towns_of(2).size == 2
+}
+
 test "a stroke that parts no towns is refused" {
   expect Atlas().divided(slash(50, 40, 50, 44)) fails Refusal.too_short
   expect Atlas().divided(slash(50, 9, 110, 9)) fails Refusal.divides_no_towns
