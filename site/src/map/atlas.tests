@@ -59,6 +59,25 @@ test "a slash that goes right through a narrow country divides it" {
   expect strips.divided(slash(20, 55, 60, 55)).towns_of(2).size == 2
 }
 
+test "a slash from coast to coast leaves no country with towns on both sides of it" (
+  x: u8,
+  widths: [u8; 2],
+  y: u8,
+) {
+  var atlas = Atlas(), edge = F32(Int(x) * 67 % 110) + 20.5
+  for width in [0] + widths[..] {
+    edge += F32(3 + width % 12)
+    atlas = atlas.divided(slash(edge, 0, edge, 115)) catch _ { continue }
+  }
+
+  across = F32(Int(y) * 43 % 74) + 17.5
+  split = atlas.divided(slash(-5, across, 170, across)) catch _ { atlas }
+  for country in split.countries() {
+    own = split.towns_of(country)
+    expect own.all(town => town.y < across) or own.all(town => town.y > across)
+  }
+}
+
 test "a stroke that parts no towns is refused" {
   expect Atlas().divided(slash(50, 40, 50, 44)) fails Refusal.too_short
   expect Atlas().divided(slash(50, 9, 110, 9)) fails Refusal.divides_no_towns
