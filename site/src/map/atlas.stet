@@ -6,8 +6,8 @@ import ./island
 import ./stroke { Stroke }
 import ./towns { Town }
 
-// A stroke has to have this many points in a country to divide it, so that a hand which overshoots
-// into a neighbor leaves that one whole.
+// A stroke that begins or ends in a country has to have this many points on its land to divide it,
+// so that a hand which overshoots into a neighbor leaves that one whole.
 const least_points_to_divide = 4
 
 // What each country becomes.
@@ -104,8 +104,10 @@ spec fn Atlas.is_same_or_new(self, was: Country, now: Country) -> Bool {
 }
 
 fn Atlas.is_crossed(self, country: Country, line: Stroke) -> Bool {
-  line.points.count(at => island.inland(at) > 0 and @country_at(at) == country)
-    >= least_points_to_divide
+  within = line.points.filter(at => not island.is_at_sea(at) and @country_at(at) == country)
+  if within.is_empty() { return false }
+  goes_through = within.first() != line.points.first() and within.last() != line.points.last()
+  goes_through or within.count(at => island.inland(at) > 0) >= least_points_to_divide
 }
 
 // Removes the border between two countries. The one that has more towns keeps its name.
