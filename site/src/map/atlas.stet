@@ -140,6 +140,7 @@ fn Atlas.forget_idle_cuts(edit self) {
   }
 }
 
+// The atlas that these cuts make.
 pub fn surveyed(uncut: Country, take corners: List<Vec2>, take cuts: List<Cut>) -> Atlas {
   var owners: Owners = [0; town_count]
   for id, town in Town.all { owners[id] = country_among(uncut, cuts, corners, town.at()) }

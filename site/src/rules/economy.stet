@@ -148,6 +148,7 @@ fn Economy.shop_around(edit self, buyer: TownId, law: Law) -> Event? {
   :ordered(buyer, offer)
 }
 
+// Nothing that's in stock could be delivered for the least that a shopper has.
 spec fn are_all_dear(inquiry: Inquiry, shops: [Workshop; town_count]) -> Bool {
   every offer: Offer {
     if inquiry.is_honest(offer, shops[offer.seller]) { offer.price + offer.route.cost > 7500 }
