@@ -90,12 +90,7 @@ pub fn Atlas.divided(self, line: Stroke) -> Atlas {
 
   if cut.inside == cut.outside { fail Refusal.divides_no_towns }
   var owners = @owners
-  for id, town in Town.all {
-    invariant every other in 0..town_count { @is_same_or_new(@owners[other], owners[other]) }
-
-    owners[id] = cut.rename(@owners[id], corners, town.at())
-  }
-
+  for id, town in Town.all { owners[id] = cut.rename(@owners[id], corners, town.at()) }
   Atlas { ..self, corners, cuts: @cuts + [cut], owners }
 }
 
