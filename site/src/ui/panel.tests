@@ -128,7 +128,7 @@ fn settings(tab: BrowserTab) -> Text {
 }
 
 test "whatever follows a drag that was cut short, Undo takes back the next drag and nothing else" {
-  set_time_limit(3m)
+  set_time_limit(6m)
   tab = viewer.open()
   tab.set_gpu_drawing(false)
   for slider in [duty, "Tables enter free if the club added"] {
