@@ -6,14 +6,6 @@ An island of nineteen towns, where timber becomes boards, boards become legs and
     stet prove   # proves the claims
     stet test    # runs the tests, some of them in Chromium
 
-## Open questions
-The brief doesn't settle these. Each says what the program does today.
-- **Should a slash stop at the first border that it meets?** It runs on to the sea, and cuts a country that it has divided wherever it meets that country again. On the first screen, a slash from the north coast down past Lathebury also leaves a strip of the new country near Southgate. The map shows this before the pen lifts. Stopping it would need an atlas that knows each piece of a country.
-- **Should a split or a union ask about the club?** The smaller side of a member that's split leaves the club, and the smaller side of a union takes the larger's standing, without a warning. Both halves of a member could stay in instead.
-- **Should a sliver of a country have a customs house?** One that lies between two paces of a road has none, so wagons cross it free. It's narrower than the border's own line.
-- **Whose work is carriage?** All of it is the seller's, even on foreign roads, so a part's long trip abroad can help a table reach the club's threshold. It could go to the countries that it's driven through.
-- **Should a map outlast its tab?** It outlasts a reload, but a new visit begins at the first screen.
-
 ## What you can do
 - **Drag** across the island to draw a border, or ring a town to make an enclave. A slash that ends on land runs straight on to the sea, but divides only the countries that it was drawn in. A hand that just overshoots into a neighbor leaves that one whole. A border needs a town on each side, and there's room for eight countries.
 - **Set the duty** at every crossing at once. Or pick a customs house to set its own rate, or to unite its two countries.
@@ -25,19 +17,31 @@ The brief doesn't settle these. Each says what the program does today.
 A reload keeps your borders, rates, club and finished challenges, though not the wagons, the coins or what could be undone. Each tab has its own map, which goes when the tab is closed.
 
 ## The rules
-The brief leaves these open, so they were decided here.
-- An item's value is its makers' wages plus its carriage, which counts as the seller's work once the item arrives. Work is recorded by town, so moving a border restripes goods that already exist.
+These go beyond the brief.
+- An item's value is its makers' wages plus its carriage, which counts as the seller's work once the item arrives. That goes for foreign roads too, so a part's long trip abroad can help a table reach the club's threshold. Work is recorded by town, so moving a border restripes goods that already exist.
 - Duty is a share of the value before duty, rounded down to a cent. It's paid at every crossing, in either direction, and passed on in the price.
+- For each good, a country has a tariff from 0 to 100%, or leaves it "as the crossing". A wagon pays the tariff of the country that it's entering, even if it's only passing through, and otherwise the crossing's rate. The duty belongs to that country. Offers, purchases and routes all count it.
+  - The crossings' sliders change no tariff, and the starting maps have none.
+  - Both sides of a split keep the tariffs. A union has those of the country that keeps its name, and a name that's freed keeps none.
+  - A customs house's label has the range of the rates that the four goods meet there, both ways. It leaves out the club's exemption.
+- A slash runs on to the sea, and cuts a country that it has divided wherever it meets that country again. The map shows this before the pen lifts.
 - A stroke that comes back near its start is a ring, and holds all that it goes round, however many times. A stroke's end that's at sea goes no further.
-- A road has a customs house wherever the country changes from one pace to the next. A new one charges the rate that was last set for all, and one that stays where it was keeps its own. A sliver of a country that lies between two paces gets none.
+- A road has a customs house wherever the country changes from one pace to the next. A new one charges the rate that was last set for all, and one that stays where it was keeps its own. A sliver of a country that lies between two paces gets none, so wagons cross it free.
 - Only a table can be exempt, and only as it enters a member of the club. Exactly the threshold is enough.
-- Membership of the club goes with a country's name, and no change of borders moves the threshold.
+- Membership of the club goes with a country's name, and no change of borders moves the threshold. Neither a split nor a union asks first.
   - When a country is split, the side with more towns keeps its name, or either side if they're equal. The other is a new country, and begins outside the club.
   - When two unite, the one with more towns keeps its name, or the one that the button names first if they're equal. The union is a member only if that one was.
 - A wagon pays under the law that it meets, and chooses its road again at each town.
 - A tie between suppliers goes to the town that's listed first in map/towns.stet.
 - The panel's figures are rates: the last 30 seconds, doubled. The challenges go by the same figures. A till doesn't count a wagon that owed nothing as charged.
 - Shoppers have from $75 to $200, and leave if a table costs more. Stock that's unsold after 30 seconds is used up in its own town.
+- A map outlasts a reload, but not its tab. A new visit begins at the first screen.
+- *Who gains?* has settled figures: those of a fresh island, with empty shelves, that runs for six minutes under the policy on screen. It counts the tables sold in the last three, with all the work and duty that went into them and their parts.
+  - The shoppers are always the same, so the same policy always gives the same figures. What they paid equals all the value added plus all the duty, to the cent.
+  - Each change is from free trade, which is the same borders with no duty anywhere. A price has no change if no table was bought in one of the two.
+  - Prices are shown to the nearest cent, and the rest to the nearest dollar or table. A change is worked out before rounding, so it can be one off the difference of two figures as they're shown. In the sentence, making and carrying is what's left after the duty, so the parts add up.
+  - Figures that aren't marked as out of date belong to the policy on screen. A border that's still being drawn isn't yet part of it.
+- Each country's name is on its land, clear of the towns' names. In a country that's too small for it, the name's middle is. A rate that would cover another label moves aside, and a line leads to its customs house.
 
 ### Proved
 Each of these holds for any call that returns, and says nothing of one that panics or never ends.
