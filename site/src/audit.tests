@@ -5,10 +5,10 @@ import ./map/policy { Policy }
 import ./map/roads
 import ./map/scribbles
 import ./map/towns
-import ./rules/customs { Crossing, Law, Post }
+import ./rules/customs { Crossing, Law, Post, Tariffs }
 import ./rules/economy { Economy, Event }
 import ./rules/goods { Good, Item, Work }
-import ./rules/units { Cents, Percent, TownId, ticks_per_second }
+import ./rules/units { Cents, Percent, TownId, most_countries, ticks_per_second }
 import ./rules/wagon { Wagon }
 
 // `paces` is how far the wagon has been seen to go, and `duty` is what it has owed on the way.
@@ -73,10 +73,12 @@ fn duty_at(crossing: Crossing, wagon: Wagon, law: Law) -> Cents {
     if law.club.members[country] { by_members += share }
   }
 
+  entering = if wagon.hop.is_forward { crossing.after } else { crossing.before }
+  rate = law.tariffs[entering][Int(wagon.item.good)] else crossing.rate
   is_exempt = wagon.item.good == :table
-    and law.club.members[if wagon.hop.is_forward { crossing.after } else { crossing.before }]
+    and law.club.members[entering]
     and by_members * 100 >= wagon.item.value * law.club.threshold
-  if is_exempt { 0 } else { wagon.item.value * crossing.rate / 100 }
+  if is_exempt { 0 } else { wagon.item.value * rate / 100 }
 }
 
 fn check_arrival(trip: Trip, economy: Economy, events: [Event]) {
@@ -108,11 +110,12 @@ test "on each ready-made map, every load arrives with the right papers, at its q
   expect audit(each(Lesson.all).policy().law, 60) >= 10
 }
 
-test "so it does under any borders, rates and club" (
+test "so it does under any borders, rates, tariffs and club" (
   lines: [[(u8, u8); 4]; 3],
   rates: [Percent; 5],
   members: [TownId; 2],
   threshold: Percent,
+  tariffs: [Tariffs; most_countries],
 ) {
   set_time_limit(120s)
   var chosen = Policy()
@@ -123,5 +126,5 @@ test "so it does under any borders, rates and club" (
   for k, crossing in copy chosen.law.crossings { chosen.set_rate(crossing.post, rates[k % 5]) }
   for town in members { chosen.set_member(chosen.law.owners[town], true) }
   chosen.set_threshold(threshold)
-  _ = audit(chosen.law, 60)
+  _ = audit(Law { ..chosen.law, tariffs }, 60)
 }

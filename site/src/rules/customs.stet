@@ -1,6 +1,6 @@
 // What a customs house charges, and whom it lets through free.
 import json { Json }
-import ./goods { Item }
+import ./goods { Good, Item, good_count }
 import ./units { Cents, Country, Owners, Percent, most_countries }
 
 // `threshold` is the least share of a table's value that the members must have added.
@@ -19,8 +19,25 @@ pub fn Crossing.entered(self, is_forward: Bool) -> Country {
   if is_forward { @after } else { @before }
 }
 
+// A country's own rate for each good that enters it. Where it has none, the crossing's applies.
+pub type Tariffs = [Percent?; good_count]
+
+pub const no_tariffs: Tariffs = [none; good_count]
+
 // All that trade needs to know about the borders.
-pub data Law { owners: Owners, crossings: List<Crossing>, club: Club }
+pub data Law {
+  owners: Owners,
+  crossings: List<Crossing>,
+  club: Club,
+  tariffs: [Tariffs; most_countries] = [no_tariffs; most_countries],
+}
+
+pub fn Law.tariff(self, country: Country, good: Good) -> Percent? { @tariffs[country][Int(good)] }
+
+// The rate that a good meets as it enters a country, unless it's exempt.
+pub fn Law.rate_for(self, good: Good, entering: Country, crossing_rate: Percent) -> Percent {
+  @tariff(entering, good) else crossing_rate
+}
 
 pub spec fn Law.has_distinct_posts(self) -> Bool {
   every later in 0..@crossings.size {
@@ -45,12 +62,12 @@ spec fn added_in_club(law: Law, item: Item) -> Int {
 
 // What an item owes at a crossing, in the words of the rules.
 pub spec fn owed(law: Law, item: Item, crossing: Crossing, is_forward: Bool) -> Int {
-  is_entering_club = law.club.members[if is_forward { crossing.after } else { crossing.before }]
+  entering = if is_forward { crossing.after } else { crossing.before }
   has_enough = added_in_club(law, item) * 100 >= item.value * law.club.threshold
-  if item.good == :table and is_entering_club and has_enough {
+  if item.good == :table and law.club.members[entering] and has_enough {
     0
   } else {
-    item.value * crossing.rate / 100
+    item.value * (law.tariffs[entering][Int(item.good)] else crossing.rate) / 100
   }
 }
 
@@ -71,20 +88,25 @@ pub fn Law.qualifies(self, item: Item) -> Bool {
   item.good == :table and @club_value(item) * 100 >= item.value * @club.threshold
 }
 
-pub fn Law.assess(self, item: Item, entering: Country, rate: Percent) -> Verdict {
+pub fn Law.assess(self, item: Item, entering: Country, crossing_rate: Percent) -> Verdict {
   spec has_enough = added_in_club(self, item) * 100 >= item.value * @club.threshold
   claim (result is :exempt) == (item.good == :table and @club.members[entering] and has_enough)
 
-  // The duty is the rate's share of the value before duty, rounded down to a cent.
+  // The duty is the rate's share of the value before duty, rounded down to a cent. The rate is the
+  // tariff of the country that's entered, and only if there's none is it the crossing's.
+  spec rate = @tariffs[entering][Int(item.good)] else crossing_rate
   claim if result is :charged(cents) { cents * 100 <= item.value * rate < (cents + 1) * 100 }
 
   // No customs house takes more than an item is worth.
   claim result.cents() <= item.value
+
+  // A good that a country has set at 0% enters it free, whatever the crossing charges.
+  claim if @tariffs[entering][Int(item.good)] == 0 { result.cents() == 0 }
 
   // While the club asks for anything, a table that outsiders made from start to finish pays.
   spec is_foreign = every work in item.record { not @club.members[@owners[work.town]] }
   claim if is_foreign and item.value > 0 and @club.threshold > 0 { result is not :exempt }
 
   if @club.members[entering] and @qualifies(item) { return :exempt }
-  :charged(item.value * rate / 100)
+  :charged(item.value * @rate_for(item.good, entering, crossing_rate) / 100)
 }

@@ -25,3 +25,26 @@ test "duty that was paid earlier isn't taxed, and doesn't count toward the thres
   expect samples.law(threshold: 51).assess(taxed, 1, 10) == :charged(1000)
   expect samples.law(threshold: 50).assess(taxed, 1, 10) == :exempt
 }
+
+test "a tariff replaces the crossing's rate for its own good, on the way into its own country" {
+  var law = samples.law()
+  law.tariffs[1][Int(Good.boards)] = 40
+  (boards, timber) = (samples.item(:boards, [(0, 2399)]), samples.item(:timber, [(0, 900)]))
+  expect (law.assess(boards, 1, 25), law.assess(boards, 0, 25)) == (:charged(959), :charged(599))
+  expect (law.assess(timber, 1, 25), law.assess(timber, 0, 25)) == (:charged(225), :charged(225))
+  expect (law.assess(boards, 1, 10), law.assess(boards, 0, 10)) == (:charged(959), :charged(239))
+}
+
+test "a tariff of 0% isn't the same as having none" {
+  var law = samples.law()
+  law.tariffs[0][Int(Good.legs)] = 0
+  expect law.assess(samples.item(:legs, [(1, 4000)]), 0, 25) == :charged(0)
+}
+
+test "the club's tables are exempt from a member's tariff, and its parts aren't" {
+  var law = samples.law()
+  law.tariffs[1] = [none, none, 10, 100]
+  expect law.assess(samples.item(:table, [(0, 2800), (2, 4200)]), 1, 25) == :exempt
+  expect law.assess(samples.item(:table, [(0, 2801), (2, 4199)]), 1, 25) == :charged(7000)
+  expect law.assess(samples.item(:legs, [(2, 4000)]), 1, 25) == :charged(400)
+}

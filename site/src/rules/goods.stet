@@ -8,6 +8,10 @@ pub table Good | plural: Str | title: Str {
   table        | "tables"    | "A table"
 }
 
+pub const good_count = 4
+
+expect Good.all.size == good_count
+
 pub type Job = making(Good) | carriage
 
 // Work is recorded by town, so that a record stays true when the borders move.

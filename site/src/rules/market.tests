@@ -53,3 +53,14 @@ test "it's the country that a wagon enters that decides the duty" {
   expect hops.map(hop => (hop.from, hop.to, hop.duty))
     == [(0, 2, 0), (2, 0, 300), (2, 1, 0), (1, 2, 0)]
 }
+
+test "a buyer's own tariff turns it to a dearer supplier, and the seller's tariff doesn't" {
+  stock: List<(TownId, Cents)> = [(0, 1000), (1, 1100)]
+  var law = law_with(0)
+  _ = law.crossings.pop()
+  law.tariffs[0][Int(Good.legs)] = 100
+  expect chosen(law, :legs, stock) == (0, 1100)
+  law.tariffs[2][Int(Good.legs)] = 30
+  expect chosen(law, :legs, stock) == (1, 1300)
+  expect chosen(law, :boards, stock) == (0, 1100)
+}

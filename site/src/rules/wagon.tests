@@ -85,3 +85,38 @@ test "a wagon that has set out goes round a new duty, and carriage is the seller
   expect delivered.duty == 0
   expect delivered.record.last() == Work { town: 0, job: :carriage, cents: 60 }
 }
+
+// Takes legs worth $40 from country 0 to country 1, where 2 is in the way and charges them 50%. The
+// way through 2 is 20 paces long, and the way round it is `detour` paces longer.
+fn legs_past_a_tariff(detour: Size) -> Item {
+  ways = [
+    Road { from: 0, to: 2, paces: 10 },
+    Road { from: 1, to: 2, paces: 10 },
+    Road { from: 0, to: 1, paces: 20 + detour },
+  ]
+  var law = samples.law()
+  for road, way in ways {
+    law.crossings.push(Crossing {
+      post: Post { road, pace: 5 },
+      before: way.from,
+      after: way.to,
+      rate: 0,
+    })
+  }
+
+  law.tariffs[2][Int(goods.Good.legs)] = 50
+  item = samples.item(:legs, [(0, 4000)])
+  route = routes.cheapest(market.network(ways, law, item), 0, 1) else panic("the towns are joined")
+  var wagon = Wagon { id: 0, item, seller: 0, buyer: 1, hop: route.hops[0] }
+  loop {
+    road = ways[wagon.hop.road]
+    _ = wagon.roll(road, law)
+    if wagon.paces == road.paces and wagon.reach_town(ways, law) { return wagon.item }
+  }
+}
+
+test "a wagon pays the tariff of a country that it passes through, unless going round costs less" {
+  (through, round) = (legs_past_a_tariff(1001), legs_past_a_tariff(999))
+  expect (through.value, through.duty) == (4040, 2000)
+  expect (round.value, round.duty) == (4040 + 1998, 0)
+}
