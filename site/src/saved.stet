@@ -4,8 +4,9 @@ import shading { vec2 }
 import ./goals { Goal }
 import ./map/atlas { Cut }
 import ./map/policy { Policy }
-import ./rules/customs { Club, Post }
-import ./rules/units { Country, Percent }
+import ./rules/customs { Club, Post, Tariffs, no_tariffs }
+import ./rules/goods { Good }
+import ./rules/units { Country, Percent, most_countries }
 
 pub data Saved is Json {
   uncut: Country,
@@ -13,6 +14,7 @@ pub data Saved is Json {
   cuts: List<Cut>,
   usual_rate: Percent,
   rates: List<(Post, Percent)>,
+  tariffs: [Tariffs; most_countries] = [no_tariffs; most_countries],
   club: Club,
   goals_met: List<Goal>,
 } where cuts.all(cut => cut.start < cut.end <= corners.size)
@@ -24,6 +26,7 @@ pub fn of(policy: Policy, goals_met: Set<Goal>) -> Saved {
     cuts: policy.atlas.cuts,
     usual_rate: policy.usual_rate,
     rates: policy.law.crossings.map(crossing => (crossing.post, crossing.rate)),
+    tariffs: policy.law.tariffs,
     club: policy.law.club,
     goals_met: Goal.all.filter(goal => goals_met.has(goal)),
   }
@@ -34,7 +37,13 @@ pub fn Saved.policy(self) -> Policy {
   var policy = Policy.on(atlas.surveyed(@uncut, @corners.map(((x, y)) => vec2(x, y)), @cuts))
   policy.set_every_rate(@usual_rate)
   for (post, rate) in @rates { policy.set_rate(post, rate) }
-  for country in policy.atlas.countries() { policy.set_member(country, @club.members[country]) }
+  for country in policy.atlas.countries() {
+    policy.set_member(country, @club.members[country])
+    for good in Good.all {
+      policy.set_tariff(country, good, @tariffs[country][Int(good)])
+    }
+  }
+
   policy.set_threshold(@club.threshold)
   policy
 }

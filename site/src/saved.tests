@@ -9,6 +9,7 @@ type Change =
   | set_rate(u8, Percent)
   | set_every_rate(Percent)
   | set_threshold(Percent)
+  | set_tariff(TownId, Good, Percent?)
 
 test "any policy that a student can make comes back just as it was" (
   start: Lesson,
@@ -25,6 +26,7 @@ test "any policy that a student can make comes back just as it was" (
       :set_rate(k, rate) => if law.crossings.get(k) is some(it) { made.set_rate(it.post, rate) }
       :set_every_rate(rate) => made.set_every_rate(rate)
       :set_threshold(threshold) => made.set_threshold(threshold)
+      :set_tariff(town, good, tariff) => made.set_tariff(law.owners[town], good, tariff)
     }
   }
 
@@ -35,4 +37,18 @@ test "a save whose cut has no outline can't be read" {
   text = json.encode(of(Lesson.one_border.policy(), Set()))
   expect json.try_decode<Saved>(text) is not none
   expect json.try_decode<Saved>(text.replace(`"end":`, `"end":9`)) is none
+}
+
+test "a map that was saved before there were tariffs opens with none" {
+  text = """
+    \{"uncut":0,"corners":[[78,14],[92,14],[92,28],[78,28]],
+    "cuts":[\{"start":0,"end":4,"is_ring":true,"inside":[1,1,2,3,4,5,6,7],"outside":[0,1,2,3,4,5,6,7]}],
+    "usual_rate":40,"rates":[],
+    "club":\{"members":[false,true,false,false,false,false,false,false],"threshold":70},
+    "goals_met":["duty_free"]}
+    """
+  opened = json.decode<Saved>(text).policy()
+  expect opened.atlas.towns_of(1) == [:norwick] and opened.law.club.members[1]
+  expect opened.law.crossings.map(crossing => crossing.rate) == [40; 4]
+  expect opened.law.tariffs.all(tariffs => tariffs == no_tariffs)
 }

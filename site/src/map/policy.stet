@@ -1,7 +1,8 @@
-// All that the student decides: the borders, the duty at each crossing, and the club.
-import ../rules/customs { Club, Crossing, Law, Post }
+// All that the student decides: the borders, the duty at each crossing, the tariffs and the club.
+import ../rules/customs { Club, Crossing, Law, Post, Tariffs, no_tariffs }
+import ../rules/goods { Good }
 import ../rules/market
-import ../rules/units { Country, Percent, TownId, most_countries }
+import ../rules/units { Country, Owners, Percent, TownId, most_countries }
 import ./atlas { Atlas }
 import ./roads
 import ./stroke { Stroke }
@@ -49,6 +50,20 @@ pub type Policy {
     }
   }
 
+  // A name that's free has no tariffs to leave to the next country that takes it.
+  claim every country: Country {
+    @law.owners.has(country) or @law.tariffs[country] == no_tariffs
+  }
+
+  // Nothing but the student's own choice changes the tariffs of a country that stays on the map.
+  claim every method except [set_tariff] {
+    every country: Country {
+      if (old self).law.owners.has(country) and @law.owners.has(country) {
+        @law.tariffs[country] == (old self).law.tariffs[country]
+      }
+    }
+  }
+
 pub fn Policy.new() -> Policy {
   whole = Atlas()
   Policy { law: Law { owners: whole.owners, crossings: [], club: Club {} }, atlas: whole }
@@ -66,6 +81,11 @@ pub fn Policy.draw_border(edit self, line: Stroke) {
   // A town that changes hands goes to a new country, so no stroke can draw one into the club.
   claim every town: TownId {
     @law.owners[town] == old @law.owners[town] or not (old @law.owners).has(@law.owners[town])
+  }
+
+  // Both sides of a split keep their tariffs.
+  claim every town: TownId {
+    @law.tariffs[@law.owners[town]] == (old @law).tariffs[old @law.owners[town]]
   }
 
   @adopt(@atlas.divided(line))
@@ -86,6 +106,8 @@ pub fn Policy.remove_border(edit self, a: Country, b: Country) {
       or (was.owners[town] != kept
         and @law.club.members[@law.owners[town]] == was.club.members[kept])
   }
+
+  claim if was.owners.has(kept) { @law.tariffs[kept] == was.tariffs[kept] }
 
   @adopt(@atlas.united(a, b))
 }
@@ -110,6 +132,19 @@ pub fn Policy.set_every_rate(edit self, rate: Percent) {
 
   @usual_rate = rate
   for edit crossing in @law.crossings { crossing.rate = rate }
+}
+
+// A tariff of none is "as the crossing".
+pub fn Policy.set_tariff(edit self, country: Country, good: Good, tariff: Percent?) {
+  require @law.owners.has(country)
+  claim every other: Country {
+    every kind: Good {
+      @law.tariff(other, kind)
+        == if other == country and kind == good { tariff } else { (old @law).tariff(other, kind) }
+    }
+  }
+
+  @law.tariffs[country][Int(good)] = tariff
 }
 
 pub fn Policy.set_member(edit self, country: Country, is_member: Bool) {
@@ -138,8 +173,19 @@ fn Policy.adopt(edit self, take redrawn: Atlas) {
     if not redrawn.owners.has(country) { @law.club.members[country] = false }
   }
 
-  @law = Law { owners: redrawn.owners, crossings, club: @law.club }
+  tariffs = inherited_tariffs(@law, redrawn.owners)
+  @law = Law { owners: redrawn.owners, crossings, club: @law.club, tariffs }
   @atlas = redrawn
+}
+
+// A country keeps its tariffs for as long as its name, and a new one has those of the one it left.
+fn inherited_tariffs(law: Law, owners: Owners) -> [Tariffs; most_countries] {
+  var tariffs = [no_tariffs; most_countries]
+  for town, country in owners {
+    tariffs[country] = law.tariffs[if law.owners.has(country) { country } else { law.owners[town] }]
+  }
+
+  tariffs
 }
 
 // Walks a road, and puts a customs house wherever the country changes.

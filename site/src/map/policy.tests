@@ -211,3 +211,45 @@ test "the last union follows the larger country too, in its name and in the club
   expect policy.atlas.countries() == [3]
   expect members(policy) == (if member == 3 { [3] } else { [] })
 }
+
+// ## Tariffs
+
+test "the starting maps have no tariffs" {
+  expect each(Lesson.all).policy().law.tariffs.all(tariffs => tariffs == no_tariffs)
+}
+
+test "the crossings' sliders change no tariff" {
+  var policy = Lesson.one_border.policy()
+  policy.set_tariff(1, :boards, 40)
+  policy.set_every_rate(10)
+  policy.set_rate(policy.law.crossings[0].post, 70)
+  expect policy.law.tariffs[..2] == [no_tariffs, [none, 40, none, none]]
+}
+
+test "an enclave takes its country's tariffs, loses its own in a union, and leaves none to its name" {
+  var policy = Lesson.one_border.policy()
+  policy.set_tariff(0, :table, 50)
+  policy.draw_border(scribbles.ring(towns.Town.norwick.at(), 6, 1))
+  expect policy.atlas.towns_of(2) == [:norwick]
+  expect [0, 1, 2].map(country => policy.law.tariff(country, :table)) == [50, none, 50]
+
+  policy.set_tariff(2, :table, 5)
+  (a, b) = each((0, 2), (2, 0))
+  policy.remove_border(a, b)
+  expect policy.law.tariff(0, :table) == 50
+
+  policy.draw_border(scribbles.ring(towns.Town.kerf.at(), 6, 1))
+  expect policy.atlas.towns_of(2) == [:kerf] and policy.law.tariffs[2] == no_tariffs
+}
+
+test "when one stroke splits two countries, each new one has its own parent's tariffs" {
+  var policy = Lesson.one_border.policy()
+  policy.set_tariff(0, :timber, 10)
+  policy.set_tariff(1, :legs, 0)
+  before = copy policy.law
+  policy.draw_border(slash(0, 80, 160, 80))
+  expect policy.atlas.countries().size == 4
+  for town, country in policy.law.owners {
+    expect policy.law.tariffs[country] == before.tariffs[before.owners[town]]
+  }
+}
