@@ -27,11 +27,13 @@ canvas { position: absolute; width: 100%; height: 100%; touch-action: none; curs
 }
 canvas:focus-visible { outline-offset: -3px; }
 canvas:not(:focus-visible) ~ :is(.pen, #pen-help), canvas:focus-visible ~ .hint:not(#pen-help) { display: none; }
-.town-name, .rate { position: absolute; font-weight: 700; line-height: 1.25; white-space: nowrap; }
-.town-name {
+.country-name, .town-name, .rate { position: absolute; font-weight: 700; line-height: 1.25; white-space: nowrap; }
+.country-name, .town-name {
   translate: -50% 0; pointer-events: none; font-family: var(--font-heading);
   paint-order: stroke; -webkit-text-stroke: 3px var(--paper);
 }
+.country-name { translate: -50% -50%; font-style: italic; -webkit-text-stroke-width: 4px; }
+.country-name span { -webkit-text-fill-color: color-mix(in srgb, currentColor 60%, black); }
 .rate {
   translate: -50% -100%; padding: 0 0.35em; border-radius: 0.3em;
   background: var(--ink); color: #ffdb5e;
@@ -44,9 +46,15 @@ aside h1 { font-size: 20px; font-weight: 700; }
 aside h2 { margin: 0; font-size: 14px; font-weight: 700; }
 aside p { margin: 0; font-size: 13px; line-height: 1.4; }
 aside section { display: grid; gap: 6px; margin-top: 10px; padding-top: 10px; border-top: 1px solid #dccba4; }
-.swatch { display: inline-block; flex: none; width: 11px; height: 11px; border-radius: 3px; }
+.swatch { display: inline-block; flex: none; width: 11px; height: 11px; border-radius: 3px; background: currentColor; }
 .slider { display: flex; flex-wrap: wrap; justify-content: space-between; gap: 0; }
 .slider input { width: 100%; }
+.tariff { display: grid; grid-template-columns: 46px 1fr 36px auto; gap: 6px; align-items: center; font-size: 13px; }
+.tariff > span { text-transform: capitalize; }
+.tariff > input { width: 100%; min-width: 0; }
+.tariff > b { text-align: right; }
+.tariff label { display: flex; align-items: center; gap: 4px; font-size: 12px; white-space: nowrap; }
+.tariff.unset > input { filter: grayscale(1); opacity: 0.5; }
 .members, .lessons { display: flex; flex-wrap: wrap; gap: 4px; }
 .members label { display: flex; align-items: center; gap: 4px; margin-right: 8px; font-size: 13px; }
 .lessons button { flex: auto; padding-inline: 4px; font-size: 12px; }

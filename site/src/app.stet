@@ -56,7 +56,7 @@ view Page() {
   <main class="light" on.keydown={keys.press(event)}>
     <div class="map">
       <MapView/>
-      if @has_gpu == true { <Labels/> }
+      if @has_gpu == true and map_view.is_measured { <Labels/> }
       <Toolbar/>
       if @has_gpu == false {
         <p class="hint">"This page needs WebGPU."</p>

@@ -9,6 +9,7 @@ import ./map/lessons { Lesson }
 import ./map/policy { Policy }
 import ./map/stroke { Stroke }
 import ./rules/customs { Post }
+import ./rules/goods { Good }
 import ./rules/units { Country, Percent }
 import ./saved
 import ./selection { Selection }
@@ -23,7 +24,7 @@ pub table Speed | title: Str | factor: F64 {
 // A border that's being drawn, and the map as it would be if the pen were lifted now.
 pub data Draft { line: Stroke, preview: Atlas }
 
-pub type Dial = every_rate | rate_at(Post) | threshold
+pub type Dial = every_rate | rate_at(Post) | tariff(Country, Good) | threshold
 
 // Each tab has its own, so that two of them can't overwrite each other's maps.
 live kept = storage.slot("game", saved.of(Lesson.one_border.policy(), Set()), area: :session)
@@ -111,6 +112,10 @@ pub fn set_member(country: Country, is_member: Bool) {
   change(it => it.set_member(country, is_member))
 }
 
+pub fn set_tariff(country: Country, good: Good, tariff: Percent?) {
+  change(it => it.set_tariff(country, good, tariff))
+}
+
 // The world follows a slider as it moves, but a whole drag, or a run of keys, is one step to undo.
 pub fn slide(dial: Dial, percent: Percent) {
   if @sliding != dial { @history.record(@policy) }
@@ -118,6 +123,7 @@ pub fn slide(dial: Dial, percent: Percent) {
   match dial {
     :every_rate => @policy.set_every_rate(percent)
     :rate_at(post) => @policy.set_rate(post, percent)
+    :tariff(country, good) => @policy.set_tariff(country, good, percent)
     :threshold => @policy.set_threshold(percent)
   }
 }

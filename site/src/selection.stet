@@ -6,12 +6,12 @@ import ./map/towns { Town }
 import ./rules/customs { Law, Post }
 import ./rules/economy { Economy }
 import ./rules/routes { Hop }
-import ./rules/units { TownId }
+import ./rules/units { Country, TownId }
 import ./rules/wagon { Wagon }
 import ./world { World }
 
 // A wagon is kept as it was last seen, so that its papers can still be read after it has arrived.
-pub type Selection = town(TownId) | crossing(Post) | wagon(Wagon)
+pub type Selection = country(Country) | town(TownId) | crossing(Post) | wagon(Wagon)
 
 const reach = 5
 
@@ -38,7 +38,7 @@ pub fn pick(world: World, law: Law, at: Vec2) -> Selection? {
 pub fn Selection.route(self, economy: Economy, law: Law) -> List<Hop> {
   match self {
     :town(id) => economy.offers_to(id, law).first()?.route.hops else []
-    :crossing(_) => []
+    :country(_) | :crossing(_) => []
     :wagon(seen) => {
       wagon = economy.find_wagon(seen.id) else return []
       [wagon.hop] + wagon.hops_ahead(economy.roads, law)

@@ -4,6 +4,8 @@ import test_tabs { BrowserTab, TestColor, css, open_blank_tab, wait }
 import ./camera { Camera }
 import ./map/lessons { Lesson }
 import ./rules/customs { Law }
+import ./map/towns { Town }
+import ./ui/lettering
 import ./world { World }
 
 // The page is paused before its first frame, so it shows exactly what `first_world` returns.
@@ -31,9 +33,14 @@ pub fn first_law() -> Law { Lesson.one_border.policy().law }
 pub fn first_world() -> World { World(first_law()) }
 
 // Where a place on the map is on the canvas, while the whole island shows.
-pub fn pixel_of(tab: BrowserTab, at: Vec2) -> Vec2 {
+pub fn pixel_of(tab: BrowserTab, at: Vec2) -> Vec2 { camera_of(tab).to_pixel(at) }
+
+// The size of the map's letters, while the whole island shows.
+pub fn em(tab: BrowserTab) -> F32 { lettering.em_at(camera_of(tab).scale()) }
+
+fn camera_of(tab: BrowserTab) -> Camera {
   box = tab.bounding_box(css("canvas"))
-  Camera { window: vec2(F32(box.width), F32(box.height)) }.to_pixel(at)
+  Camera { window: vec2(F32(box.width), F32(box.height)) }
 }
 
 pub fn color_at(tab: BrowserTab, at: Vec2) -> TestColor {
@@ -82,6 +89,11 @@ pub fn draw(tab: BrowserTab, places: [Vec2]) {
 }
 
 pub fn tap(tab: BrowserTab, at: Vec2) { draw(tab, [at]) }
+
+pub fn ring(tab: BrowserTab, town: Town) {
+  corners = [vec2(-4, -9), vec2(4, -9), vec2(8, -4), vec2(8, 4), vec2(4, 9), vec2(-4, 9), vec2(-8, 4), vec2(-8, -4), vec2(-4, -9)]
+  draw(tab, corners.map(corner => town.at() + corner))
+}
 
 // Lets the page's world run on from the first screen, and returns the same world to compare with.
 pub fn play_for(tab: BrowserTab, time: Duration, law: Law) -> World {

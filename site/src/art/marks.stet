@@ -50,7 +50,7 @@ fn top_of(selected: Selection, world: World, law: Law) -> Vec2? {
     :wagon(seen) => wagons.pose(world, try world.economy.find_wagon(seen.id)).at - vec2(0, 4.5)
     :crossing(post) if law.crossings.any(crossing => crossing.post == post) =>
       customs_houses.booth_place(post) - vec2(0, 6.8)
-    :crossing(_) => none
+    :country(_) | :crossing(_) => none
   }
 }
 

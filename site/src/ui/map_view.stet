@@ -6,6 +6,7 @@ import extra/zoomable/buttons
 import ../camera { Camera, closest_zoom }
 import ../game
 import ../map/island
+import ./labels
 
 const right_button = 2
 
@@ -16,6 +17,7 @@ pub const pen_help = "Arrow keys move the pen. Space begins or ends a border, an
 
 pub var screen: HTMLCanvasElement? = none
 pub var viewpoint = Camera {}
+pub live is_measured = @viewpoint.window != Camera {}.window
 var pointers = Pointers()
 
 // The keyboard's place on the map.
@@ -49,7 +51,12 @@ fn lift(event: PointerEvent) {
   is_tap = @pointers.lift(event)
   if not is_tap { return game.finish_border() }
   game.abandon_border()
-  game.select_at(place_of(event))
+  pick(place_of(event))
+}
+
+fn pick(place: Vec2) {
+  if labels.country_named_at(place) is some(country) { return game.select(:country(country)) }
+  game.select_at(place)
 }
 
 fn cancel(event: PointerEvent) {
@@ -74,7 +81,7 @@ fn press_key(event: KeyEvent) {
     "ArrowUp" => move_pen(vec2(0, -1))
     "ArrowDown" => move_pen(vec2(0, 1))
     " " => if not event.repeat { begin_or_finish() }
-    "Enter" => game.select_at(@pen)
+    "Enter" => pick(@pen)
     else => return
   }
 

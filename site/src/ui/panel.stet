@@ -4,6 +4,7 @@ import ../game
 import ../goals { Goal }
 import ../map/lessons { Lesson }
 import ../map/nations
+import ./country_card { CountryCard }
 import ./crossing_card { CrossingCard }
 import ./figures { Figures }
 import ./parts { Slider, Swatch }
@@ -21,6 +22,7 @@ pub view Panel() {
     <Figures/>
     <Rules/>
     match game.selected {
+      some(:country(country)) if game.policy.law.owners.has(country) => <CountryCard country={country}/>
       some(:town(id)) => <TownCard id={id}/>
       some(:wagon(wagon)) => <WagonCard wagon={wagon}/>
       some(:crossing(post)) if game.policy.crossing_at(post) is some(crossing) => <CrossingCard
@@ -28,7 +30,7 @@ pub view Panel() {
       />
       else => {
         <section>
-          <p class="muted">"Pick a town, a wagon or a customs house for a closer look."</p>
+          <p class="muted">"Pick a country's name to set its tariffs, or a town, a wagon or a customs house for a closer look."</p>
         </section>
         <Goals/>
       }

@@ -10,35 +10,38 @@ pub fn dollars(cents: Cents) -> Text {
 
 expect dollars(123_405) == "$1,234.05"
 
-pub view Swatch(country: Country) {
+pub view InFlagColor(country: Country, children: view() = view() {}, ...span) {
   flag = Nation.all[country].flag
 
-  <span
-    class="swatch"
-    style.background-color="rgb({flag >> 16} {(flag >> 8) & 255} {flag & 255})"
-  ></span>
+  <span style.color="rgb({flag >> 16} {(flag >> 8) & 255} {flag & 255})" ...>children()</span>
 }
+
+pub view Swatch(country: Country) { <InFlagColor country={country} class="swatch"/> }
 
 pub view Slider(label: Str, dial: Dial, percent: Percent) {
   <label class="slider">
     <span>{label}</span>
     <b>"{percent}%"</b>
-    <input
-      type="range"
-      min="0"
-      max="100"
-      aria-label={label}
-      value={percent}
-      on.input={game.slide(dial, value)}
-      on.pointerdown={game.end_slide()}
-      on.blur={game.end_slide()}
-    />
+    <Range label={label} dial={dial} percent={percent}/>
   </label>
+}
+
+pub view Range(label: Str, dial: Dial, percent: Percent) {
+  <input
+    type="range"
+    min="0"
+    max="100"
+    aria-label={label}
+    value={percent}
+    on.input={game.slide(dial, value)}
+    on.pointerdown={game.end_slide()}
+    on.blur={game.end_slide()}
+  />
 }
 
 // The frame round whatever has been picked on the map.
 pub view Card(title: Str, children: view()) {
-  <section class="inspector" aria-label={title}>
+  <section id="inspector" class="inspector" aria-label={title}>
     <header>
       <h2>{title}</h2>
       <button class="ghost icon small" aria-label="Close" on.click={game.select(none)}>

@@ -1,0 +1,44 @@
+// One country, and its tariffs.
+import ../game
+import ../map/nations
+import ../rules/goods { Good }
+import ../rules/units { Country }
+import ./parts { Card, Range }
+
+pub view CountryCard(country: Country) {
+  // It may have been picked from further down the panel.
+  task show {
+    restart on country
+
+    await next_draw()
+    Window.scroll_into_view("inspector")
+  }
+
+  <Card title="{nations.title(country)}'s tariffs">
+    <p>"A wagon pays these as it enters, even if it's only passing through."</p>
+    for good in Good.all { <Tariff country={country} good={good}/> }
+  </Card>
+}
+
+// Until there's a tariff, its slider waits at the crossings' usual rate.
+view Tariff(country: Country, good: Good) {
+  tariff = game.policy.law.tariff(country, good)
+  percent = tariff else game.policy.usual_rate
+
+  <div class="tariff" class.unset={tariff is none}>
+    <span>{good.plural}</span>
+    <Range label="Tariff on {good.plural}" dial={:tariff(country, good)} percent={percent}/>
+    <b>
+      if tariff is none { "–" } else { "{percent}%" }
+    </b>
+    <label>
+      <input
+        type="checkbox"
+        aria-label="Charge {good.plural} as the crossing"
+        checked={tariff is none}
+        on.change={game.set_tariff(country, good, if checked { none } else { some(percent) })}
+      />
+      "as the crossing"
+    </label>
+  </div>
+}

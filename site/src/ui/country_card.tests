@@ -1,0 +1,105 @@
+import shading { vec2 }
+import test_tabs { BrowserTab, css, wait }
+import ../map/lessons { Lesson }
+import ../map/towns { Town }
+import ../viewer
+import ../map/island
+import ./lettering
+
+with test_tabs
+
+fn open_quietly() -> BrowserTab {
+  tab = viewer.open()
+  tab.set_gpu_drawing(false)
+  tab
+}
+
+fn pick(tab: BrowserTab, name: Str) { tab.press_in("{name}, on the map", "enter") }
+
+fn tariffs(tab: BrowserTab) -> Text { tab.texts(css(".tariff b")).join(" ") }
+
+fn place_of_name(tab: BrowserTab, country: Country) -> shading.Vec2 {
+  lettering.country_names(Lesson.one_border.policy().atlas, viewer.em(tab))[country].at
+}
+
+test "a tap on a country's name opens its card, and a drag from there still draws a border" {
+  set_time_limit(3m)
+  tab = open_quietly()
+  expect tab.texts(css(".country-name")) == ["Verdany", "Rubria"]
+  viewer.tap(tab, place_of_name(tab, 1))
+  expect tab.texts(css(".inspector h2")) == ["Rubria's tariffs"]
+  expect tab.texts(css(".tariff > span")) == ["timber", "boards", "legs", "tables"]
+  expect Good.all.all(good => tab.is_checked("Charge {good.plural} as the crossing"))
+
+  viewer.draw(tab, [place_of_name(tab, 0), place_of_name(tab, 0) + vec2(0, 30)])
+  expect tab.texts(css(".country-name")) == ["Verdany", "Rubria", "Azuria"]
+}
+
+test "the keys alone can pick a country with the pen, and set a tariff as one step to undo" {
+  set_time_limit(3m)
+  tab = open_quietly()
+  tab.focus(css("canvas"))
+  steps = (place_of_name(tab, 0) - island.center) / 3
+  for (far, less, more) in [(steps.x, "left", "right"), (steps.y, "up", "down")] {
+    for _ in 0..far.abs().round().to_int_clamped(0, 99) {
+      tab.press(if far < 0 { less } else { more })
+    }
+  }
+
+  tab.press("enter")
+  expect tab.texts(css(".inspector h2")) == ["Verdany's tariffs"]
+  tab.press_in("Charge legs as the crossing", "space")
+  expect tariffs(tab) == "– – 25% –"
+  for _ in 0..3 { tab.press_in("Tariff on legs", "right") }
+  tab.press_in("Tariff on timber", "home")
+  expect tariffs(tab) == "0% – 28% –"
+  for (key, after) in [
+    ("ctrl+z", "– – 28% –"),
+    ("ctrl+z", "– – 25% –"),
+    ("ctrl+z", "– – – –"),
+    ("ctrl+shift+z", "– – 25% –"),
+  ] {
+    tab.press(key)
+    expect tariffs(tab) == after
+  }
+
+  tab.press_in("Charge legs as the crossing", "space")
+  expect tariffs(tab) == "– – – –"
+}
+
+test "a town's offers count its country's tariff" {
+  set_time_limit(3m)
+  tab = open_quietly()
+  pick(tab, "Rubria")
+  tab.type("Tariff on timber", "30")
+  viewer.tap(tab, Town.kerf.at())
+  expect tab.texts(css(".offers tbody tr:first-child > *"))
+    == ["Firwood", "$9.00", "$6.24", "$2.70", "$17.94"]
+}
+
+test "tariffs go through a split, a union and a reload, and a card goes with its country" {
+  set_time_limit(3m)
+  tab = open_quietly()
+  pick(tab, "Verdany")
+  tab.type("Tariff on tables", "50")
+  viewer.ring(tab, :norwick)
+  pick(tab, "Azuria")
+  expect tariffs(tab) == "– – – 50%"
+  tab.type("Tariff on tables", "5")
+  tab.click(css(`.rate[aria-label$="between Millrace and Norwick"]`))
+  tab.click("Unite Verdany and Azuria")
+  viewer.ring(tab, :kerf)
+  for _ in 0..2 {
+    for (name, expected) in [("Verdany", "– – – 50%"), ("Azuria", "– – – –")] {
+      pick(tab, name)
+      expect tariffs(tab) == expected
+    }
+
+    tab.reload()
+    wait(300ms)
+  }
+
+  pick(tab, "Azuria")
+  tab.click("One border")
+  expect tab.count(css(".inspector")) == 0
+}
