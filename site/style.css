@@ -72,6 +72,7 @@ aside section { display: grid; gap: 6px; margin-top: 10px; padding-top: 10px; bo
 .inspector > * { min-width: 0; }
 .inspector th, .inspector td { height: auto; padding: 4px; font-size: 12px; white-space: nowrap; }
 .inspector .swatch { margin-right: 4px; }
+.rates tbody tr > :first-child { text-transform: capitalize; }
 .offers tbody tr:first-child { --row-background: #ffe9a3; font-weight: 700; }
 
 @media (max-width: 760px) and (orientation: portrait) {

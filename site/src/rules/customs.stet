@@ -39,6 +39,16 @@ pub fn Law.rate_for(self, good: Good, entering: Country, crossing_rate: Percent)
   @tariff(entering, good) else crossing_rate
 }
 
+// The lowest and the highest of the rates that any good meets at a crossing, either way.
+pub fn Law.rate_range(self, crossing: Crossing) -> (Percent, Percent) {
+  rates = Good.all.flat_map(good => {
+    [crossing.before, crossing.after].map(entering => @rate_for(good, entering, crossing.rate))
+  })
+
+  (some(lowest), some(highest)) = (rates.min(), rates.max()) else panic("there are goods")
+  (lowest, highest)
+}
+
 pub spec fn Law.has_distinct_posts(self) -> Bool {
   every later in 0..@crossings.size {
     every earlier in 0..later { @crossings[earlier].post != @crossings[later].post }

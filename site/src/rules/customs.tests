@@ -48,3 +48,14 @@ test "the club's tables are exempt from a member's tariff, and its parts aren't"
   expect law.assess(samples.item(:table, [(0, 2801), (2, 4199)]), 1, 25) == :charged(7000)
   expect law.assess(samples.item(:legs, [(2, 4000)]), 1, 25) == :charged(400)
 }
+
+test "a crossing's range takes in both countries' tariffs, and its own rate only while that's used" {
+  crossing = Crossing { post: Post { road: 0, pace: 0 }, before: 0, after: 1, rate: 25 }
+  var law = samples.law()
+  law.tariffs[2] = [100; good_count]
+  expect law.rate_range(crossing) == (25, 25)
+  law.tariffs[1] = [40; good_count]
+  expect law.rate_range(crossing) == (25, 40)
+  law.tariffs[0] = [50, 30, 30, 30]
+  expect law.rate_range(crossing) == (30, 50)
+}

@@ -1,9 +1,29 @@
-// One customs house: its rate and its takings.
+// One customs house: its rates and its takings.
+import fields
+import extra/data_table { column }
 import ../game
 import ../map/nations
 import ../map/roads
-import ../rules/customs { Crossing }
+import ../rules/customs { Crossing, Law }
+import ../rules/goods { Good }
+import ../rules/units { Country }
 import ./parts { Card, Slider, dollars }
+
+data RateRow { good: Text, forward: Text, back: Text }
+RateRow is fields.Fields
+
+fn rows_for(crossing: Crossing, law: Law) -> List<RateRow> {
+  Good.all.map(good => RateRow {
+    good: good.plural,
+    forward: rate_text(law, good, crossing.after, crossing),
+    back: rate_text(law, good, crossing.before, crossing),
+  })
+}
+
+fn rate_text(law: Law, good: Good, entering: Country, crossing: Crossing) -> Text {
+  rate = law.rate_for(good, entering, crossing.rate)
+  if law.tariff(entering, good) is none { "{rate}%" } else { "{nations.title(entering)}'s {rate}%" }
+}
 
 pub view CrossingCard(crossing: Crossing) {
   till = game.report.books.till(crossing.post)
@@ -11,6 +31,7 @@ pub view CrossingCard(crossing: Crossing) {
   <Card title="Customs house">
     <p>"On the road between {roads.ends_of(crossing.post.road)}."</p>
     <Slider label="Duty at this crossing" dial={:rate_at(crossing.post)} percent={crossing.rate}/>
+    <Rates crossing={crossing}/>
     <p class="takings">
       "It has taken {dollars(till.cents)} from {till.charged.with_noun("wagon", "wagons")}, "
       "and let {till.exempted.with_noun("club table", "club tables")} through free."
@@ -19,4 +40,23 @@ pub view CrossingCard(crossing: Crossing) {
       "Unite {nations.title(crossing.before)} and {nations.title(crossing.after)}"
     </button>
   </Card>
+}
+
+view Rates(crossing: Crossing) {
+  live columns = [
+    column("good", "Good", sortable: false),
+    column("forward", "Into {nations.title(crossing.after)}", sortable: false, numeric: true),
+    column("back", "Into {nations.title(crossing.before)}", sortable: false, numeric: true),
+  ]
+  live rates = data_table.table(rows_for(crossing, game.policy.law), row => row.good, @columns)
+  live members =
+    [crossing.after, crossing.before].filter(country => game.policy.law.club.members[country])
+
+  <data_table.Table table={@rates} label="What each good pays" class="rates" cards={false}/>
+  if not @members.is_empty() {
+    names = @members.map(country => Text(nations.title(country))).join(" or ")
+    <p class="exemption">
+      "A table enters {names} free if the club added {game.policy.law.club.threshold}% of it."
+    </p>
+  }
 }

@@ -7,6 +7,7 @@ import ../game
 import ../map/nations
 import ../map/roads
 import ../map/towns { Town }
+import ../rules/customs { Crossing, Law }
 import ../rules/units { Country }
 import ./lettering
 import ./map_view
@@ -23,6 +24,11 @@ live names = lettering.country_names(@borders, @largest_em)
 // A name lets the pointer through, so that a border can begin on it. The map asks this of a tap.
 pub fn country_named_at(place: Vec2) -> Country? {
   @names.first_where(name => name.patch(@em).holds(place))?.country
+}
+
+fn rates_text(law: Law, crossing: Crossing) -> Text {
+  (lowest, highest) = law.rate_range(crossing)
+  if lowest == highest { "{lowest}%" } else { "{lowest}–{highest}%" }
 }
 
 pub view Labels() {
@@ -45,13 +51,14 @@ pub view Labels() {
   }
 
   for index, crossing in game.policy.law.crossings key index {
+    rates = rates_text(game.policy.law, crossing)
     <Label
       class="plain rate"
-      aria-label="{crossing.rate}% between {roads.ends_of(crossing.post.road)}"
+      aria-label="{rates} between {roads.ends_of(crossing.post.road)}"
       at={customs_houses.booth_place(crossing.post) - vec2(0, 3.2)}
       on.click={game.select(:crossing(crossing.post))}
     >
-      "{crossing.rate}%"
+      {rates}
     </Label>
   }
 }
