@@ -35,9 +35,11 @@ canvas:not(:focus-visible) ~ :is(.pen, #pen-help), canvas:focus-visible ~ .hint:
 .country-name { translate: -50% -50%; font-style: italic; -webkit-text-stroke-width: 4px; }
 .country-name span { -webkit-text-fill-color: color-mix(in srgb, currentColor 60%, black); }
 .rate {
-  translate: -50% -100%; padding: 0 0.35em; border-radius: 0.3em;
+  translate: -50% -50%; padding: 0 0.35em; border-radius: 0.3em;
   background: var(--ink); color: #ffdb5e;
 }
+.leaders { position: absolute; width: 100%; height: 100%; pointer-events: none; }
+.leaders line { stroke: #ffdb5e; stroke-width: 1.5; stroke-linecap: round; filter: drop-shadow(0 0 0.6px #000) drop-shadow(0 0 0.6px #000); }
 .toasts { --toasts-inset: auto auto 1rem 1rem; }
 
 /* The panel */

@@ -1,7 +1,6 @@
 // The words on the map: each country's and town's name, and the rate at each customs house. They're
 // buttons, so that a keyboard can reach whatever they label.
 import shading { Vec2, vec2 }
-import ../art/customs_houses
 import ../camera { Camera }
 import ../game
 import ../map/nations
@@ -9,7 +8,7 @@ import ../map/roads
 import ../map/towns { Town }
 import ../rules/customs { Crossing, Law }
 import ../rules/units { Country }
-import ./lettering
+import ./lettering { Sign }
 import ./map_view
 import ./parts { InFlagColor }
 
@@ -20,6 +19,15 @@ live largest_em = lettering.em_at(Camera { window: map_view.viewpoint.window }.s
 
 // A name keeps its place at every zoom.
 live names = lettering.country_names(@borders, @largest_em)
+
+live rates = game.policy.law.crossings.map(crossing => rates_text(game.policy.law, crossing))
+
+live signs = List.filled_by(@rates.size, index => Sign {
+  post: game.policy.law.crossings[index].post,
+  letters: @rates[index].char_count(),
+})
+
+live sign_patches = lettering.sign_patches(@signs, @names, @em)
 
 // A name lets the pointer through, so that a border can begin on it. The map asks this of a tap.
 pub fn country_named_at(place: Vec2) -> Country? {
@@ -32,6 +40,7 @@ fn rates_text(law: Law, crossing: Crossing) -> Text {
 }
 
 pub view Labels() {
+  <Leaders/>
   for name in @names {
     <Label
       class="plain country-name"
@@ -50,17 +59,28 @@ pub view Labels() {
     </Label>
   }
 
-  for index, crossing in game.policy.law.crossings key index {
-    rates = rates_text(game.policy.law, crossing)
+  for index, sign in @signs key index {
     <Label
       class="plain rate"
-      aria-label="{rates} between {roads.ends_of(crossing.post.road)}"
-      at={customs_houses.booth_place(crossing.post) - vec2(0, 3.2)}
-      on.click={game.select(:crossing(crossing.post))}
+      aria-label="{@rates[index]} between {roads.ends_of(sign.post.road)}"
+      at={@sign_patches[index].center}
+      on.click={game.select(:crossing(sign.post))}
     >
-      {rates}
+      {@rates[index]}
     </Label>
   }
+}
+
+// A line leads from each rate that has moved aside to its customs house.
+view Leaders() {
+  <svg class="leaders" aria-hidden="true">
+    for index, sign in @signs key index {
+      if @sign_patches[index] == sign.home(@em) { continue }
+      from = map_view.viewpoint.to_pixel(@sign_patches[index].center)
+      to = map_view.viewpoint.to_pixel(sign.roof() + vec2(0, 0.5))
+      <line x1={from.x} y1={from.y} x2={to.x} y2={to.y}/>
+    }
+  </svg>
 }
 
 view Label(at: Vec2, size: F32 = 1, children: view(), ...button) {

@@ -1,10 +1,13 @@
 // Where the words on the map go, so that none of them hides another.
-import shading { Vec2, vec2 }
+import math { tau }
+import shading { Vec2, direction, vec2 }
+import ../art/customs_houses
 import ../map/atlas { Atlas }
 import ../map/island
 import ../map/nations
 import ../map/roads
 import ../map/towns { Town }
+import ../rules/customs { Post }
 import ../rules/units { Country }
 
 // A country's name is this much larger than a town's.
@@ -133,4 +136,53 @@ fn harm_of(patch: Patch, country: Country, holders: [Country?]) -> Int {
   })
 
   harm
+}
+
+// ## The rates
+
+// The label of the customs house at `post`, which is this many letters long.
+pub data Sign { post: Post, letters: Size }
+
+pub fn Sign.roof(self) -> Vec2 { customs_houses.booth_place(@post) - vec2(0, 3.2) }
+
+// It stands on its customs house's roof, if there's room.
+pub fn Sign.home(self, em: F32) -> Patch {
+  half = half_of(@letters, em)
+  Patch { center: @roof() - vec2(0, half.y), half }
+}
+
+// Where each sign goes. Those that can stay at home do, and then the rest find the nearest room.
+pub fn sign_patches(signs: [Sign], names: [CountryName], em: F32) -> List<Patch> {
+  var taken = Town.all.map(town => town_patch(town, em)) + names.map(name => name.patch(em))
+  var patches = signs.map(sign => sign.home(em)), crowded = List<Size>()
+  for index, patch in patches {
+    if taken.any(other => other.overlaps(patch)) { crowded.push(index) } else { taken.push(patch) }
+  }
+
+  for sign in signs {
+    taken.push(Patch { center: sign.roof() + vec2(0, 1.6), half: vec2(1.5, 1.5) })
+  }
+
+  for index in crowded {
+    patches[index] = nearest_room(patches[index], taken)
+    taken.push(patches[index])
+  }
+
+  patches
+}
+
+// Searches in ever wider rings. It only goes off the map once it has tried the whole of that.
+fn nearest_room(home: Patch, taken: [Patch]) -> Patch {
+  whole_map = Patch { center: island.center, half: island.size / 2 - home.half }
+  var ring = 0
+  loop {
+    ring += 1
+    radius = F32(ring) * home.half.y
+    for k in 0..ring * 4 {
+      way = direction(tau * (F32(k) / F32(ring * 4) - 0.25))
+      tried = Patch { ..home, center: home.center + way * radius }
+      if radius < island.size.x and not whole_map.holds(tried.center) { continue }
+      if not taken.any(other => other.overlaps(tried)) { return tried }
+    }
+  }
 }

@@ -55,3 +55,42 @@ test "after any scribbles, each name is on its land and clear of the others" (
   policy.remove_border(policy.law.owners[pair.0], policy.law.owners[pair.1])
   for em in ems { check_names(policy.atlas, em) }
 }
+
+// Returns how many of the signs had to move.
+fn check_signs(policy: Policy, letters: Size, em: F32) -> Int {
+  names = country_names(policy.atlas, em)
+  signs = policy.law.crossings.map(crossing => Sign { post: crossing.post, letters })
+  patches = sign_patches(signs, names, em)
+  all = patches + names.map(name => name.patch(em)) + Town.all.map(town => town_patch(town, em))
+  var moved = 0
+  for index, patch in patches {
+    expect all.count(other => other.overlaps(patch)) == 1
+    expect Patch { center: island.center, half: island.size / 2 }.holds(patch.center)
+    if patch != signs[index].home(em) { moved += 1 }
+  }
+
+  moved
+}
+
+test "a rate stays over its customs house until another border comes close" {
+  var policy = Lesson.one_border.policy()
+  expect check_signs(policy, 3, em_at(5.1)) == 0
+  policy.draw_border(scribbles.slash(77, 2, 77, 54))
+  expect check_signs(policy, 3, em_at(5.1)) > 0
+}
+
+test "after any scribbles, no rate covers another label" (lines: [[(u8, u8); 4]; 5]) {
+  set_time_limit(120s)
+  var policy = Policy()
+  for corners in lines {
+    policy.draw_border(scribbles.line(corners)) catch _ { continue }
+  }
+
+  for em in ems { _ = check_signs(policy, "10–100%".char_count(), em) }
+}
+
+test "there's a place for every rate, even if the letters are too large for the map" {
+  signs = Lesson.patchwork.policy().law.crossings.map(it => Sign { post: it.post, letters: 7 })
+  patches = sign_patches(signs, [], 40)
+  expect patches.all(patch => patches.count(other => other.overlaps(patch)) == 1)
+}
