@@ -11,8 +11,13 @@ import ./rules/goods { Good, Item, Work }
 import ./rules/units { Cents, Percent, TownId, most_countries, ticks_per_second }
 import ./rules/wagon { Wagon }
 
-// `paces` is how far the wagon has been seen to go, and `duty` is what it has owed on the way.
-data Trip { sent: Wagon, quote: Cents, paces: Int = 0, duty: Cents = 0 }
+// `paces` is how far the wagon has been seen to go, and `owed` is its duty to each country.
+data Trip {
+  sent: Wagon,
+  quote: Cents,
+  paces: Int = 0,
+  owed: [Cents; most_countries] = [0; most_countries],
+}
 
 // Returns how many tables were sold.
 fn audit(law: Law, seconds: Int) -> Int {
@@ -27,7 +32,9 @@ fn audit(law: Law, seconds: Int) -> Int {
       edit trip = trips[was.id]
       trip.paces += 1
       for crossing in law.crossings.filter(crossing => crossing.post == next_post(was)) {
-        trip.duty += duty_at(crossing, was, law)
+        trip.owed[if was.hop.is_forward { crossing.after } else { crossing.before }] += duty_at(
+          crossing, was, law,
+        )
         passed.push(crossing.post)
       }
 
@@ -84,7 +91,7 @@ fn duty_at(crossing: Crossing, wagon: Wagon, law: Law) -> Cents {
 fn check_arrival(trip: Trip, economy: Economy, events: [Event]) {
   sent = trip.sent
   var expected = copy sent.item
-  expected.pay_duty(trip.duty)
+  for country, cents in trip.owed { expected.pay_duty(country, cents) }
   expected.add_work(Work { town: sent.seller, job: :carriage, cents: trip.paces * 2 })
   expect expected.price() == trip.quote
   if expected.good == :table {

@@ -13,7 +13,7 @@ fn inspected(road: Size, verdict: Verdict) -> Event {
 
 fn busy_day() -> Books {
   var books = Books(), taxed = samples.item(:table, [(0, 8000)])
-  taxed.pay_duty(1000)
+  taxed.pay_duty(1, 1000)
   books.record([inspected(0, :charged(300)), inspected(0, :exempt), inspected(1, :charged(50))], 0)
   books.record([:table_sold(4, samples.item(:table, [(0, 7000)])), :table_sold(4, taxed)], 1)
   books

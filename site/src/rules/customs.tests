@@ -21,7 +21,7 @@ test "parts pay even inside the club" (good: goods.Good) {
 
 test "duty that was paid earlier isn't taxed, and doesn't count toward the threshold" {
   var taxed = samples.item(:table, [(0, 5000), (1, 5000)])
-  taxed.pay_duty(9000)
+  taxed.pay_duty(1, 9000)
   expect samples.law(threshold: 51).assess(taxed, 1, 10) == :charged(1000)
   expect samples.law(threshold: 50).assess(taxed, 1, 10) == :exempt
 }

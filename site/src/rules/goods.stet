@@ -17,14 +17,17 @@ pub type Job = making(Good) | carriage
 // Work is recorded by town, so that a record stays true when the borders move.
 pub data Work { town: TownId, job: Job, cents: Cents }
 
-// `value` is the item's value before duty. `duty` is all that has been paid on it and on its parts.
+// `value` is the item's value before duty. `duty` is all that has been paid on it and on its parts,
+// and `receipts` has how much of that went to each country, by the name that it had at the time.
 pub type Item {
   pub readonly good: Good,
   pub readonly record: List<Work>,
   pub readonly value: Cents,
   pub readonly duty: Cents,
+  pub readonly receipts: [Cents; most_countries] = [0; most_countries],
 }
   claim @value == @record.sum(work => work.cents)
+  claim @duty == @receipts.sum()
 
 // A tree is worth nothing until someone fells it.
 pub fn standing_tree() -> Item { Item { good: :timber, record: [], value: 0, duty: 0 } }
@@ -36,7 +39,7 @@ pub spec fn Item.was_last_worked_in(self, town: TownId) -> Bool { @record.last()
 
 pub fn Item.add_work(edit self, work: Work) {
   claim @record == old @record + [work]
-  claim @value == old @value + work.cents and @duty == old @duty
+  claim @value == old @value + work.cents and @duty == old @duty and @receipts == old @receipts
   claim @good == if work.job is :making(good) { good } else { old @good }
 
   if work.job is :making(good) { @good = good }
@@ -44,12 +47,16 @@ pub fn Item.add_work(edit self, work: Work) {
   @value += work.cents
 }
 
-pub fn Item.pay_duty(edit self, cents: Cents) {
+pub fn Item.pay_duty(edit self, collector: Country, cents: Cents) {
   // Duty never counts as value that a country added.
-  claim identical(self, Item { ..old self, duty: @duty })
+  claim identical(self, Item { ..old self, duty: @duty, receipts: @receipts })
   claim @duty == old @duty + cents
+  claim every country: Country {
+    @receipts[country] == old @receipts[country] + (if country == collector { cents } else { 0 })
+  }
 
   @duty += cents
+  @receipts[collector] += cents
 }
 
 pub spec fn added_in(record: [Work], owners: Owners, country: Int) -> Int {

@@ -4,7 +4,7 @@ fn boards() -> Item {
   var item = standing_tree()
   item.add_work(Work { town: 0, job: :making(:timber), cents: 1200 })
   item.add_work(Work { town: 0, job: :carriage, cents: 150 })
-  item.pay_duty(300)
+  item.pay_duty(1, 300)
   item.add_work(Work { town: 1, job: :making(:boards), cents: 1400 })
   item
 }

@@ -3,7 +3,7 @@ import ./customs { Crossing, Law, Post, Verdict, owed }
 import ./goods { Item, Work }
 import ./market { Road }
 import ./routes { Hop, cost_of, leads }
-import ./units { Cents, TownId }
+import ./units { Cents, Country, TownId }
 
 // `paces` is how far it has gone on this hop, and `carriage` is what its finished hops have cost.
 pub data Wagon {
@@ -64,12 +64,24 @@ pub fn Wagon.roll(edit self, road: Road, law: Law) -> Inspection? {
   claim @item.duty == old @item.duty + (result?.verdict.cents() else 0)
   claim @item.record == old @item.record and @item.good == old @item.good
 
+  // The duty goes to the country that it's entering, and to no other.
+  claim every country: Country {
+    paid = if result is some(seen)
+        and country == (if @hop.is_forward { seen.crossing.after } else { seen.crossing.before }) {
+      seen.verdict.cents()
+    } else {
+      0
+    }
+
+    @item.receipts[country] == old @item.receipts[country] + paid
+  }
+
   is_forward = @hop.is_forward
   pace = if is_forward { @paces } else { road.paces - 1 - @paces }
   @paces += 1
   crossing = try law.crossings.first_where(c => c.post.road == @hop.road and c.post.pace == pace)
   verdict = law.assess(@item, crossing.entered(is_forward), crossing.rate)
-  @item.pay_duty(verdict.cents())
+  @item.pay_duty(crossing.entered(is_forward), verdict.cents())
   Inspection { crossing, is_forward, verdict }
 }
 
@@ -93,6 +105,7 @@ pub fn Wagon.reach_town(edit self, roads: [Road], law: Law) -> Bool {
   claim if result {
     @item.record == old @item.record + [Work { town: @seller, job: :carriage, cents: @carriage }]
       and (@item.good, @item.duty, @hop) == old (@item.good, @item.duty, @hop)
+      and @item.receipts == old @item.receipts
   } else {
     identical(@item, old @item)
       and @paces == 0

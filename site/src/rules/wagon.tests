@@ -118,5 +118,6 @@ fn legs_past_a_tariff(detour: Size) -> Item {
 test "a wagon pays the tariff of a country that it passes through, unless going round costs less" {
   (through, round) = (legs_past_a_tariff(1001), legs_past_a_tariff(999))
   expect (through.value, through.duty) == (4040, 2000)
+  expect through.receipts == [0, 0, 2000, 0, 0, 0, 0, 0]
   expect (round.value, round.duty) == (4040 + 1998, 0)
 }

@@ -76,6 +76,7 @@ spec fn Workshop.has_made_one(self, after: Workshop, town: TownId, now: Int) -> 
     @yard.first() is some(part)
       and made.item.record == part.record + [work]
       and made.item.duty == part.duty
+      and made.item.receipts == part.receipts
       and after.yard == @yard[1..]
   }
 

@@ -13,7 +13,7 @@ test "a table that just misses the threshold isn't rounded up to it" {
 
 test "the papers give each country's share of the value before duty" {
   var item = samples.item(:table, [(2, 1000), (0, 2000), (2, 5000)])
-  item.pay_duty(4000)
+  item.pay_duty(1, 4000)
   expect rows_for(item, samples.law().owners).map(row => "{row.name} {row.value} {row.share}")
     == ["Verdany $20.00 25.0%", "Azuria $60.00 75.0%"]
 }
