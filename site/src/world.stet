@@ -11,6 +11,9 @@ import ./rules/wagon { Wagon }
 
 const turn_per_tick = 0.2
 
+// Every island draws the same shoppers.
+pub const shoppers_seed = 1
+
 // `wear` is how busy each road has lately been, and `fortune` is the same for each town. Both go
 // from 0 to 1. `spare` is the part of a tick that has passed since the last one, and `last_paces`
 // has where each wagon was before that tick, by its id.
@@ -28,7 +31,7 @@ pub type World {
 // has had a spell of free trade, and then a shorter one under this law.
 pub fn World.new(law: Law) -> World {
   var world = World {
-    economy: Economy(roads.all, towns.workshops(), 1),
+    economy: Economy(roads.all, towns.workshops(), shoppers_seed),
     books: Books(),
     wear: List.filled(roads.all.size, F32(0)),
   }

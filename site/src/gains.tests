@@ -1,0 +1,92 @@
+import ./map/lessons { Lesson }
+import ./map/policy { Policy }
+import ./map/scribbles
+import ./rules/goods
+
+fn at_no_duty(lesson: Lesson) -> Policy {
+  var policy = lesson.policy()
+  policy.set_every_rate(0)
+  policy
+}
+
+fn unchanged(amount: Int) -> Figure { Figure { amount, change: 0 } }
+
+test "with no duty, the island's figures are the same under any borders, and nothing has changed" {
+  set_time_limit(120s)
+  policy = each(Lesson.open_roads.policy(), at_no_duty(:patchwork))
+  gains = Gains(policy.law)
+  expect gains.of_island() == Outcome {
+    tables: unchanged(78),
+    price: unchanged(6958),
+    added: unchanged(5404),
+    duty: unchanged(0),
+  }
+
+  expect gains.settled == gains.free
+  expect gains.price_change() == PriceChange { total: 0, duty: 0, making: 0 }
+}
+
+test "a country with no market has no price" {
+  set_time_limit(120s)
+  policy = at_no_duty(:patchwork)
+  gains = Gains(policy.law)
+  expect policy.atlas.countries().filter(it => gains.of_country(it).price is none) == [3, 4, 5]
+}
+
+test "one border at 25% moves work to Verdany, and makes everyone's tables dearer" {
+  set_time_limit(120s)
+  gains = Gains(Lesson.one_border.policy().law)
+  (verdany, rubria) = (gains.of_country(0), gains.of_country(1))
+  expect verdany.price == Figure { amount: 8590, change: 8590 - 7048 }
+  expect verdany.added == Figure { amount: 3970, change: 3970 - 2402 }
+  expect rubria.price?.amount == 7069
+    and nearest(gains.free.accounts[1].spent, gains.free.accounts[1].tables) == 6699
+  expect rubria.added == Figure { amount: 1696, change: 1696 - 3002 }
+  expect gains.price_change() == PriceChange { total: 1228, duty: 795, making: 433 }
+}
+
+test "a tariff that keeps tables out protects Verdany's makers, and collects nothing" {
+  set_time_limit(120s)
+  var policy = at_no_duty(:one_border)
+  policy.set_tariff(0, :table, 50)
+  gains = Gains(policy.law)
+  (verdany, rubria) = (gains.of_country(0), gains.of_country(1))
+  expect (nearest(verdany.added.amount, 100), nearest(rubria.added.amount, 100)) == (41, 18)
+  expect verdany.price.map(price => nearest(price.amount, 100)) == 81
+  expect gains.settled.accounts[0].duty == 0
+}
+
+test "a country's tariff is collected by that country alone" {
+  set_time_limit(120s)
+  var policy = at_no_duty(:the_club)
+  country = each(0, 1, 2)
+  for good in [goods.Good.timber, :boards, :legs] { policy.set_tariff(country, good, 1) }
+  policy.set_threshold(100)
+  policy.set_tariff(country, :table, 1)
+  settled = settle(policy.law)
+  expect settled.accounts[country].duty == settled.island().duty > 0
+}
+
+test "a price has no change unless tables were bought both ways" {
+  (some_sold, none_sold) = (Account { tables: 3, spent: 21_000 }, Account {})
+  expect compare(some_sold, none_sold).price == Figure { amount: 7000, change: none }
+  expect compare(none_sold, some_sold).price is none
+  expect compare(none_sold, some_sold).tables == Figure { amount: 0, change: -1 }
+}
+
+test "an island where no shopper can afford a table has no price to explain" {
+  set_time_limit(120s)
+  var policy = Policy()
+  policy.set_every_rate(100)
+  for town in towns.Town.all.filter(town => town.trade == :market) {
+    policy.draw_border(scribbles.ring(town.at(), 6, 1))
+  }
+
+  for town in [towns.Town.dovetail, :tenon, :mortise] {
+    policy.draw_border(scribbles.ring(town.at(), 6, 1))
+  }
+
+  gains = Gains(policy.law)
+  expect gains.of_island().tables == Figure { amount: 0, change: -78 }
+  expect gains.price_change() is none
+}
