@@ -76,6 +76,18 @@ aside section { display: grid; gap: 6px; margin-top: 10px; padding-top: 10px; bo
 .inspector .swatch { margin-right: 4px; }
 .rates tbody tr > :first-child { text-transform: capitalize; }
 .offers tbody tr:first-child { --row-background: #ffe9a3; font-weight: 700; }
+.gains > * { min-width: 0; }
+.gains header { display: flex; align-items: center; justify-content: space-between; height: 20px; }
+.gains .muted { font-size: 12px; }
+.gains th, .gains td { height: auto; padding: 2px 4px; font-size: 12px; line-height: 1.15; white-space: nowrap; }
+.gains thead th { white-space: normal; vertical-align: bottom; }
+.gains tbody tr:last-child { --row-background: #f1e5c6; font-weight: 700; }
+.gains button { white-space: nowrap; }
+.gains .swatch { margin-right: 4px; }
+.gains .change { display: block; font-size: 11px; color: var(--muted-foreground); }
+.gains .rise { color: #14509e; }
+.gains .fall { color: #a8380c; }
+.gains.stale :is(tbody, .verdict) { opacity: 0.45; }
 
 @media (max-width: 760px) and (orientation: portrait) {
   main { flex-direction: column; }

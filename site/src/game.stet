@@ -1,8 +1,10 @@
 // The page's state: the world, the student's policy, and how fast time runs.
 import shading { Vec2 }
 import storage
+import worker
 import extra/undo { History }
 import widgets/toasts
+import ./gains { Gains }
 import ./goals { Goal }
 import ./map/atlas { Atlas, Refusal }
 import ./map/lessons { Lesson }
@@ -43,6 +45,28 @@ pub var goals_met = Set.of(@kept.value.goals_met)
 // The panel reads this copy of the world, so that its numbers hold still long enough to be read.
 pub var report = @world
 pub live marked_route = @selected?.route(@report.economy, @policy.law) else []
+
+// The latest settled figures, which may be for an earlier policy.
+pub var gains: Gains? = none
+pub live has_current_gains = @gains is some(found) and found.law == @policy.law
+
+task work_out_gains {
+  run while not @has_current_gains
+  restart on @policy.law
+
+  // Let a slider come to rest first.
+  await sleep(200ms)
+  law = @policy.law
+  loop {
+    if await worker.run(() => Gains(law)) is some(found) {
+      @gains = found
+      return
+    }
+
+    // The worker's script couldn't be loaded.
+    await sleep(2s)
+  }
+}
 
 task save {
   restart on @policy, @goals_met

@@ -91,7 +91,10 @@ pub fn draw(tab: BrowserTab, places: [Vec2]) {
 pub fn tap(tab: BrowserTab, at: Vec2) { draw(tab, [at]) }
 
 pub fn ring(tab: BrowserTab, town: Town) {
-  corners = [vec2(-4, -9), vec2(4, -9), vec2(8, -4), vec2(8, 4), vec2(4, 9), vec2(-4, 9), vec2(-8, 4), vec2(-8, -4), vec2(-4, -9)]
+  corners = [
+    vec2(-4, -9), vec2(4, -9), vec2(8, -4), vec2(8, 4), vec2(4, 9), vec2(-4, 9), vec2(-8, 4),
+    vec2(-8, -4), vec2(-4, -9),
+  ]
   draw(tab, corners.map(corner => town.at() + corner))
 }
 

@@ -10,8 +10,16 @@ import ./figures { Figures }
 import ./parts { Slider, Swatch }
 import ./town_card { TownCard }
 import ./wagon_card { WagonCard }
+import ./who_gains { WhoGains }
 
 pub view Panel() {
+  // What was picked may have gone with a change of borders.
+  live picked = match game.selected {
+    some(:country(country)) if not game.policy.law.owners.has(country) => none
+    some(:crossing(post)) if game.policy.crossing_at(post) is none => none
+    else => game.selected
+  }
+
   <aside>
     <header>
       <h1>"Draw a Border Anywhere"</h1>
@@ -21,20 +29,21 @@ pub view Panel() {
     </header>
     <Figures/>
     <Rules/>
-    match game.selected {
-      some(:country(country)) if game.policy.law.owners.has(country) => <CountryCard country={country}/>
+    match @picked {
+      some(:country(country)) => <CountryCard country={country}/>
       some(:town(id)) => <TownCard id={id}/>
       some(:wagon(wagon)) => <WagonCard wagon={wagon}/>
       some(:crossing(post)) if game.policy.crossing_at(post) is some(crossing) => <CrossingCard
         crossing={crossing}
       />
-      else => {
-        <section>
-          <p class="muted">"Pick a country's name to set its tariffs, or a town, a wagon or a customs house for a closer look."</p>
-        </section>
-        <Goals/>
-      }
+      else => <section>
+        <p class="muted">
+          "Pick a country to set its tariffs, or a town, a wagon or a customs house for a closer look."
+        </p>
+      </section>
     }
+    <WhoGains/>
+    if @picked is none { <Goals/> }
     <Lessons/>
   </aside>
 }

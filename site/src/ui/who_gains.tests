@@ -1,0 +1,129 @@
+import test_tabs { BrowserTab, css, open_tab, wait }
+import ../map/towns
+import ../viewer
+
+fn shown(tab: BrowserTab) -> List<Text> {
+  tab.texts(css(".gains tbody tr > *")).chunks(5).map(row => row.join(" | "))
+}
+
+fn is_marked(tab: BrowserTab) -> Bool { tab.is_visible("Out of date…") }
+
+fn open_paused() -> BrowserTab {
+  tab = open_tab("/")
+  tab.set_frame_rate(4)
+  tab.click("Pause")
+  expect tab.is_visible("Working it out…")
+  wait(1s)
+  tab
+}
+
+const first_rows: List<Text> = [
+  "Verdany | 56 ▼1 | $85.90 ▲$15.42 | $3,970 ▲$1,568 | $362 ▲$362",
+  "Rubria | 20 ±0 | $70.69 ▲$3.71 | $1,696 ▼$1,306 | $248 ▲$248",
+  "The island | 77 ▼1 | $81.87 ▲$12.28 | $5,667 ▲$262 | $610 ▲$610",
+]
+
+test "the first screen says who gains from its border, and why tables are dearer" with test_tabs {
+  set_time_limit(3m)
+  tab = open_paused()
+  expect shown(tab) == first_rows and not tab.is_visible("Working it out…")
+  expect tab.texts(css(".verdict")) == [
+    "On the whole island, a table is $12.28 dearer than under free trade: $7.95 of duty, and $4.33 of making and carrying.",
+  ]
+}
+
+test "with no duty nothing has changed, and a country with no shoppers has a dash" with test_tabs {
+  set_time_limit(3m)
+  (tab, island) = (open_paused(), "The island | 78 ±0 | $69.58 ±$0.00 | $5,404 ±$0 | $0 ±$0")
+  tab.click("Open roads")
+  wait(1s)
+  expect shown(tab) == [island.replace("The island", "Verdany"), island]
+
+  tab.click("Patchwork")
+  tab.type("Duty at every crossing", "0")
+  wait(1s)
+  expect shown(tab).last() == island and tab.count(css(".gains :is(.rise, .fall)")) == 0
+  expect tab.texts(css(".gains tbody tr > :nth-child(3)"))[3..6] == ["–", "–", "–"]
+  expect tab.texts(css(".verdict"))
+    == ["On the whole island, a table costs the same as under free trade."]
+}
+
+test "the figures follow a tariff while the world is paused, and come back with Undo"
+    with test_tabs {
+  set_time_limit(3m)
+  tab = open_paused()
+  tab.click("Rubria, in the table")
+  running = tab.texts(css(".figures dd"))
+  tab.type("Tariff on legs", "60")
+  expect is_marked(tab) and shown(tab) == first_rows
+  wait(1s)
+  expect not is_marked(tab) and shown(tab) != first_rows
+  expect tab.texts(css(".figures dd")) == running
+
+  tab.click("Undo")
+  expect is_marked(tab) and tab.is_checked("Charge legs as the crossing")
+  wait(1s)
+  expect not is_marked(tab) and shown(tab) == first_rows
+}
+
+test "whenever a change comes, figures that aren't marked are for the rate on screen"
+    with test_tabs {
+  set_time_limit(4m)
+  tab = open_paused()
+  always(
+    () => is_marked(tab)
+      or (shown(tab) == first_rows) == (tab.value("Duty at every crossing") == "25"),
+    () => {
+      // The changes come before the work has begun, in the middle of it, and after it.
+      for gap in [100ms, 205ms, 300ms] {
+        for rate in ["60", "25"] {
+          tab.type("Duty at every crossing", rate)
+          wait(gap)
+        }
+      }
+    },
+  )
+
+  expect not is_marked(tab)
+}
+
+test "a row that's out of date can't open a country that has gone" with test_tabs {
+  set_time_limit(3m)
+  tab = open_paused()
+  expect not tab.is_disabled("Rubria, in the table")
+  tab.click("Open roads")
+  expect is_marked(tab) and tab.is_disabled("Rubria, in the table")
+}
+
+test "eight countries fit a small window, and any part of a row opens its card" with test_tabs {
+  set_time_limit(4m)
+  tab = viewer.open()
+  tab.set_gpu_drawing(false)
+  tab.click("Patchwork")
+  for town in [towns.Town.norwick, :whittle] { viewer.ring(tab, town) }
+  tab.type("Duty at every crossing", "70")
+  wait(1s)
+  expect shown(tab).size == 9
+  expect tab.bounding_box(css(".gains table")).width <= tab.bounding_box(css(".gains")).width
+  expect not tab.overflows_horizontally(css("aside"))
+
+  tab.scroll_by(css("aside"), 0.0, 2000.0)
+  tab.point_at(css(".gains tbody tr:nth-child(8)"), 250.0, 10.0)
+  tab.pointer_down()
+  tab.pointer_up()
+  wait(200ms)
+  expect tab.texts(css(".inspector h2")) == ["Slatia's tariffs"]
+  card = tab.bounding_box(css(".inspector"))
+  expect card.y > -1.0 and card.y + card.height < 641.0
+
+  // There's room to watch the whole table while setting a tariff.
+  expect card.height + tab.bounding_box(css(".gains")).height < 640.0
+}
+
+test "the sentence adds up when making is cheaper, and when nothing is sold" {
+  expect explain(PriceChange { total: -30, duty: 10, making: -40 })
+    == "On the whole island, a table is $0.30 cheaper than under free trade: $0.10 of duty, less $0.40 saved on making and carrying."
+  expect explain(PriceChange { total: 0, duty: 10, making: -10 })
+    == "On the whole island, a table costs the same as under free trade: $0.10 of duty, less $0.10 saved on making and carrying."
+  expect explain(none).starts_with("Nobody")
+}
