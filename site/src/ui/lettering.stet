@@ -17,8 +17,8 @@ pub const country_size = 1.4
 pub data Patch { center: Vec2, half: Vec2 }
 
 pub fn Patch.overlaps(self, other: Patch) -> Bool {
-  (gap, reach) = ((@center - other.center).abs(), @half + other.half)
-  gap.x < reach.x and gap.y < reach.y
+  (@center.y - other.center.y).abs() < @half.y + other.half.y
+    and (@center.x - other.center.x).abs() < @half.x + other.half.x
 }
 
 pub fn Patch.holds(self, at: Vec2) -> Bool { @overlaps(Patch { center: at, half: Vec2.zero() }) }
@@ -174,7 +174,7 @@ pub fn sign_patches(signs: [Sign], names: [CountryName], em: F32) -> List<Patch>
 // Searches in ever wider rings. It only goes off the map once it has tried the whole of that.
 fn nearest_room(home: Patch, taken: [Patch]) -> Patch {
   whole_map = Patch { center: island.center, half: island.size / 2 - home.half }
-  var ring = 0
+  var ring = 0, in_the_way: Patch? = none
   loop {
     ring += 1
     radius = F32(ring) * home.half.y
@@ -182,7 +182,11 @@ fn nearest_room(home: Patch, taken: [Patch]) -> Patch {
       way = direction(tau * (F32(k) / F32(ring * 4) - 0.25))
       tried = Patch { ..home, center: home.center + way * radius }
       if radius < island.size.x and not whole_map.holds(tried.center) { continue }
-      if not taken.any(other => other.overlaps(tried)) { return tried }
+
+      // Whatever was in the way of the last place is often in the way of this one.
+      if in_the_way is some(other) and other.overlaps(tried) { continue }
+      in_the_way = taken.first_where(other => other.overlaps(tried))
+      if in_the_way is none { return tried }
     }
   }
 }
