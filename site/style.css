@@ -43,7 +43,7 @@ canvas:not(:focus-visible) ~ :is(.pen, #pen-help), canvas:focus-visible ~ .hint:
 .toasts { --toasts-inset: auto auto 1rem 1rem; }
 
 /* The panel */
-aside { width: 340px; padding: 14px 16px; overflow-y: auto; background: var(--paper); border-left: 3px solid var(--ink); }
+aside { position: relative; width: 340px; padding: 14px 16px; overflow-y: auto; background: var(--paper); border-left: 3px solid var(--ink); }
 aside h1 { font-size: 20px; font-weight: 700; }
 aside h2 { margin: 0; font-size: 14px; font-weight: 700; }
 aside p { margin: 0; font-size: 13px; line-height: 1.4; }

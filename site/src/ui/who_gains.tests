@@ -127,3 +127,16 @@ test "the sentence adds up when making is cheaper, and when nothing is sold" {
     == "On the whole island, a table costs the same as under free trade: $0.10 of duty, less $0.10 saved on making and carrying."
   expect explain(none).starts_with("Nobody")
 }
+
+test "only the panel scrolls, though the table pushes the challenges out of the window"
+    with test_tabs {
+  set_time_limit(3m)
+  tab = open_paused()
+  tab.resize(1200, 640)
+  tab.click("A club")
+  tab.click("Hurry")
+  wait(5s)
+  expect tab.count(css(".goals .met")) == 1
+  tab.scroll_by(css("html"), 0.0, 500.0)
+  expect tab.bounding_box(css("canvas")).y == 0.0
+}
