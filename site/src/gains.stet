@@ -27,6 +27,9 @@ fn free_trade(law: Law) -> Law { Law { owners: law.owners, crossings: [], club: 
 
 // Runs a fresh island under this law, and counts the tables that it sells once it has settled.
 fn settle(law: Law) -> Ledger {
+  claim before Economy.tick(law: used) { used == law }
+  claim before Ledger.count(owners: used) { used == law.owners }
+
   var economy = Economy(roads.all, towns.workshops(), shoppers_seed), ledger = Ledger()
   for _ in 0..(minutes_run - minutes_counted) * ticks_per_minute { _ = economy.tick(law) }
   for _ in 0..minutes_counted * ticks_per_minute {

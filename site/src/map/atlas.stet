@@ -64,6 +64,15 @@ pub fn Atlas.divided(self, line: Stroke) -> Atlas {
     every town in 0..town_count { @is_same_or_new(@owners[town], result.owners[town]) }
   }
 
+  // No new country has towns from two of the old ones.
+  claim if succeeds {
+    every a in 0..town_count {
+      every b in 0..town_count {
+        result.owners[a] != result.owners[b] or @owners[a] == @owners[b]
+      }
+    }
+  }
+
   outline = line.outline() else fail Refusal.too_short
   corners = @corners + outline
   var cut = Cut {
@@ -81,6 +90,24 @@ pub fn Atlas.divided(self, line: Stroke) -> Atlas {
       @is_same_or_new(was, cut.inside[was]) and @is_same_or_new(was, cut.outside[was])
     }
 
+    invariant every later in 0..unused.size {
+      every earlier in 0..later { unused[earlier] != unused[later] }
+    }
+
+    invariant every was: Country {
+      if @owners.has(was) {
+        every name in unused { not cut.makes(was, name) }
+      }
+    }
+
+    invariant every a: Country {
+      every b: Country {
+        if a != b and @owners.has(a) and @owners.has(b) {
+          not cut.makes(a, cut.inside[b]) and not cut.makes(a, cut.outside[b])
+        }
+      }
+    }
+
     own = @towns_of(country)
     within = own.count(town => cut.encloses(corners, town.at()))
     if within == 0 or within == own.size or not @is_crossed(country, line) { continue }
@@ -90,8 +117,21 @@ pub fn Atlas.divided(self, line: Stroke) -> Atlas {
 
   if cut.inside == cut.outside { fail Refusal.divides_no_towns }
   var owners = @owners
-  for id, town in Town.all { owners[id] = cut.rename(@owners[id], corners, town.at()) }
+  for id, town in Town.all {
+    invariant every done in 0..id { cut.makes(@owners[done], owners[done]) }
+
+    owners[id] = cut.rename(@owners[id], corners, town.at())
+  }
+
+  prove every town in 0..town_count {
+    @owners.has(@owners[town]) and cut.makes(@owners[town], owners[town])
+  }
+
   Atlas { ..self, corners, cuts: @cuts + [cut], owners }
+}
+
+spec fn Cut.makes(self, was: Country, now: Country) -> Bool {
+  @inside[was] == now or @outside[was] == now
 }
 
 spec fn Atlas.is_same_or_new(self, was: Country, now: Country) -> Bool {

@@ -2,7 +2,7 @@
 import ../rules/customs { Club, Crossing, Law, Post, Tariffs, no_tariffs }
 import ../rules/goods { Good }
 import ../rules/market
-import ../rules/units { Country, Owners, Percent, TownId, most_countries }
+import ../rules/units { Country, Owners, Percent, TownId, most_countries, town_count }
 import ./atlas { Atlas }
 import ./roads
 import ./stroke { Stroke }
@@ -166,6 +166,9 @@ pub fn Policy.set_threshold(edit self, threshold: Percent) {
 // A country that's gone leaves the club, so that the next one to take its name begins outside.
 fn Policy.adopt(edit self, take redrawn: Atlas) {
   claim @law.owners == redrawn.owners
+  claim every country: Country {
+    inherits(old @law, redrawn.owners, country, @law.tariffs[country])
+  }
 
   var crossings = List<Crossing>()
   for road in 0..roads.all.size { crossings.append(@crossings_on(road, redrawn)) }
@@ -180,8 +183,12 @@ fn Policy.adopt(edit self, take redrawn: Atlas) {
 
 // A country keeps its tariffs for as long as its name, and a new one has those of the one it left.
 fn inherited_tariffs(law: Law, owners: Owners) -> [Tariffs; most_countries] {
+  claim every country: Country { inherits(law, owners, country, result[country]) }
+
   var tariffs = [no_tariffs; most_countries]
   for town, country in owners {
+    invariant every name: Country { inherits(law, owners[..town], name, tariffs[name]) }
+
     tariffs[country] = law.tariffs[if law.owners.has(country) { country } else { law.owners[town] }]
   }
 
@@ -261,5 +268,14 @@ spec fn Policy.gives_rate_of(self, crossing: Crossing) -> Bool {
   if @law.crossings.all(was => was.post != crossing.post) { return crossing.rate == @usual_rate }
   every was in @law.crossings {
     if was.post == crossing.post { crossing.rate == was.rate }
+  }
+}
+
+// Whether these are the right tariffs for a country, once the towns have these owners.
+spec fn inherits(law: Law, owners: [Country], country: Country, tariffs: Tariffs) -> Bool {
+  if not owners.has(country) { return tariffs == no_tariffs }
+  if law.owners.has(country) { return tariffs == law.tariffs[country] }
+  any town in 0..min(owners.size, town_count) {
+    owners[town] == country and tariffs == law.tariffs[law.owners[town]]
   }
 }

@@ -41,6 +41,11 @@ pub fn Law.rate_for(self, good: Good, entering: Country, crossing_rate: Percent)
 
 // The lowest and the highest of the rates that any good meets at a crossing, either way.
 pub fn Law.rate_range(self, crossing: Crossing) -> (Percent, Percent) {
+  claim every good: Good {
+    result.0 <= @rate_for(good, crossing.before, crossing.rate) <= result.1
+      and result.0 <= @rate_for(good, crossing.after, crossing.rate) <= result.1
+  }
+
   rates = Good.all.flat_map(good => {
     [crossing.before, crossing.after].map(entering => @rate_for(good, entering, crossing.rate))
   })
