@@ -6,6 +6,11 @@ An island of nineteen towns, where timber becomes boards, boards become legs and
     stet prove   # proves the claims
     stet test    # runs the tests, some of them in Chromium
 
+## Open questions
+The ticket for bans doesn't settle these. Each says what the program does today.
+- **Should a ban stop loads that are already on the road?** It stops new orders, and those loads still arrive. So for a short while after a ban or a reload, a wagon can pass a customs house that reads "Closed", and pay there. They could be seized or sent back instead.
+- **Should a ban count toward "Tax the borders until crossings fall below 12 a minute"?** It does, once the customs houses have charged twelve wagons.
+
 ## What you can do
 - **Drag** across the island to draw a border, or ring a town to make an enclave. A slash that ends on land runs straight on to the sea, but divides only the countries that it was drawn in. A hand that just overshoots into a neighbor leaves that one whole. A border needs a town on each side, and there's room for eight countries.
 - **Set the duty** at every crossing at once. Or pick a customs house to set its own rate, to see what each good pays there, or to unite its two countries.
@@ -22,13 +27,19 @@ A reload keeps your borders, rates, tariffs, club and finished challenges, thoug
 These go beyond the brief.
 - An item's value is its makers' wages plus its carriage, which counts as the seller's work once the item arrives. That goes for foreign roads too, so a part's long trip abroad can help a table reach the club's threshold. Work is recorded by town, so moving a border restripes goods that already exist.
 - Duty is a share of the value before duty, rounded down to a cent. It's paid at every crossing, in either direction, and passed on in the price.
-- For each good, a country has a tariff from 0 to 100%, or leaves it "as the crossing". A wagon pays the tariff of the country that it's entering, even if it's only passing through, and otherwise the crossing's rate. The duty belongs to that country. Offers, purchases and routes all count it.
+- For each good, a country has a tariff from 0 to 100%, leaves it "as the crossing", or bans it. A wagon pays the tariff of the country that it's entering, even if it's only passing through, and otherwise the crossing's rate. The duty belongs to that country. Offers, purchases and routes all count it.
   - The crossings' sliders change no tariff, and the starting maps have none.
   - Both sides of a split keep the tariffs. A union has those of the country that keeps its name, and a name that's freed keeps none.
   - A customs house's label has the range of the rates that the four goods meet there, both ways. It leaves out the club's exemption.
+- No order's quoted route enters a country that bans its good, even to pass through, and even if it's one of the club's tables. Routes go round, however far that is. The good may still be made and sold inside that country, and may leave it, though not by a road that comes back in.
+  - With no ban, every price, route and figure is as it was before there were bans.
+  - A ban is one of a country's tariffs, so it follows their rules for splits, unions, Undo, Redo and a reload. Unticking "banned" leaves the good "as the crossing", and moving its slider gives it a rate.
+  - A wagon that's already on its way when a ban comes finishes the road that it's on, and then goes round if it can. If it can't, it takes the cheapest route. Where it passes a ban, it's charged as if the good were "as the crossing".
+  - A town's offers leave out the suppliers that a ban cuts off. If that leaves none while some have stock, its card says that a ban keeps the good out.
+  - A customs house's label has the range of the rates that remain, and a mark if anything is banned there. It reads "Closed" if everything is, both ways.
 - A slash runs on to the sea, and cuts a country that it has divided wherever it meets that country again. The map shows this before the pen lifts.
 - A stroke that comes back near its start is a ring, and holds all that it goes round, however many times. A stroke's end that's at sea goes no further.
-- A road has a customs house wherever the country changes from one pace to the next. A new one charges the rate that was last set for all, and one that stays where it was keeps its own. A sliver of a country that lies between two paces gets none, so wagons cross it free.
+- A road has a customs house wherever the country changes from one pace to the next. A new one charges the rate that was last set for all, and one that stays where it was keeps its own. A sliver of a country that lies between two paces gets none, so wagons cross it free, whatever it bans.
 - Only a table can be exempt, and only as it enters a member of the club. Exactly the threshold is enough.
 - Membership of the club goes with a country's name, and no change of borders moves the threshold. Neither a split nor a union asks first.
   - When a country is split, the side with more towns keeps its name, or either side if they're equal. The other is a new country, and begins outside the club.
@@ -40,7 +51,7 @@ These go beyond the brief.
 - A map outlasts a reload, but not its tab. A new visit begins at the first screen.
 - *Who gains?* has settled figures: those of a fresh island, with empty shelves, that runs for six minutes under the policy on screen. It counts the tables sold in the last three, with all the work and duty that went into them and their parts.
   - The shoppers are always the same, so the same policy always gives the same figures. What they paid equals all the value added plus all the duty, to the cent.
-  - Each change is from free trade, which is the same borders with no duty anywhere. A price has no change if no table was bought in one of the two.
+  - Each change is from free trade, which is the same borders with no duty or ban anywhere. A price has no change if no table was bought in one of the two.
   - Prices are shown to the nearest cent, and the rest to the nearest dollar or table. A change is worked out before rounding, so it can be one off the difference of two figures as they're shown. In the sentence, making and carrying is what's left after the duty, so the parts add up.
   - Figures that aren't marked as out of date belong to the policy on screen. A border that's still being drawn isn't yet part of it.
 - Each country's name is on its land, clear of the towns' names. In a country that's too small for it, the name's middle is. A rate that would cover another label moves aside, and a line leads to its customs house.
