@@ -81,7 +81,7 @@ fn duty_at(crossing: Crossing, wagon: Wagon, law: Law) -> Cents {
   }
 
   entering = if wagon.hop.is_forward { crossing.after } else { crossing.before }
-  rate = law.tariffs[entering][Int(wagon.item.good)] else crossing.rate
+  rate = if law.tariffs[entering][Int(wagon.item.good)] is :rate(own) { own } else { crossing.rate }
   is_exempt = wagon.item.good == :table
     and law.club.members[entering]
     and by_members * 100 >= wagon.item.value * law.club.threshold

@@ -48,7 +48,7 @@ test "one border at 25% moves work to Verdany, and makes everyone's tables deare
 test "a tariff that keeps tables out protects Verdany's makers, and collects nothing" {
   set_time_limit(120s)
   var policy = at_no_duty(:one_border)
-  policy.set_tariff(0, :table, 50)
+  policy.set_tariff(0, :table, :rate(50))
   gains = Gains(policy.law)
   (verdany, rubria) = (gains.of_country(0), gains.of_country(1))
   expect (nearest(verdany.added.amount, 100), nearest(rubria.added.amount, 100)) == (41, 18)
@@ -60,9 +60,9 @@ test "a country's tariff is collected by that country alone" {
   set_time_limit(120s)
   var policy = at_no_duty(:the_club)
   country = each(0, 1, 2)
-  for good in [goods.Good.timber, :boards, :legs] { policy.set_tariff(country, good, 1) }
+  for good in [goods.Good.timber, :boards, :legs] { policy.set_tariff(country, good, :rate(1)) }
   policy.set_threshold(100)
-  policy.set_tariff(country, :table, 1)
+  policy.set_tariff(country, :table, :rate(1))
   settled = settle(policy.law)
   expect settled.accounts[country].duty == settled.island().duty > 0
 }

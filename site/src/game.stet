@@ -10,7 +10,7 @@ import ./map/atlas { Atlas, Refusal }
 import ./map/lessons { Lesson }
 import ./map/policy { Policy }
 import ./map/stroke { Stroke }
-import ./rules/customs { Post }
+import ./rules/customs { Post, Tariff }
 import ./rules/goods { Good }
 import ./rules/units { Country, Percent }
 import ./saved
@@ -136,7 +136,7 @@ pub fn set_member(country: Country, is_member: Bool) {
   change(it => it.set_member(country, is_member))
 }
 
-pub fn set_tariff(country: Country, good: Good, tariff: Percent?) {
+pub fn set_tariff(country: Country, good: Good, tariff: Tariff) {
   change(it => it.set_tariff(country, good, tariff))
 }
 
@@ -147,7 +147,7 @@ pub fn slide(dial: Dial, percent: Percent) {
   match dial {
     :every_rate => @policy.set_every_rate(percent)
     :rate_at(post) => @policy.set_rate(post, percent)
-    :tariff(country, good) => @policy.set_tariff(country, good, percent)
+    :tariff(country, good) => @policy.set_tariff(country, good, :rate(percent))
     :threshold => @policy.set_threshold(percent)
   }
 }

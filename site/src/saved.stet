@@ -4,8 +4,8 @@ import shading { vec2 }
 import ./goals { Goal }
 import ./map/atlas { Cut }
 import ./map/policy { Policy }
-import ./rules/customs { Club, Post, Tariffs, no_tariffs }
-import ./rules/goods { Good }
+import ./rules/customs { Club, Post, Tariff }
+import ./rules/goods { Good, good_count }
 import ./rules/units { Country, Percent, most_countries }
 
 pub data Saved is Json {
@@ -14,22 +14,32 @@ pub data Saved is Json {
   cuts: List<Cut>,
   usual_rate: Percent,
   rates: List<(Post, Percent)>,
-  tariffs: [Tariffs; most_countries] = [no_tariffs; most_countries],
+  tariffs: [[Percent?; good_count]; most_countries] = [[none; good_count]; most_countries],
   club: Club,
   goals_met: List<Goal>,
 } where cuts.all(cut => cut.start < cut.end <= corners.size)
 
 pub fn of(policy: Policy, goals_met: Set<Goal>) -> Saved {
-  Saved {
+  var saved = Saved {
     uncut: policy.atlas.uncut,
     corners: policy.atlas.corners.map(corner => (corner.x, corner.y)),
     cuts: policy.atlas.cuts,
     usual_rate: policy.usual_rate,
     rates: policy.law.crossings.map(crossing => (crossing.post, crossing.rate)),
-    tariffs: policy.law.tariffs,
     club: policy.law.club,
     goals_met: Goal.all.filter(goal => goals_met.has(goal)),
   }
+
+  for country in 0..most_countries {
+    for good in Good.all {
+      match policy.law.tariff(country, good) {
+        :as_crossing => {}
+        :rate(rate) => saved.tariffs[country][Int(good)] = rate
+      }
+    }
+  }
+
+  saved
 }
 
 // The towns and the customs houses are surveyed afresh, so what was saved can't break their rules.
@@ -39,11 +49,13 @@ pub fn Saved.policy(self) -> Policy {
   for (post, rate) in @rates { policy.set_rate(post, rate) }
   for country in policy.atlas.countries() {
     policy.set_member(country, @club.members[country])
-    for good in Good.all {
-      policy.set_tariff(country, good, @tariffs[country][Int(good)])
-    }
+    for good in Good.all { policy.set_tariff(country, good, @tariff(country, good)) }
   }
 
   policy.set_threshold(@club.threshold)
   policy
+}
+
+fn Saved.tariff(self, country: Country, good: Good) -> Tariff {
+  if @tariffs[country][Int(good)] is some(rate) { :rate(rate) } else { :as_crossing }
 }

@@ -1,5 +1,6 @@
 import ./map/lessons { Lesson }
 import ./map/scribbles
+import ./rules/customs { no_tariffs }
 import ./rules/units { TownId }
 
 type Change =
@@ -9,7 +10,7 @@ type Change =
   | set_rate(u8, Percent)
   | set_every_rate(Percent)
   | set_threshold(Percent)
-  | set_tariff(TownId, Good, Percent?)
+  | set_tariff(TownId, Good, Tariff)
 
 test "any policy that a student can make comes back just as it was" (
   start: Lesson,
@@ -51,4 +52,18 @@ test "a map that was saved before there were tariffs opens with none" {
   expect opened.atlas.towns_of(1) == [:norwick] and opened.law.club.members[1]
   expect opened.law.crossings.map(crossing => crossing.rate) == [40; 4]
   expect opened.law.tariffs.all(tariffs => tariffs == no_tariffs)
+}
+
+test "a map that was saved before there were bans opens with its tariffs, and no ban" {
+  text = """
+    \{"uncut":0,"corners":[[78,14],[92,14],[92,28],[78,28]],
+    "cuts":[\{"start":0,"end":4,"is_ring":true,"inside":[1,1,2,3,4,5,6,7],"outside":[0,1,2,3,4,5,6,7]}],
+    "usual_rate":40,"rates":[],
+    "tariffs":[[null,null,null,null],[0,null,100,35],[null,null,null,null],[null,null,null,null],
+    [null,null,null,null],[null,null,null,null],[null,null,null,null],[null,null,null,null]],
+    "club":\{"members":[false,false,false,false,false,false,false,false],"threshold":60},
+    "goals_met":[]}
+    """
+  expect json.decode<Saved>(text).policy().law.tariffs[..2]
+    == [no_tariffs, [:rate(0), :as_crossing, :rate(100), :rate(35)]]
 }

@@ -1,5 +1,5 @@
 // All that the student decides: the borders, the duty at each crossing, the tariffs and the club.
-import ../rules/customs { Club, Crossing, Law, Post, Tariffs, no_tariffs }
+import ../rules/customs { Club, Crossing, Law, Post, Tariff, Tariffs, no_tariffs }
 import ../rules/goods { Good }
 import ../rules/market
 import ../rules/units { Country, Owners, Percent, TownId, most_countries, town_count }
@@ -134,8 +134,7 @@ pub fn Policy.set_every_rate(edit self, rate: Percent) {
   for edit crossing in @law.crossings { crossing.rate = rate }
 }
 
-// A tariff of none is "as the crossing".
-pub fn Policy.set_tariff(edit self, country: Country, good: Good, tariff: Percent?) {
+pub fn Policy.set_tariff(edit self, country: Country, good: Good, tariff: Tariff) {
   require @law.owners.has(country)
   claim every other: Country {
     every kind: Good {

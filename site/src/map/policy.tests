@@ -220,23 +220,25 @@ test "the starting maps have no tariffs" {
 
 test "the crossings' sliders change no tariff" {
   var policy = Lesson.one_border.policy()
-  policy.set_tariff(1, :boards, 40)
+  policy.set_tariff(1, :boards, :rate(40))
   policy.set_every_rate(10)
   policy.set_rate(policy.law.crossings[0].post, 70)
-  expect policy.law.tariffs[..2] == [no_tariffs, [none, 40, none, none]]
+  expect policy.law.tariffs[..2]
+    == [no_tariffs, [:as_crossing, :rate(40), :as_crossing, :as_crossing]]
 }
 
 test "an enclave takes its country's tariffs, loses its own in a union, and leaves none to its name" {
   var policy = Lesson.one_border.policy()
-  policy.set_tariff(0, :table, 50)
+  policy.set_tariff(0, :table, :rate(50))
   policy.draw_border(scribbles.ring(towns.Town.norwick.at(), 6, 1))
   expect policy.atlas.towns_of(2) == [:norwick]
-  expect [0, 1, 2].map(country => policy.law.tariff(country, :table)) == [50, none, 50]
+  expect [0, 1, 2].map(country => policy.law.tariff(country, :table))
+    == [:rate(50), :as_crossing, :rate(50)]
 
-  policy.set_tariff(2, :table, 5)
+  policy.set_tariff(2, :table, :rate(5))
   (a, b) = each((0, 2), (2, 0))
   policy.remove_border(a, b)
-  expect policy.law.tariff(0, :table) == 50
+  expect policy.law.tariff(0, :table) == :rate(50)
 
   policy.draw_border(scribbles.ring(towns.Town.kerf.at(), 6, 1))
   expect policy.atlas.towns_of(2) == [:kerf] and policy.law.tariffs[2] == no_tariffs
@@ -244,8 +246,8 @@ test "an enclave takes its country's tariffs, loses its own in a union, and leav
 
 test "when one stroke splits two countries, each new one has its own parent's tariffs" {
   var policy = Lesson.one_border.policy()
-  policy.set_tariff(0, :timber, 10)
-  policy.set_tariff(1, :legs, 0)
+  policy.set_tariff(0, :timber, :rate(10))
+  policy.set_tariff(1, :legs, :rate(0))
   before = copy policy.law
   policy.draw_border(slash(0, 80, 160, 80))
   expect policy.atlas.countries().size == 4

@@ -19,10 +19,12 @@ pub fn Crossing.entered(self, is_forward: Bool) -> Country {
   if is_forward { @after } else { @before }
 }
 
-// A country's own rate for each good that enters it. Where it has none, the crossing's applies.
-pub type Tariffs = [Percent?; good_count]
+// What a country does about one good that enters it.
+pub type Tariff = as_crossing | rate(Percent)
 
-pub const no_tariffs: Tariffs = [none; good_count]
+pub type Tariffs = [Tariff; good_count]
+
+pub const no_tariffs: Tariffs = [:as_crossing; good_count]
 
 // All that trade needs to know about the borders.
 pub data Law {
@@ -32,11 +34,11 @@ pub data Law {
   tariffs: [Tariffs; most_countries] = [no_tariffs; most_countries],
 }
 
-pub fn Law.tariff(self, country: Country, good: Good) -> Percent? { @tariffs[country][Int(good)] }
+pub fn Law.tariff(self, country: Country, good: Good) -> Tariff { @tariffs[country][Int(good)] }
 
 // The rate that a good meets as it enters a country, unless it's exempt.
 pub fn Law.rate_for(self, good: Good, entering: Country, crossing_rate: Percent) -> Percent {
-  @tariff(entering, good) else crossing_rate
+  if @tariff(entering, good) is :rate(own) { own } else { crossing_rate }
 }
 
 // The lowest and the highest of the rates that any good meets at a crossing, either way.
@@ -82,7 +84,8 @@ pub spec fn owed(law: Law, item: Item, crossing: Crossing, is_forward: Bool) -> 
   if item.good == :table and law.club.members[entering] and has_enough {
     0
   } else {
-    item.value * (law.tariffs[entering][Int(item.good)] else crossing.rate) / 100
+    rate = if law.tariffs[entering][Int(item.good)] is :rate(own) { own } else { crossing.rate }
+    item.value * rate / 100
   }
 }
 
@@ -109,14 +112,14 @@ pub fn Law.assess(self, item: Item, entering: Country, crossing_rate: Percent) -
 
   // The duty is the rate's share of the value before duty, rounded down to a cent. The rate is the
   // tariff of the country that's entered, and only if there's none is it the crossing's.
-  spec rate = @tariffs[entering][Int(item.good)] else crossing_rate
+  spec rate = if @tariffs[entering][Int(item.good)] is :rate(own) { own } else { crossing_rate }
   claim if result is :charged(cents) { cents * 100 <= item.value * rate < (cents + 1) * 100 }
 
   // No customs house takes more than an item is worth.
   claim result.cents() <= item.value
 
   // A good that a country has set at 0% enters it free, whatever the crossing charges.
-  claim if @tariffs[entering][Int(item.good)] == 0 { result.cents() == 0 }
+  claim if @tariffs[entering][Int(item.good)] == :rate(0) { result.cents() == 0 }
 
   // While the club asks for anything, a table that outsiders made from start to finish pays.
   spec is_foreign = every work in item.record { not @club.members[@owners[work.town]] }

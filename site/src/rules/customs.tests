@@ -28,7 +28,7 @@ test "duty that was paid earlier isn't taxed, and doesn't count toward the thres
 
 test "a tariff replaces the crossing's rate for its own good, on the way into its own country" {
   var law = samples.law()
-  law.tariffs[1][Int(Good.boards)] = 40
+  law.tariffs[1][Int(Good.boards)] = :rate(40)
   (boards, timber) = (samples.item(:boards, [(0, 2399)]), samples.item(:timber, [(0, 900)]))
   expect (law.assess(boards, 1, 25), law.assess(boards, 0, 25)) == (:charged(959), :charged(599))
   expect (law.assess(timber, 1, 25), law.assess(timber, 0, 25)) == (:charged(225), :charged(225))
@@ -37,13 +37,13 @@ test "a tariff replaces the crossing's rate for its own good, on the way into it
 
 test "a tariff of 0% isn't the same as having none" {
   var law = samples.law()
-  law.tariffs[0][Int(Good.legs)] = 0
+  law.tariffs[0][Int(Good.legs)] = :rate(0)
   expect law.assess(samples.item(:legs, [(1, 4000)]), 0, 25) == :charged(0)
 }
 
 test "the club's tables are exempt from a member's tariff, and its parts aren't" {
   var law = samples.law()
-  law.tariffs[1] = [none, none, 10, 100]
+  law.tariffs[1] = [:as_crossing, :as_crossing, :rate(10), :rate(100)]
   expect law.assess(samples.item(:table, [(0, 2800), (2, 4200)]), 1, 25) == :exempt
   expect law.assess(samples.item(:table, [(0, 2801), (2, 4199)]), 1, 25) == :charged(7000)
   expect law.assess(samples.item(:legs, [(2, 4000)]), 1, 25) == :charged(400)
@@ -52,10 +52,10 @@ test "the club's tables are exempt from a member's tariff, and its parts aren't"
 test "a crossing's range takes in both countries' tariffs, and its own rate only while that's used" {
   crossing = Crossing { post: Post { road: 0, pace: 0 }, before: 0, after: 1, rate: 25 }
   var law = samples.law()
-  law.tariffs[2] = [100; good_count]
+  law.tariffs[2] = [:rate(100); good_count]
   expect law.rate_range(crossing) == (25, 25)
-  law.tariffs[1] = [40; good_count]
+  law.tariffs[1] = [:rate(40); good_count]
   expect law.rate_range(crossing) == (25, 40)
-  law.tariffs[0] = [50, 30, 30, 30]
+  law.tariffs[0] = [:rate(50), :rate(30), :rate(30), :rate(30)]
   expect law.rate_range(crossing) == (30, 50)
 }

@@ -58,9 +58,9 @@ test "a buyer's own tariff turns it to a dearer supplier, and the seller's tarif
   stock: List<(TownId, Cents)> = [(0, 1000), (1, 1100)]
   var law = law_with(0)
   _ = law.crossings.pop()
-  law.tariffs[0][Int(Good.legs)] = 100
+  law.tariffs[0][Int(Good.legs)] = :rate(100)
   expect chosen(law, :legs, stock) == (0, 1100)
-  law.tariffs[2][Int(Good.legs)] = 30
+  law.tariffs[2][Int(Good.legs)] = :rate(30)
   expect chosen(law, :legs, stock) == (1, 1300)
   expect chosen(law, :boards, stock) == (0, 1100)
 }

@@ -104,7 +104,7 @@ fn legs_past_a_tariff(detour: Size) -> Item {
     })
   }
 
-  law.tariffs[2][Int(goods.Good.legs)] = 50
+  law.tariffs[2][Int(goods.Good.legs)] = :rate(50)
   item = samples.item(:legs, [(0, 4000)])
   route = routes.cheapest(market.network(ways, law, item), 0, 1) else panic("the towns are joined")
   var wagon = Wagon { id: 0, item, seller: 0, buyer: 1, hop: route.hops[0] }

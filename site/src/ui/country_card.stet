@@ -23,20 +23,24 @@ pub view CountryCard(country: Country) {
 // Until there's a tariff, its slider waits at the crossings' usual rate.
 view Tariff(country: Country, good: Good) {
   tariff = game.policy.law.tariff(country, good)
-  percent = tariff else game.policy.usual_rate
+  percent = if tariff is :rate(own) { own } else { game.policy.usual_rate }
 
-  <div class="tariff" class.unset={tariff is none}>
+  <div class="tariff" class.unset={tariff is :as_crossing}>
     <span>{good.plural}</span>
     <Range label="Tariff on {good.plural}" dial={:tariff(country, good)} percent={percent}/>
     <b>
-      if tariff is none { "–" } else { "{percent}%" }
+      if tariff is :as_crossing { "–" } else { "{percent}%" }
     </b>
     <label>
       <input
         type="checkbox"
         aria-label="Charge {good.plural} as the crossing"
-        checked={tariff is none}
-        on.change={game.set_tariff(country, good, if checked { none } else { some(percent) })}
+        checked={tariff is :as_crossing}
+        on.change={game.set_tariff(
+          country,
+          good,
+          if checked { :as_crossing } else { :rate(percent) },
+        )}
       />
       "as the crossing"
     </label>

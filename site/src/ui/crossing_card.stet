@@ -21,8 +21,10 @@ fn rows_for(crossing: Crossing, law: Law) -> List<RateRow> {
 }
 
 fn rate_text(law: Law, good: Good, entering: Country, crossing: Crossing) -> Text {
-  rate = law.rate_for(good, entering, crossing.rate)
-  if law.tariff(entering, good) is none { "{rate}%" } else { "{nations.title(entering)}'s {rate}%" }
+  match law.tariff(entering, good) {
+    :as_crossing => "{crossing.rate}%"
+    :rate(rate) => "{nations.title(entering)}'s {rate}%"
+  }
 }
 
 pub view CrossingCard(crossing: Crossing) {
