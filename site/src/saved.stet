@@ -8,6 +8,7 @@ import ./rules/customs { Club, Post, Tariff }
 import ./rules/goods { Good, good_count }
 import ./rules/units { Country, Percent, most_countries }
 
+// `tariffs` has only the rates, as it did before there were bans.
 pub data Saved is Json {
   uncut: Country,
   corners: List<(F32, F32)>,
@@ -15,6 +16,7 @@ pub data Saved is Json {
   usual_rate: Percent,
   rates: List<(Post, Percent)>,
   tariffs: [[Percent?; good_count]; most_countries] = [[none; good_count]; most_countries],
+  bans: [[Bool; good_count]; most_countries] = [[false; good_count]; most_countries],
   club: Club,
   goals_met: List<Goal>,
 } where cuts.all(cut => cut.start < cut.end <= corners.size)
@@ -35,6 +37,7 @@ pub fn of(policy: Policy, goals_met: Set<Goal>) -> Saved {
       match policy.law.tariff(country, good) {
         :as_crossing => {}
         :rate(rate) => saved.tariffs[country][Int(good)] = rate
+        :banned => saved.bans[country][Int(good)] = true
       }
     }
   }
@@ -57,5 +60,6 @@ pub fn Saved.policy(self) -> Policy {
 }
 
 fn Saved.tariff(self, country: Country, good: Good) -> Tariff {
+  if @bans[country][Int(good)] { return :banned }
   if @tariffs[country][Int(good)] is some(rate) { :rate(rate) } else { :as_crossing }
 }

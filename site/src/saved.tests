@@ -67,3 +67,11 @@ test "a map that was saved before there were bans opens with its tariffs, and no
   expect json.decode<Saved>(text).policy().law.tariffs[..2]
     == [no_tariffs, [:rate(0), :as_crossing, :rate(100), :rate(35)]]
 }
+
+test "a ban comes back, beside its country's rates" {
+  var made = Lesson.one_border.policy()
+  made.set_tariff(1, :boards, :banned)
+  made.set_tariff(1, :legs, :rate(0))
+  expect json.decode<Saved>(json.encode(of(made, Set()))).policy().law.tariffs[..2]
+    == [no_tariffs, [:as_crossing, :banned, :rate(0), :as_crossing]]
+}

@@ -255,3 +255,20 @@ test "when one stroke splits two countries, each new one has its own parent's ta
     expect policy.law.tariffs[country] == before.tariffs[before.owners[town]]
   }
 }
+
+test "a ban goes to both sides of a split, outlasts the crossings' sliders, and goes with its name" {
+  var policy = Lesson.one_border.policy()
+  policy.set_tariff(0, :legs, :banned)
+  policy.draw_border(scribbles.ring(towns.Town.norwick.at(), 6, 1))
+  policy.set_every_rate(60)
+  policy.set_rate(policy.law.crossings[0].post, 70)
+  expect [0, 1, 2].map(country => policy.law.bans(country, :legs)) == [true, false, true]
+
+  policy.set_tariff(2, :timber, :banned)
+  (a, b) = each((0, 2), (2, 0))
+  policy.remove_border(a, b)
+  expect Good.all.filter(good => policy.law.bans(0, good)) == [:legs]
+
+  policy.draw_border(scribbles.ring(towns.Town.kerf.at(), 6, 1))
+  expect policy.atlas.towns_of(2) == [:kerf] and policy.law.tariffs[2] == no_tariffs
+}

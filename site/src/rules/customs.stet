@@ -20,7 +20,7 @@ pub fn Crossing.entered(self, is_forward: Bool) -> Country {
 }
 
 // What a country does about one good that enters it.
-pub type Tariff = as_crossing | rate(Percent)
+pub type Tariff = as_crossing | rate(Percent) | banned
 
 pub type Tariffs = [Tariff; good_count]
 
@@ -35,6 +35,8 @@ pub data Law {
 }
 
 pub fn Law.tariff(self, country: Country, good: Good) -> Tariff { @tariffs[country][Int(good)] }
+
+pub fn Law.bans(self, country: Country, good: Good) -> Bool { @tariff(country, good) is :banned }
 
 // The rate that a good meets as it enters a country, unless it's exempt.
 pub fn Law.rate_for(self, good: Good, entering: Country, crossing_rate: Percent) -> Percent {

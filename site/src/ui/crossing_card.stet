@@ -24,6 +24,7 @@ fn rate_text(law: Law, good: Good, entering: Country, crossing: Crossing) -> Tex
   match law.tariff(entering, good) {
     :as_crossing => "{crossing.rate}%"
     :rate(rate) => "{nations.title(entering)}'s {rate}%"
+    :banned => "Banned"
   }
 }
 
