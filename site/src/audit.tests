@@ -81,7 +81,12 @@ fn duty_at(crossing: Crossing, wagon: Wagon, law: Law) -> Cents {
   }
 
   entering = if wagon.hop.is_forward { crossing.after } else { crossing.before }
-  rate = if law.tariffs[entering][Int(wagon.item.good)] is :rate(own) { own } else { crossing.rate }
+  rate = match law.tariffs[entering][Int(wagon.item.good)] {
+    :as_crossing => crossing.rate
+    :rate(own) => own
+    :banned => panic("while the law stands still, no load comes to a country that bans it")
+  }
+
   is_exempt = wagon.item.good == :table
     and law.club.members[entering]
     and by_members * 100 >= wagon.item.value * law.club.threshold
@@ -117,7 +122,7 @@ test "on each ready-made map, every load arrives with the right papers, at its q
   expect audit(each(Lesson.all).policy().law, 60) >= 10
 }
 
-test "so it does under any borders, rates, tariffs and club" (
+test "so it does under any borders, rates, tariffs, bans and club" (
   lines: [[(u8, u8); 4]; 3],
   rates: [Percent; 5],
   members: [TownId; 2],
@@ -134,4 +139,12 @@ test "so it does under any borders, rates, tariffs and club" (
   for town in members { chosen.set_member(chosen.law.owners[town], true) }
   chosen.set_threshold(threshold)
   _ = audit(Law { ..chosen.law, tariffs }, 60)
+}
+
+test "so it does on the patchwork, whichever good one country bans" {
+  set_time_limit(120s)
+  var chosen = Lesson.patchwork.policy()
+  chosen.set_every_rate(5)
+  chosen.set_tariff(each(chosen.atlas.countries()), each(Good.all), :banned)
+  _ = audit(chosen.law, 60)
 }

@@ -90,3 +90,25 @@ test "an island where no shopper can afford a table has no price to explain" {
   expect gains.of_island().tables == Figure { amount: 0, change: -78 }
   expect gains.price_change() is none
 }
+
+test "a ban on tables leaves Verdany to make its own, and collects nothing" {
+  set_time_limit(120s)
+  var policy = Lesson.one_border.policy()
+  policy.set_tariff(0, :table, :banned)
+  gains = Gains(policy.law)
+  verdany = gains.of_country(0)
+  expect (verdany.tables.amount, verdany.price?.amount) == (56, 8557)
+  expect (verdany.added.amount, gains.settled.accounts[0].duty) == (5293, 0)
+}
+
+test "a closed border makes tables dearer than free trade, and none of that is duty" {
+  set_time_limit(120s)
+  var policy = Lesson.one_border.policy()
+  for good in goods.Good.all {
+    for country in [0, 1] { policy.set_tariff(country, good, :banned) }
+  }
+
+  gains = Gains(policy.law)
+  expect [0, 1].map(country => gains.of_country(country).price?.amount) == [8143, 7766]
+  expect gains.price_change() == PriceChange { total: 1095, duty: 0, making: 1095 }
+}

@@ -1,9 +1,9 @@
 import ./map/lessons { Lesson }
 import ./map/towns { Town }
 import ./rules/books { Till }
-import ./rules/customs { Crossing, Post }
+import ./rules/customs { Crossing, Post, Tariffs }
 import ./rules/goods { Item }
-import ./rules/units { Percent }
+import ./rules/units { Percent, most_countries }
 import ./rules/wagon { Inspection }
 
 fn fortune_of(world: World, town: Town) -> F32 { world.fortune[Int(town)] }
@@ -110,4 +110,34 @@ test "however long a frame is, a wagon is last seen with every duty that it paid
       expect papers[k].item.record == was.item.record
     }
   }
+}
+
+test "every load that's on the road when bans come still arrives" (
+  lesson: Lesson,
+  tariffs: [Tariffs; most_countries],
+) {
+  set_time_limit(120s)
+  law = Law { ..lesson.policy().law, tariffs }
+  var economy = Economy(roads.all, towns.workshops(), 7)
+  for _ in 0..30 * ticks_per_second { _ = economy.tick(Policy().law) }
+  var awaited = economy.wagons.map(wagon => wagon.id)
+  expect awaited.size > 10
+  while not awaited.is_empty() {
+    for event in economy.tick(law) {
+      if event is :arrived(wagon) { awaited.retain(id => id != wagon.id) }
+    }
+
+    expect economy.now < 180 * ticks_per_second
+  }
+}
+
+test "a world that begins with its border closed soon has no crossings, and trade resumes after" {
+  set_time_limit(120s)
+  open = Lesson.one_border.policy().law
+  closed = Law { ..open, tariffs: [[:banned; 4]; most_countries] }
+  var world = World(closed)
+  world.advance(closed, 40.0)
+  expect world.books.figures().crossings == 0 and world.books.figures().tables > 50
+  world.advance(open, 60.0)
+  expect world.books.figures().crossings > 12
 }

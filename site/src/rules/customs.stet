@@ -38,7 +38,8 @@ pub fn Law.tariff(self, country: Country, good: Good) -> Tariff { @tariffs[count
 
 pub fn Law.bans(self, country: Country, good: Good) -> Bool { @tariff(country, good) is :banned }
 
-// The rate that a good meets as it enters a country, unless it's exempt.
+// The rate that a good meets as it enters a country, unless it's exempt. A banned good only comes
+// if it had set out before the ban, and then meets the crossing's.
 pub fn Law.rate_for(self, good: Good, entering: Country, crossing_rate: Percent) -> Percent {
   if @tariff(entering, good) is :rate(own) { own } else { crossing_rate }
 }

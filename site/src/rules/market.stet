@@ -2,7 +2,7 @@
 import ./customs { Law, owed }
 import ./goods { Good, Item }
 import ./routes { Hop, Route, cost_of, leads }
-import ./units { Cents, TownId, town_count }
+import ./units { Cents, Country, TownId, town_count }
 import ./workshop { Workshop }
 
 const cents_per_pace = 2
@@ -69,6 +69,35 @@ fn duty_along(law: Law, item: Item, road: Size, is_forward: Bool) -> Cents {
   total
 }
 
+// The network, less each hop that would take the item into a country that bans it.
+pub fn open_network(roads: [Road], law: Law, item: Item) -> List<Hop> {
+  spec whole = network(roads, law, item)
+  claim every hop: Hop {
+    result.has(hop) == (whole.has(hop) and not meets_ban(hop, law, item.good))
+  }
+
+  // Even the order is the same, which is what settles a tie between two routes.
+  claim if every country: Country { not law.bans(country, item.good) } { result == whole }
+
+  var hops = network(roads, law, item)
+  for crossing in law.crossings {
+    for is_forward in [true, false] {
+      if not law.bans(crossing.entered(is_forward), item.good) { continue }
+      hops.retain(hop => hop.road != crossing.post.road or hop.is_forward != is_forward)
+    }
+  }
+
+  hops
+}
+
+// Somewhere along its road, the hop enters a country that bans this good.
+pub spec fn meets_ban(hop: Hop, law: Law, good: Good) -> Bool {
+  any crossing in law.crossings {
+    entering = if hop.is_forward { crossing.after } else { crossing.before }
+    crossing.post.road == hop.road and law.tariffs[entering][Int(good)] == :banned
+  }
+}
+
 // A buyer's search for one item, over these roads and under this law.
 pub data Inquiry { buyer: TownId, good: Good, roads: [Road], law: read Law }
 
@@ -93,7 +122,7 @@ pub fn Inquiry.quote(self, seller: TownId, shop: Workshop) -> Offer? {
   var best: Offer? = none
   for slot, stock in shop.shelf {
     if stock.item.good != @good { continue }
-    route = routes.cheapest(network(@roads, @law, stock.item), seller, @buyer) else continue
+    route = routes.cheapest(open_network(@roads, @law, stock.item), seller, @buyer) else continue
     best = cheaper(best, Offer { seller, slot, price: stock.item.price(), route })
   }
 
@@ -118,14 +147,14 @@ pub spec fn Inquiry.is_honest(self, offer: Offer, shop: Workshop) -> Bool {
   stock.item.good == @good
     and offer.price == stock.item.value + stock.item.duty
     and offer.route.cost == cost_of(offer.route.hops)
-    and leads(network(@roads, @law, stock.item), offer.route.hops, offer.seller, @buyer)
+    and leads(open_network(@roads, @law, stock.item), offer.route.hops, offer.seller, @buyer)
 }
 
 // If the item is of the right kind and any way leads from it to the buyer, then something was
 // chosen, and it costs no more than the item would by that way.
 pub spec fn Inquiry.is_unbeaten(self, choice: Offer?, seller: TownId, item: Item) -> Bool {
   every way: List<Hop> {
-    if item.good == @good and leads(network(@roads, @law, item), way, seller, @buyer) {
+    if item.good == @good and leads(open_network(@roads, @law, item), way, seller, @buyer) {
       choice is some(offer)
         and offer.price + offer.route.cost <= item.value + item.duty + cost_of(way)
     }
@@ -142,7 +171,7 @@ pub spec fn Inquiry.is_first_best(self, offer: Offer, shops: [Workshop; town_cou
 // If the item is of the right kind, it costs more than the offer by every way.
 spec fn Inquiry.is_dearer(self, offer: Offer, seller: TownId, item: Item) -> Bool {
   every way: List<Hop> {
-    if item.good == @good and leads(network(@roads, @law, item), way, seller, @buyer) {
+    if item.good == @good and leads(open_network(@roads, @law, item), way, seller, @buyer) {
       offer.price + offer.route.cost < item.value + item.duty + cost_of(way)
     }
   }

@@ -64,3 +64,33 @@ test "a buyer's own tariff turns it to a dearer supplier, and the seller's tarif
   expect chosen(law, :legs, stock) == (1, 1300)
   expect chosen(law, :boards, stock) == (0, 1100)
 }
+
+test "a buyer's ban keeps out that good alone, and the seller's ban doesn't keep it in" {
+  stock: List<(TownId, Cents)> = [(0, 1000), (1, 1100)]
+  var law = law_with(0)
+  law.tariffs[0][Int(Good.legs)] = :banned
+  expect chosen(law, :legs, stock) == (0, 1100)
+  law.tariffs[2][Int(Good.legs)] = :banned
+  expect chosen(law, :legs, stock) is none
+  expect chosen(law, :boards, stock) == (0, 1100)
+}
+
+test "a ban covers the club's tables" {
+  var law = law_with(30)
+  expect chosen(law, :table, [(1, 1100)]) == (1, 1300)
+  law.tariffs[2][Int(Good.table)] = :banned
+  expect chosen(law, :table, [(1, 1100)]) is none
+}
+
+test "a banned good is still sold inside the country, but not by a road that leaves it and returns" {
+  var law = samples.law()
+  law.owners = [0; town_count]
+  law.tariffs[0][Int(Good.legs)] = :banned
+  stock: List<(TownId, Cents)> = [(0, 1000), (1, 5000)]
+  expect chosen(law, :legs, stock) == (0, 1100)
+  law.crossings = [
+    Crossing { post: Post { road: 0, pace: 9 }, before: 0, after: 3, rate: 0 },
+    Crossing { post: Post { road: 0, pace: 20 }, before: 3, after: 0, rate: 0 },
+  ]
+  expect chosen(law, :legs, stock) == (1, 5200)
+}

@@ -124,12 +124,19 @@ pub fn Wagon.reach_town(edit self, roads: [Road], law: Law) -> Bool {
   false
 }
 
-// The rest of its journey after this hop, as the law stands.
+// The rest of its journey after this hop, as the law stands. It goes round every ban, unless one
+// that came after it set out has left it no way to.
 pub fn Wagon.hops_ahead(self, roads: [Road], law: Law) -> List<Hop> {
-  spec network = market.network(roads, law, @item)
+  spec open = market.open_network(roads, law, @item)
+  spec can_go_round = any way: List<Hop> { leads(open, way, @hop.to, @buyer) }
+  spec network = if can_go_round { open } else { market.network(roads, law, @item) }
   claim leads(network, result, @hop.to, @buyer)
   claim every way: List<Hop> {
     if leads(network, way, @hop.to, @buyer) { cost_of(result) <= cost_of(way) }
+  }
+
+  if routes.cheapest(market.open_network(roads, law, @item), @hop.to, @buyer) is some(route) {
+    return route.hops
   }
 
   route = routes.cheapest(market.network(roads, law, @item), @hop.to, @buyer)

@@ -1,4 +1,4 @@
-import ./customs { Post }
+import ./customs { Post, Tariff }
 import ./samples
 import ./units { Percent }
 
@@ -86,9 +86,9 @@ test "a wagon that has set out goes round a new duty, and carriage is the seller
   expect delivered.record.last() == Work { town: 0, job: :carriage, cents: 60 }
 }
 
-// Takes legs worth $40 from country 0 to country 1, where 2 is in the way and charges them 50%. The
+// Takes legs worth $40 from country 0 to country 1, where 2 is in the way and has this tariff. The
 // way through 2 is 20 paces long, and the way round it is `detour` paces longer.
-fn legs_past_a_tariff(detour: Size) -> Item {
+fn legs_past(tariff: Tariff, detour: Size) -> Item {
   ways = [
     Road { from: 0, to: 2, paces: 10 },
     Road { from: 1, to: 2, paces: 10 },
@@ -104,9 +104,10 @@ fn legs_past_a_tariff(detour: Size) -> Item {
     })
   }
 
-  law.tariffs[2][Int(goods.Good.legs)] = :rate(50)
+  law.tariffs[2][Int(goods.Good.legs)] = tariff
   item = samples.item(:legs, [(0, 4000)])
-  route = routes.cheapest(market.network(ways, law, item), 0, 1) else panic("the towns are joined")
+  route =
+    routes.cheapest(market.open_network(ways, law, item), 0, 1) else panic("the towns are joined")
   var wagon = Wagon { id: 0, item, seller: 0, buyer: 1, hop: route.hops[0] }
   loop {
     road = ways[wagon.hop.road]
@@ -116,8 +117,36 @@ fn legs_past_a_tariff(detour: Size) -> Item {
 }
 
 test "a wagon pays the tariff of a country that it passes through, unless going round costs less" {
-  (through, round) = (legs_past_a_tariff(1001), legs_past_a_tariff(999))
+  (through, round) = (legs_past(:rate(50), 1001), legs_past(:rate(50), 999))
   expect (through.value, through.duty) == (4040, 2000)
   expect through.receipts == [0, 0, 2000, 0, 0, 0, 0, 0]
   expect (round.value, round.duty) == (4040 + 1998, 0)
+}
+
+test "a wagon goes round a country that bans its load, however far that is" {
+  round = legs_past(:banned, 100_000)
+  expect (round.value, round.duty) == (4040 + 200_000, 0)
+}
+
+// ## A ban that comes after a wagon has set out
+
+test "a wagon goes round a new ban if it can" {
+  wagon = set_out(samples.item(:legs, [(0, 1000)]), law_with([]))
+  var law = samples.law(crossings: [
+    Crossing { post: Post { road: 1, pace: 3 }, before: 1, after: 3, rate: 0 },
+    Crossing { post: Post { road: 1, pace: 6 }, before: 3, after: 2, rate: 0 },
+  ])
+  expect drive(wagon, law).value == 1040
+  law.tariffs[3][Int(goods.Good.legs)] = :banned
+  expect drive(wagon, law).value == 1060
+}
+
+test "a wagon that can't avoid a new ban still arrives, and pays the crossing's rate" {
+  wagon = set_out(samples.item(:legs, [(0, 1000)]), law_with([]))
+  var law = law_with([(5, 10), (5, 20), (5, 50), (5, 50)])
+
+  // It's already on the road into country 1, and its buyer is in 2.
+  law.tariffs[each(1, 2)][Int(goods.Good.legs)] = :banned
+  delivered = drive(wagon, law)
+  expect delivered.value == 1040 and delivered.receipts[..3] == [0, 100, 200]
 }
