@@ -4,6 +4,7 @@
 :root {
   --paper: #fbf4e2;
   --ink: #33261f;
+  --ban: #b3122a;
   --font-size: 14px;
   --font-heading: "Iowan Old Style", "Palatino Linotype", Georgia, "DejaVu Serif", serif;
   --spacing: 3.5px;
@@ -51,11 +52,16 @@ aside section { display: grid; gap: 6px; margin-top: 10px; padding-top: 10px; bo
 .swatch { display: inline-block; flex: none; width: 11px; height: 11px; border-radius: 3px; background: currentColor; }
 .slider { display: flex; flex-wrap: wrap; justify-content: space-between; gap: 0; }
 .slider input { width: 100%; }
-.tariff { display: grid; grid-template-columns: 46px 1fr 36px auto; gap: 6px; align-items: center; font-size: 13px; }
+.tariff { display: grid; grid-template-columns: 46px 1fr 36px 48px 44px; gap: 6px; align-items: center; font-size: 13px; }
 .tariff > span { text-transform: capitalize; }
 .tariff > input { width: 100%; min-width: 0; }
 .tariff > b { text-align: right; }
-.tariff label { display: flex; align-items: center; gap: 4px; font-size: 12px; white-space: nowrap; }
+.tariff label { display: flex; justify-content: center; height: 100%; }
+.tariff label input { align-self: center; margin: 0; }
+.tariff.choices { margin-top: -6px; align-items: end; text-align: center; }
+.tariff.choices small { font-size: 11px; line-height: 1.1; color: inherit; }
+.tariff.choices small:first-child { grid-column: 4; }
+.tariff.banned > span { color: var(--ban); font-weight: 700; text-decoration: line-through; }
 .tariff.unset > input { filter: grayscale(1); opacity: 0.5; }
 .members, .lessons { display: flex; flex-wrap: wrap; gap: 4px; }
 .members label { display: flex; align-items: center; gap: 4px; margin-right: 8px; font-size: 13px; }

@@ -16,20 +16,26 @@ pub view CountryCard(country: Country) {
 
   <Card title="{nations.title(country)}'s tariffs">
     <p>"A wagon pays these as it enters, even if it's only passing through."</p>
-    for good in Good.all { <Tariff country={country} good={good}/> }
+    <div>
+      <div class="tariff choices" aria-hidden="true">
+        <small>"as the crossing"</small>
+        <small>"banned"</small>
+      </div>
+      for good in Good.all { <Tariff country={country} good={good}/> }
+    </div>
   </Card>
 }
 
-// Until there's a tariff, its slider waits at the crossings' usual rate.
+// Until there's a rate, its slider waits at the crossings' usual one.
 view Tariff(country: Country, good: Good) {
   tariff = game.policy.law.tariff(country, good)
   percent = if tariff is :rate(own) { own } else { game.policy.usual_rate }
 
-  <div class="tariff" class.unset={tariff is :as_crossing}>
+  <div class="tariff" class.unset={tariff is not :rate(_)} class.banned={tariff is :banned}>
     <span>{good.plural}</span>
     <Range label="Tariff on {good.plural}" dial={:tariff(country, good)} percent={percent}/>
     <b>
-      if tariff is :as_crossing { "–" } else { "{percent}%" }
+      if tariff is :rate(_) { "{percent}%" } else { "–" }
     </b>
     <label>
       <input
@@ -42,7 +48,14 @@ view Tariff(country: Country, good: Good) {
           if checked { :as_crossing } else { :rate(percent) },
         )}
       />
-      "as the crossing"
+    </label>
+    <label>
+      <input
+        type="checkbox"
+        aria-label="Ban {good.plural}"
+        checked={tariff is :banned}
+        on.change={game.set_tariff(country, good, if checked { :banned } else { :as_crossing })}
+      />
     </label>
   </div>
 }

@@ -103,3 +103,48 @@ test "tariffs go through a split, a union and a reload, and a card goes with its
   tab.click("One border")
   expect tab.count(css(".inspector")) == 0
 }
+
+fn bans(tab: BrowserTab) -> List<Good> { Good.all.filter(it => tab.is_checked("Ban {it.plural}")) }
+
+test "the keys can ban a good as one step to undo, and a good has just one of the three choices" {
+  set_time_limit(3m)
+  tab = open_quietly()
+  pick(tab, "Verdany")
+  tab.type("Tariff on legs", "60")
+  tab.press_in("Ban legs", "space")
+  expect bans(tab) == [:legs] and tariffs(tab) == "– – – –"
+  expect not tab.is_checked("Charge legs as the crossing")
+  tab.press("ctrl+z")
+  expect bans(tab) == [] and tariffs(tab) == "– – 60% –"
+  tab.press("ctrl+shift+z")
+
+  for (control, key, after) in [
+    ("Ban legs", "space", "– – – –"),
+    ("Charge legs as the crossing", "space", "– – – –"),
+    ("Tariff on legs", "right", "– – 26% –"),
+  ] {
+    expect bans(tab) == [:legs]
+    tab.press_in(control, key)
+    expect bans(tab) == [] and tariffs(tab) == after
+    expect tab.is_checked("Charge legs as the crossing") == (key == "space")
+    tab.press("ctrl+z")
+  }
+}
+
+test "a ban goes through a split and a reload, and the crossings' slider doesn't lift it" {
+  set_time_limit(3m)
+  tab = open_quietly()
+  pick(tab, "Verdany")
+  tab.click("Ban legs")
+  viewer.ring(tab, :norwick)
+  for rate in ["60", "0"] {
+    tab.type("Duty at every crossing", rate)
+    for name in ["Verdany", "Rubria", "Azuria"] {
+      pick(tab, name)
+      expect bans(tab) == (if name == "Rubria" { [] } else { [:legs] })
+    }
+
+    tab.reload()
+    wait(300ms)
+  }
+}

@@ -66,6 +66,22 @@ test "the figures follow a tariff while the world is paused, and come back with 
   expect not is_marked(tab) and shown(tab) == first_rows
 }
 
+test "a member that bans tables and makes none buys none, until Undo" with test_tabs {
+  set_time_limit(3m)
+  tab = open_paused()
+  tab.click("A club")
+  wait(1s)
+  tab.click("Azuria, in the table")
+  tab.click("Ban tables")
+  expect is_marked(tab)
+  wait(1s)
+  expect shown(tab)[2].starts_with("Azuria | 0 ▼19 | – | ") and not is_marked(tab)
+
+  tab.click("Undo")
+  wait(1s)
+  expect shown(tab)[2].starts_with("Azuria | 20 ▲1 | $70.96 ")
+}
+
 test "whenever a change comes, figures that aren't marked are for the rate on screen"
     with test_tabs {
   set_time_limit(4m)
