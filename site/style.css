@@ -39,6 +39,9 @@ canvas:not(:focus-visible) ~ :is(.pen, #pen-help), canvas:focus-visible ~ .hint:
   translate: -50% -50%; padding: 0 0.35em; border-radius: 0.3em;
   background: var(--ink); color: #ffdb5e;
 }
+.rate.closed { background: var(--ban); color: white; }
+.rate:has(svg) { display: flex; align-items: center; gap: 0.25em; padding-right: 0; overflow: clip; }
+.rate svg { width: 1.35em; height: 1.25em; padding: 0.1em; background: var(--ban); color: white; stroke-width: 3; }
 .leaders { position: absolute; width: 100%; height: 100%; pointer-events: none; }
 .leaders line { stroke: #ffdb5e; stroke-width: 1.5; stroke-linecap: round; filter: drop-shadow(0 0 0.6px #000) drop-shadow(0 0 0.6px #000); }
 .toasts { --toasts-inset: auto auto 1rem 1rem; }

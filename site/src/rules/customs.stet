@@ -44,19 +44,31 @@ pub fn Law.rate_for(self, good: Good, entering: Country, crossing_rate: Percent)
   if @tariff(entering, good) is :rate(own) { own } else { crossing_rate }
 }
 
-// The lowest and the highest of the rates that any good meets at a crossing, either way.
-pub fn Law.rate_range(self, crossing: Crossing) -> (Percent, Percent) {
-  claim every good: Good {
-    result.0 <= @rate_for(good, crossing.before, crossing.rate) <= result.1
-      and result.0 <= @rate_for(good, crossing.after, crossing.rate) <= result.1
+// Whether any good is banned at a crossing, either way.
+pub fn Law.has_ban_at(self, crossing: Crossing) -> Bool {
+  Good.all.any(good => @bans(crossing.before, good) or @bans(crossing.after, good))
+}
+
+// The lowest and the highest of the rates that the goods meet at a crossing, either way, leaving
+// out those that are banned. It's none if they all are.
+pub fn Law.rate_range(self, crossing: Crossing) -> (Percent, Percent)? {
+  spec sides = [crossing.before, crossing.after]
+  claim (result is none) == every good: Good { sides.all(entering => @bans(entering, good)) }
+  claim if result is some((lowest, highest)) {
+    every good: Good {
+      every entering in sides {
+        @bans(entering, good) or lowest <= @rate_for(good, entering, crossing.rate) <= highest
+      }
+    }
   }
 
   rates = Good.all.flat_map(good => {
-    [crossing.before, crossing.after].map(entering => @rate_for(good, entering, crossing.rate))
+    [crossing.before, crossing.after]
+      .filter(entering => not @bans(entering, good))
+      .map(entering => @rate_for(good, entering, crossing.rate))
   })
 
-  (some(lowest), some(highest)) = (rates.min(), rates.max()) else panic("there are goods")
-  (lowest, highest)
+  (try rates.min(), try rates.max())
 }
 
 pub spec fn Law.has_distinct_posts(self) -> Bool {

@@ -59,3 +59,17 @@ test "a crossing's range takes in both countries' tariffs, and its own rate only
   law.tariffs[0] = [:rate(50), :rate(30), :rate(30), :rate(30)]
   expect law.rate_range(crossing) == (30, 50)
 }
+
+test "a crossing's range leaves out what's banned, and there's none once everything is" {
+  crossing = Crossing { post: Post { road: 0, pace: 0 }, before: 0, after: 1, rate: 25 }
+  (one, other) = each((0, 1), (1, 0))
+  var law = samples.law()
+  law.tariffs[2] = [:banned; good_count]
+  expect not law.has_ban_at(crossing)
+  law.tariffs[one] = [:banned; good_count]
+  expect law.has_ban_at(crossing) and law.rate_range(crossing) == (25, 25)
+  law.tariffs[other] = [:banned, :rate(40), :rate(70), :banned]
+  expect law.rate_range(crossing) == (40, 70)
+  law.tariffs[other] = [:banned; good_count]
+  expect law.rate_range(crossing) is none
+}

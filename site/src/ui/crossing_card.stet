@@ -52,10 +52,14 @@ view Rates(crossing: Crossing) {
     column("back", "Into {nations.title(crossing.before)}", sortable: false, numeric: true),
   ]
   live rates = data_table.table(rows_for(crossing, game.policy.law), row => row.good, @columns)
-  live members =
-    [crossing.after, crossing.before].filter(country => game.policy.law.club.members[country])
+  live members = [crossing.after, crossing.before].filter(country => {
+    game.policy.law.club.members[country] and not game.policy.law.bans(country, :table)
+  })
 
   <data_table.Table table={@rates} label="What each good pays" class="rates" cards={false}/>
+  if game.policy.law.has_ban_at(crossing) {
+    <p class="in-transit">"A ban stops new orders. Loads that were on the road still arrive."</p>
+  }
   if not @members.is_empty() {
     names = @members.map(country => Text(nations.title(country))).join(" or ")
     <p class="exemption">

@@ -31,8 +31,47 @@ test "a customs house shows each good's rate each way, and its label has the ran
   expect tab.texts(css(".rate"))[..2] == ["40%", "10–40%"]
   expect rates(tab)[2] == "boards | Rubria's 40% | 40%"
 
-  expect tab.count(css(".exemption")) == 0
+  expect tab.count(css(".exemption, .in-transit")) == 0
   tab.click("Verdany")
   expect tab.texts(css(".exemption"))
     == ["A table enters Verdany free if the club added 60% of it."]
+}
+
+test "a ban is on each card and marks each label, until everything is banned and they read Closed" {
+  set_time_limit(4m)
+  tab = viewer.open()
+  tab.set_gpu_drawing(false)
+  expect tab.count(css(".rate svg")) == 0
+  tab.press_in("Verdany, on the map", "enter")
+  tab.click("Ban tables")
+  expect tab.texts(css(".rate")) == List.filled(7, Text("25%")) and tab.count(css(".rate svg")) == 7
+  for crossing in viewer.first_law().crossings {
+    tab.click("25% and a ban between {roads.ends_of(crossing.post.road)}")
+    expect rates(tab)[1..4] == ["timber | 25% | 25%", "boards | 25% | 25%", "legs | 25% | 25%"]
+
+    // The columns go by the way that the road runs.
+    expect [rates(tab)[0], rates(tab)[4]]
+      == if crossing.after == 1 {
+        ["Good | Into Rubria | Into Verdany", "tables | 25% | Banned"]
+      } else {
+        ["Good | Into Verdany | Into Rubria", "tables | Banned | 25%"]
+      }
+  }
+
+  // A member that bans tables doesn't promise to let them in free.
+  for member in ["Verdany", "Rubria"] { tab.click(member) }
+  expect tab.texts(css(".exemption")) == ["A table enters Rubria free if the club added 60% of it."]
+
+  for name in ["Verdany", "Rubria"] {
+    tab.press_in("{name}, on the map", "enter")
+    for good in Good.all.filter(good => not tab.is_checked("Ban {good.plural}")) {
+      expect not tab.texts(css(".rate")).has("Closed")
+      tab.click("Ban {good.plural}")
+    }
+  }
+
+  expect tab.texts(css(".rate")) == List.filled(7, Text("Closed"))
+  tab.click("Closed between Norwick and Spindle")
+  expect rates(tab)[1..] == Good.all.map(good => "{good.plural} | Banned | Banned")
+  expect tab.count(css(".in-transit")) == 1
 }

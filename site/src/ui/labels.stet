@@ -1,5 +1,6 @@
 // The words on the map: each country's and town's name, and the rate at each customs house. They're
 // buttons, so that a keyboard can reach whatever they label.
+import icons { Icon }
 import shading { Vec2, vec2 }
 import ../camera { Camera }
 import ../game
@@ -20,11 +21,17 @@ live largest_em = lettering.em_at(Camera { window: map_view.viewpoint.window }.s
 // A name keeps its place at every zoom.
 live names = lettering.country_names(@borders, @largest_em)
 
-live rates = game.policy.law.crossings.map(crossing => rates_text(game.policy.law, crossing))
+// What a customs house's label says. One that's closed needs no mark.
+data Notice { text: Text, is_marked: Bool = false, is_closed: Bool = false }
 
-live signs = List.filled_by(@rates.size, index => Sign {
+// The mark of a ban takes the room of this many letters.
+pub const mark_letters = 2
+
+live notices = game.policy.law.crossings.map(crossing => notice_at(crossing, game.policy.law))
+
+live signs = List.filled_by(@notices.size, index => Sign {
   post: game.policy.law.crossings[index].post,
-  letters: @rates[index].char_count(),
+  letters: @notices[index].letters(),
 })
 
 live sign_patches = lettering.sign_patches(@signs, @names, @em)
@@ -34,9 +41,21 @@ pub fn country_named_at(place: Vec2) -> Country? {
   @names.first_where(name => name.patch(@em).holds(place))?.country
 }
 
-fn rates_text(law: Law, crossing: Crossing) -> Text {
+fn notice_at(crossing: Crossing, law: Law) -> Notice {
   (lowest, highest) = law.rate_range(crossing)
-  if lowest == highest { "{lowest}%" } else { "{lowest}–{highest}%" }
+    else return Notice { text: "Closed", is_closed: true }
+  Notice {
+    text: if lowest == highest { "{lowest}%" } else { "{lowest}–{highest}%" },
+    is_marked: law.has_ban_at(crossing),
+  }
+}
+
+fn Notice.letters(self) -> Size {
+  @text.char_count() + (if @is_marked { mark_letters } else { 0 })
+}
+
+fn Notice.spoken(self) -> Text {
+  if @is_marked { "{@text} and a ban" } else { @text }
 }
 
 pub view Labels() {
@@ -60,13 +79,16 @@ pub view Labels() {
   }
 
   for index, sign in @signs key index {
+    notice = @notices[index]
     <Label
       class="plain rate"
-      aria-label="{@rates[index]} between {roads.ends_of(sign.post.road)}"
+      class.closed={notice.is_closed}
+      aria-label="{notice.spoken()} between {roads.ends_of(sign.post.road)}"
       at={@sign_patches[index].center}
       on.click={game.select(:crossing(sign.post))}
     >
-      {@rates[index]}
+      {notice.text}
+      if notice.is_marked { <Icon name={icons.ban}/> }
     </Label>
   }
 }

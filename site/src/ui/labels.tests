@@ -31,3 +31,19 @@ test "where two borders run close together, no label hides another" {
   wait(300ms)
   expect_all_apart(tab)
 }
+
+test "nor does a label hide another when it has the mark of a ban" {
+  set_time_limit(4m)
+  tab = viewer.open()
+  tab.set_gpu_drawing(false)
+  viewer.draw(tab, [vec2(77, 2), vec2(77, 54)])
+  tab.press_in("Verdany, on the map", "enter")
+  tab.click("Ban tables")
+  marked = tab.count(css(".rate svg"))
+  expect 0 < marked < tab.count(css(".rate"))
+  expect_all_apart(tab)
+
+  tab.resize(390, 800)
+  wait(300ms)
+  expect_all_apart(tab)
+}

@@ -2,6 +2,7 @@ import ../map/lessons { Lesson }
 import ../map/policy { Policy }
 import ../map/scribbles
 import ../rules/units { TownId }
+import ./labels
 
 // The letters' sizes on a phone, in a window of 1200 by 640, and on a large screen.
 const ems = [em_at(2.3), em_at(5.1), em_at(12)]
@@ -86,7 +87,10 @@ test "after any scribbles, no rate covers another label" (lines: [[(u8, u8); 4];
     policy.draw_border(scribbles.line(corners)) catch _ { continue }
   }
 
-  for em in ems { _ = check_signs(policy, "10–100%".char_count(), em) }
+  widest = "10–100%".char_count()
+  for letters in [widest, widest + labels.mark_letters] {
+    for em in ems { _ = check_signs(policy, letters, em) }
+  }
 }
 
 test "there's a place for every rate, even if the letters are too large for the map" {
