@@ -1,4 +1,5 @@
 import test_tabs { css, wait }
+import ./rules/customs { Tariff }
 import ./ui/parts { dollars }
 import ./viewer
 
@@ -20,8 +21,11 @@ test "a town lists its offers from the cheapest, and a higher duty reorders them
 test "a wagon's marked route runs from the road that it's on to its buyer" {
   economy = viewer.first_world().economy
   expect economy.wagons.any(wagon => wagon.hop.to != wagon.buyer)
+
+  // The world may be paused, so the law may have closed every border since its last tick.
+  law = Law { ..viewer.first_law(), tariffs: [[each(Tariff.as_crossing, :banned); 4]; 8] }
   for wagon in economy.wagons {
-    hops = Selection.wagon(wagon).route(economy, viewer.first_law())
+    hops = Selection.wagon(wagon).route(economy, law)
     expect hops.first() == wagon.hop and hops.last()?.to == wagon.buyer
     for k in 1..hops.size { expect hops[k].from == hops[k - 1].to }
   }

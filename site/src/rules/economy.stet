@@ -82,6 +82,10 @@ pub fn Economy.tick(edit self, law: Law) -> List<Event> {
 
 pub fn Economy.find_wagon(self, id: Int) -> Wagon? { @wagons.first_where(wagon => wagon.id == id) }
 
+pub fn Economy.has_in_stock(self, good: Good) -> Bool {
+  @shops.any(shop => shop.shelf.any(stock => stock.item.good == good))
+}
+
 // Each supplier's best offer to a town, from the cheapest to the dearest.
 pub fn Economy.offers_to(self, buyer: TownId, law: Law) -> List<Offer> {
   claim every k in 1..result.size { result[k - 1].delivered() <= result[k].delivered() }

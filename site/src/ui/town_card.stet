@@ -4,6 +4,7 @@ import extra/data_table { column }
 import ../game
 import ../map/nations
 import ../map/towns { Town }
+import ../rules/goods { Good }
 import ../rules/market { Offer }
 import ../rules/units { Country, TownId }
 import ./parts { Card, Swatch, dollars }
@@ -46,16 +47,11 @@ pub view TownCard(id: TownId) {
 
   <Card title="{town.title}, in {nations.title(game.policy.law.owners[id])}">
     <p>{describe(town)}</p>
-    if town.trade.buys is some(good) {
-      <p>
-        "These towns have {good.plural} in stock. It buys from the first, by the route that's marked."
-      </p>
-      <Offers buyer={id}/>
-    }
+    if town.trade.buys is some(good) { <Offers buyer={id} good={good}/> }
   </Card>
 }
 
-view Offers(buyer: TownId) {
+view Offers(buyer: TownId, good: Good) {
   live rows = game.report.economy.offers_to(buyer, game.policy.law).map(offer => row_for(offer))
   live columns = [
     column("supplier", "From", sortable: false),
@@ -66,6 +62,15 @@ view Offers(buyer: TownId) {
   ]
   live offers = data_table.table(@rows, row => row.supplier, @columns)
 
+  // Roads join every town, so nothing but a ban can cut off stock.
+  if @rows.is_empty() and game.report.economy.has_in_stock(good) {
+    <p><b>"A ban keeps {good.plural} out."</b>" It cuts off every town that has any in stock."</p>
+    return
+  }
+
+  <p>
+    "These towns have {good.plural} in stock. It buys from the first, by the route that's marked."
+  </p>
   <data_table.Table
     table={@offers}
     label="Offers"

@@ -44,7 +44,14 @@ fn makers(item: Item) -> Text {
 fn standing(item: Item, law: Law) -> Text {
   if item.good != :table { return "Only a finished table can go duty-free." }
   if not law.club.members.has(true) { return "No country has joined the club." }
-  outcome = if law.qualifies(item) { "it enters any member free" } else { "it pays in full" }
+  outcome = if not law.qualifies(item) {
+    "it pays in full"
+  } else if law.owners.any(country => law.club.members[country] and law.bans(country, :table)) {
+    "it enters any member free, unless a ban keeps it out"
+  } else {
+    "it enters any member free"
+  }
+
   "The club added {share_text(law.club_value(item), item)} and asks for {law.club.threshold}%, so {outcome}."
 }
 

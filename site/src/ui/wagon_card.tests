@@ -36,3 +36,13 @@ test "the papers say why the club is no help" {
   law.club = Club { threshold: 0 }
   expect standing(samples.item(:table, [(1, 100)]), law) == "No country has joined the club."
 }
+
+test "the papers warn of a ban on tables, if it's a member's" {
+  var law = samples.law()
+  table = samples.item(:table, [(1, 100)])
+  law.tariffs[0][Int(goods.Good.table)] = :banned
+  law.tariffs[2][Int(goods.Good.legs)] = :banned
+  expect standing(table, law).ends_with("so it enters any member free.")
+  law.tariffs[2][Int(goods.Good.table)] = :banned
+  expect standing(table, law).ends_with("so it enters any member free, unless a ban keeps it out.")
+}
