@@ -46,6 +46,11 @@ pub fn Law.rate_for(self, good: Good, entering: Country, crossing_rate: Percent)
 
 // Whether any good is banned at a crossing, either way.
 pub fn Law.has_ban_at(self, crossing: Crossing) -> Bool {
+  claim result == any good: Good {
+    @tariffs[crossing.before][Int(good)] == :banned
+      or @tariffs[crossing.after][Int(good)] == :banned
+  }
+
   Good.all.any(good => @bans(crossing.before, good) or @bans(crossing.after, good))
 }
 

@@ -93,6 +93,10 @@ pub fn Economy.offers_to(self, buyer: TownId, law: Law) -> List<Offer> {
     Inquiry { buyer, good: wanted, roads: @roads, law }.is_best(result.first(), @shops)
   }
 
+  claim if @shops[buyer].trade.buys is some(wanted) {
+    every offer in result { offer.avoids_bans(law, wanted) }
+  }
+
   good = @shops[buyer].trade.buys else return []
   inquiry = Inquiry { buyer, good, roads: @roads, law }
   var offers = List<Offer>()
@@ -164,6 +168,9 @@ fn Economy.buy(edit self, offer: Offer, buyer: TownId, good: Good, law: Law) {
   proved require Inquiry { buyer, good, roads: @roads, law }.is_best(offer, @shops)
   proved require Inquiry { buyer, good, roads: @roads, law }.is_first_best(offer, @shops)
   proved require @shops[buyer].trade.buys == good
+
+  // No order's quoted route enters a country that bans its good.
+  proved require offer.avoids_bans(law, good)
 
   // The chosen item moves from its shelf to a new wagon, which sets out by the quoted route.
   spec shelf = (old @shops)[offer.seller].shelf

@@ -98,13 +98,19 @@ pub spec fn meets_ban(hop: Hop, law: Law, good: Good) -> Bool {
   }
 }
 
+pub spec fn Offer.avoids_bans(self, law: Law, good: Good) -> Bool {
+  every hop in @route.hops { not meets_ban(hop, law, good) }
+}
+
 // A buyer's search for one item, over these roads and under this law.
 pub data Inquiry { buyer: TownId, good: Good, roads: [Road], law: read Law }
 
 // The offer with the lowest delivered cost. A tie goes to the town that's listed first.
 pub fn Inquiry.choose(self, shops: [Workshop; town_count]) -> Offer? {
   claim @is_best(result, shops)
-  claim if result is some(offer) { @is_first_best(offer, shops) }
+  claim if result is some(offer) {
+    @is_first_best(offer, shops) and offer.avoids_bans(@law, @good)
+  }
 
   var best: Offer? = none
   for seller, shop in shops {
@@ -117,6 +123,7 @@ pub fn Inquiry.choose(self, shops: [Workshop; town_count]) -> Offer? {
 // One seller's best offer. Of two equal items, it offers the older.
 pub fn Inquiry.quote(self, seller: TownId, shop: Workshop) -> Offer? {
   claim if result is some(offer) { offer.seller == seller and @is_honest(offer, shop) }
+  claim if result is some(offer) { offer.avoids_bans(@law, @good) }
   claim every stock in shop.shelf { @is_unbeaten(result, seller, stock.item) }
 
   var best: Offer? = none

@@ -21,6 +21,9 @@ pub spec fn cost_of(way: [Hop]) -> Int { way.sum(hop => hop.carriage + hop.duty)
 // Whether `way` is a chain of the network's hops that leads from one town to the other.
 pub spec fn leads(network: [Hop], way: [Hop], from: TownId, to: TownId) -> Bool {
   claim if result and way.first() is some(first) { first.from == from and network.has(first) }
+  claim if result {
+    every hop in way { network.has(hop) }
+  }
 
   last = way.last() else return from == to
   last.to == to and network.has(last) and leads(network, way[..way.size - 1], from, last.from)
