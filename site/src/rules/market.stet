@@ -80,6 +80,7 @@ pub fn open_network(roads: [Road], law: Law, item: Item) -> List<Hop> {
   claim if every country: Country { not law.bans(country, item.good) } { result == whole }
 
   var hops = network(roads, law, item)
+  if law.tariffs.all(tariffs => tariffs[Int(item.good)] is not :banned) { return hops }
   for crossing in law.crossings {
     for is_forward in [true, false] {
       if not law.bans(crossing.entered(is_forward), item.good) { continue }
