@@ -14,14 +14,14 @@ The ticket for bans doesn't settle these. Each says what the program does today.
 ## What you can do
 - **Drag** across the island to draw a border, or ring a town to make an enclave. A slash that ends on land runs straight on to the sea, but divides only the countries that it was drawn in. A hand that just overshoots into a neighbor leaves that one whole. A border needs a town on each side, and there's room for eight countries.
 - **Set the duty** at every crossing at once. Or pick a customs house to set its own rate, to see what each good pays there, or to unite its two countries.
-- **Pick a country,** by its name on the map or its row in *Who gains?*, to set its tariff on each good. Move a good's slider to give it one, and tick "as the crossing" to take that away.
+- **Pick a country,** by its name on the map or its row in *Who gains?*, to set its tariff on each good. Move a good's slider to give it one, and tick "as the crossing" to take that away. Tick "banned" to keep the good out altogether.
 - **See who gains.** The panel's table has each country's settled figures, each with its change from free trade under it. It follows a change in about a second, even while paused.
 - **Form a club,** and choose how much of a table's value its members must add.
 - **Pick a town** to see the offers that it's choosing among, or **a wagon** to read its papers. *Supply lines* shows who buys from whom.
 - Start from one of four maps, try the six challenges, undo, pause or hurry. Scroll or pinch to zoom, and then Shift-drag to pan. Press ? for the keys.
 - **With only a keyboard,** Tab to the map. The arrow keys move a pen, which the view follows. Space begins or ends a border, and Enter picks what's under the pen.
 
-A reload keeps your borders, rates, tariffs, club and finished challenges, though not the wagons, the coins or what could be undone. Each tab has its own map, which goes when the tab is closed.
+A reload keeps your borders, rates, tariffs, bans, club and finished challenges, though not the wagons, the coins or what could be undone. Each tab has its own map, which goes when the tab is closed.
 
 ## The rules
 These go beyond the brief.
@@ -36,7 +36,7 @@ These go beyond the brief.
   - A ban is one of a country's tariffs, so it follows their rules for splits, unions, Undo, Redo and a reload. Unticking "banned" leaves the good "as the crossing", and moving its slider gives it a rate.
   - A wagon that's already on its way when a ban comes finishes the road that it's on, and then goes round if it can. If it can't, it takes the cheapest route. Where it passes a ban, it's charged as if the good were "as the crossing".
   - A town's offers leave out the suppliers that a ban cuts off. If that leaves none while some have stock, its card says that a ban keeps the good out.
-  - A customs house's label has the range of the rates that remain, and a mark if anything is banned there. It reads "Closed" if everything is, both ways.
+  - A customs house's card says "Banned" for that good and direction. Its label has the range of the rates that remain, and a red mark if anything is banned there. It reads "Closed" if everything is, both ways.
 - A slash runs on to the sea, and cuts a country that it has divided wherever it meets that country again. The map shows this before the pen lifts.
 - A stroke that comes back near its start is a ring, and holds all that it goes round, however many times. A stroke's end that's at sea goes no further.
 - A road has a customs house wherever the country changes from one pace to the next. A new one charges the rate that was last set for all, and one that stays where it was keeps its own. A sliver of a country that lies between two paces gets none, so wagons cross it free, whatever it bans.
@@ -60,26 +60,28 @@ These go beyond the brief.
 Each of these holds for any call that returns, and says nothing of one that panics or never ends.
 - **The shares add up.** Each country's share of an item is the work recorded in its towns, and the shares sum exactly to the item's value before duty. Paying duty changes neither.
 - **Work is credited to the town that did it.** Making an item adds just the workshop's wage, and a workshop that has a part gets on with it when it's given a tick. Delivering it adds the carriage of the roads that it took, as the work of the town whose shelf it left. That a delivered part reaches its buyer's yard is only tested.
-- **An exemption is earned.** Customs exempts an item exactly when it's a table that's entering a member, and the members' recorded work reaches the threshold. Otherwise it charges that country's tariff on the good, or the crossing's rate if it has none, and never more than the item is worth.
-- **Nobody buys dearer.** At each purchase, no item of that kind on any shelf could be delivered for less, by any chain of roads, counting carriage and the duty at every crossing on the way, with each tariff in the direction of travel. A tie goes to the town that's listed first. The chosen item leaves its shelf, and sets out by the first road of its quoted route. A town's list of offers begins with one that can't be beaten. A shopper never turns down a table at $75 or less, nor buys one for more than $200. When a town goes shopping is only tested.
+- **An exemption is earned.** Customs exempts an item exactly when it's a table that's entering a member, and the members' recorded work reaches the threshold. Otherwise it charges that country's tariff on the good, or the crossing's rate if it has none or bans the good, and never more than the item is worth.
+- **Nobody buys dearer.** At each purchase, no item of that kind on any shelf could be delivered for less, by any chain of roads that meets no ban on it, counting carriage and the duty at every crossing on the way, with each tariff in the direction of travel. A tie goes to the town that's listed first. The chosen item leaves its shelf, and sets out by the first road of its quoted route. A town's list of offers begins with one that can't be beaten. A shopper never turns down a table at $75 or less, nor buys one for more than $200. When a town goes shopping is only tested.
+- **No order goes through a ban.** No route that's offered or ordered passes a customs house into a country that bans its good, whatever the club says. So no pace of it enters that country, and only that country's own towns can supply it. A ban closes no other road or direction, and if any stock can get round it, there's still an offer. If no country bans a good, its routes are chosen from all the roads, at the same costs and in the same order. That the figures are then what they were before there were bans is only tested.
 - **No border is left open.** Whatever is drawn or removed, a road has one customs house in each pace where its country changes, and no others. So its crossings lead from its first town's country to its last town's. The proof takes the map's word for which country a place is in.
-- **Every duty is paid once.** A wagon is inspected just when its pace passes a customs house, and pays just what's assessed, to the country that it's entering. While the law stands still, what it pays along a road is the duty that the road was priced with. At each town on the way, it takes the first road of a cheapest route.
+- **Every duty is paid once.** A wagon is inspected just when its pace passes a customs house, and pays just what's assessed, to the country that it's entering. While the law stands still, what it pays along a road is the duty that the road was priced with. At each town on the way, it takes the first road of a cheapest route that meets no ban, or of a cheapest of all if there's no such route.
 - **Only you change the club.** Drawing or removing a border admits no country, expels none whose name is still on the map, and leaves the threshold alone. A town that a new border moves goes to a new country, and no country is born in the club. A union moves just the two countries' towns, which all take the name and the membership of the one that had more. Which side of a split keeps its name is only tested. Undo and the starting maps replace the whole policy, club and all.
 - **Rates stay put.** A crossing's slider changes no other rate, and a new border changes no rate at a customs house that stays. A stroke that's refused changes nothing.
-- **Tariffs stay with their country.** Setting one changes no other. Nothing else changes those of a country whose name stays on the map, apart from Undo, Redo and the starting maps. After a split, every town is under the tariffs that it had. A name that's free has none.
+- **Tariffs and bans stay with their country.** Setting one changes no other. Nothing else changes those of a country whose name stays on the map, apart from Undo, Redo and the starting maps. After a split, every town is under the tariffs that it had. A name that's free has none.
 - **The settled books balance.** What shoppers paid for the counted tables equals all the countries' value added plus all their duty, to the cent. Each table that's counted adds to the country of its market, to those whose towns worked on it, and to those that took its duties. The figures are kept with the law that their run was given. Which tables are counted, what free trade is, and turning the totals into the figures that are shown are only tested.
 
 Each tick buys, charges and chooses roads by the law that it's given, and moves each wagon along its own road. Beyond that, the proofs stop at one wagon, one purchase or one change of policy. None says that a tick is given the law that's on the screen, and none covers the page.
 
 ### Checked as it runs
-- Only a country that's on the map can join or leave the club or set a tariff, and an economy begins with empty shelves.
+- Only a country that's on the map can join or leave the club or set a tariff or a ban, and an economy begins with empty shelves.
 - A wagon always has a route to its buyer.
 
 ### Only tested
-- That the ticks put those steps together. audit.tests follows every wagon for a minute, on each starting map and under random borders, rates, tariffs and clubs. Each must be inspected at every crossing, and reach its buyer with the right record, at the quoted price. No stock may outstay its 30 seconds.
+- That the ticks put those steps together. audit.tests follows every wagon for a minute, on each starting map and under random borders, rates, tariffs, bans and clubs. Each must be inspected at every crossing, keep out of any country that bans its load, and reach its buyer with the right record, at the quoted price. No stock may outstay its 30 seconds.
+- That the loads that are on the road when a ban comes all arrive, and that a town's card tells a ban from being sold out.
 - Turning strokes into countries, which side of a split keeps its name, that the land goes with its towns, and that a customs house stands on the line that was drawn.
 - That every cent that customs takes is in some item's price and in the right till, and how the shoppers' budgets are spread.
-- That a reload brings back the same policy, and that a map from before there were tariffs still opens.
+- That a reload brings back the same policy, and that a map from before there were tariffs or bans still opens.
 - That the settled figures are marked as out of date whenever their law isn't the one on screen. The page compares the two at every change.
 - Where the countries' names and the rates go, and that no label covers another.
 - That trade moves and recovers, and that each challenge can be met.
