@@ -57,20 +57,26 @@ These go beyond the brief.
 - Each country's name is on its land, clear of the towns' names. In a country that's too small for it, the name's middle is. A rate that would cover another label moves aside, and a line leads to its customs house.
 
 ### Proved
-Each of these holds for any call that returns, and says nothing of one that panics or never ends.
+Most of these are about one step, such as a wagon's pace, a purchase or a change of policy. Each holds whenever its step finishes, and says nothing of one that panics or never ends.
 - **The shares add up.** Each country's share of an item is the work recorded in its towns, and the shares sum exactly to the item's value before duty. Paying duty changes neither.
-- **Work is credited to the town that did it.** Making an item adds just the workshop's wage, and a workshop that has a part gets on with it when it's given a tick. Delivering it adds the carriage of the roads that it took, as the work of the town whose shelf it left. That a delivered part reaches its buyer's yard is only tested.
-- **An exemption is earned.** Customs exempts an item exactly when it's a table that's entering a member, and the members' recorded work reaches the threshold. Otherwise it charges that country's tariff on the good, or the crossing's rate if it has none or bans the good, and never more than the item is worth.
-- **Nobody buys dearer.** At each purchase, no item of that kind on any shelf could be delivered for less, by any chain of roads that meets no ban on it, counting carriage and the duty at every crossing on the way, with each tariff in the direction of travel. A tie goes to the town that's listed first. The chosen item leaves its shelf, and sets out by the first road of its quoted route. A town's list of offers begins with one that can't be beaten. A shopper never turns down a table at $75 or less, nor buys one for more than $200. When a town goes shopping is only tested.
-- **No order goes through a ban.** No route that's offered or ordered passes a customs house into a country that bans its good, whatever the club says. So no pace of it enters that country, and only that country's own towns can supply it. A ban closes no other road or direction, and if any stock can get round it, there's still an offer. If no country bans a good, its routes are chosen from all the roads, at the same costs and in the same order. That the figures are then what they were before there were bans is only tested.
-- **No border is left open.** Whatever is drawn or removed, a road has one customs house in each pace where its country changes, and no others. So its crossings lead from its first town's country to its last town's. The proof takes the map's word for which country a place is in.
-- **Every duty is paid once.** A wagon is inspected just when its pace passes a customs house, and pays just what's assessed, to the country that it's entering. While the law stands still, what it pays along a road is the duty that the road was priced with. At each town on the way, it takes the first road of a cheapest route that meets no ban, or of a cheapest of all if there's no such route.
-- **Only you change the club.** Drawing or removing a border admits no country, expels none whose name is still on the map, and leaves the threshold alone. A town that a new border moves goes to a new country, and no country is born in the club. A union moves just the two countries' towns, which all take the name and the membership of the one that had more. Which side of a split keeps its name is only tested. Undo and the starting maps replace the whole policy, club and all.
+- **Work is credited to the town that did it.** Making an item adds just the workshop's wage, and a workshop that has a part never idles in its turn. Delivering an item adds the carriage of the roads that it took, as the seller's work. That a delivered part reaches its buyer's yard is only tested.
+- **An exemption is earned.** Customs exempts an item exactly when it's a table that's entering a member, and the members' recorded work reaches the threshold. Otherwise it charges the tariff of the country that's entered, or the crossing's rate if that country has set no rate or bans the good. No customs house takes more than the item is worth.
+- **Nobody buys dearer.** When a town orders, no item of that kind on any shelf could be delivered for less by a route that's clear of bans, counting carriage and every duty on the way. A tie goes to the town that's listed first. The chosen item leaves its shelf, and sets out by the first road of its quoted route. When a town goes shopping is only tested.
+- **A town's first offer is its best,** and there is one if any stock can get round the bans. The offers are in order of cost. That the rest of the list has just the suppliers that can reach the town, at the right prices, is only tested.
+- **Shoppers go by the quote.** None turns down a table that's quoted at $75 or less, or orders one that's quoted at more than $200. If the duty rises while it's on the road, they can pay more than that.
+- **No new order is routed through a ban.** Its quoted route passes no customs house into a country that bans the good, whatever the club says. So that country's towns can only order the good from each other. A ban closes no other road or direction. Loads that set out before the ban can still pass it.
+- **With no ban on a good, no road is closed to it.** Its routes are chosen from all the roads, at the same costs and in the same order. That the figures are then what they were before there were bans is only tested.
+- **Every border on a road has a customs house.** Whatever is drawn or removed, there's one wherever the country changes from one pace to the next, and nowhere else. So a road's crossings lead from its first town's country to its last town's. A sliver that lies between two paces has none, and so no duty or ban. Which country a place is in is only tested.
+- **Every duty is paid once.** A wagon is inspected just when it passes a customs house, and pays just what's assessed, to the country that it's entering. While the policy stays the same, it pays along each road the duty that the road was priced with. At each town on the way, it takes the first road of a cheapest route that's clear of bans, or of a cheapest of all if there's no such route.
+- **Only you change the club.** Drawing or removing a border admits no country, expels none whose name is still on the map, and leaves the threshold alone. A town that a new border moves goes to a new country, which begins outside the club. A union moves just the two countries' towns, which all take the name and the membership of the one that had more. Which side of a split keeps its name is only tested.
 - **Rates stay put.** A crossing's slider changes no other rate, and a new border changes no rate at a customs house that stays. A stroke that's refused changes nothing.
-- **Tariffs and bans stay with their country.** Setting one changes no other. Nothing else changes those of a country whose name stays on the map, apart from Undo, Redo and the starting maps. After a split, every town is under the tariffs that it had. A name that's free has none.
-- **The settled books balance.** What shoppers paid for the counted tables equals all the countries' value added plus all their duty, to the cent. Each table that's counted adds to the country of its market, to those whose towns worked on it, and to those that took its duties. The figures are kept with the law that their run was given. Which tables are counted, what free trade is, and turning the totals into the figures that are shown are only tested.
+- **Tariffs and bans stay with their country.** Setting one changes no other, and nothing else changes those of a country whose name stays on the map. After a split, every town is under the tariffs and bans that it had. A name that's free has none.
+- **The settled books balance.** What shoppers paid for the counted tables equals all the countries' value added plus all their duty, to the cent. Each of those tables is credited to the country where it was sold, to those whose towns worked on it, and to those that took its duties. The figures are kept with the policy that they were worked out for. Which tables are counted, what free trade is, and turning the totals into the figures that are shown are only tested.
 
-Each tick buys, charges and chooses roads by the law that it's given, and moves each wagon along its own road. Beyond that, the proofs stop at one wagon, one purchase or one change of policy. None says that a tick is given the law that's on the screen, and none covers the page.
+The proofs stop short in three places.
+- **The policy in force.** Each tick buys, charges and chooses roads by the policy that it's given, but nothing proves that this is the one on screen. As the page opens or reloads, it isn't: the island first runs unseen under free trade, and what it orders then ignores your bans.
+- **Replacing the policy.** Undo, Redo, a reload and the starting maps replace it whole, so the rules about the club, rates, tariffs and bans don't cover them.
+- **The page.** No proof covers what it shows, or what its controls do.
 
 ### Checked as it runs
 - Only a country that's on the map can join or leave the club or set a tariff or a ban, and an economy begins with empty shelves.
