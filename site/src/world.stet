@@ -6,6 +6,9 @@ import ./map/towns
 import ./rules/books { Books }
 import ./rules/customs { Law }
 import ./rules/economy { Economy }
+import ./rules/goods { Good }
+import ./rules/market { meets_ban }
+import ./rules/routes { Hop }
 import ./rules/units { TownId, ticks_per_second, town_count }
 import ./rules/wagon { Wagon }
 
@@ -30,6 +33,9 @@ pub type World {
 // The world begins with some history, so that there are wagons and coins on the first screen. It
 // has had a spell of free trade, and then a shorter one under this law.
 pub fn World.new(law: Law) -> World {
+  // No part of that history is free of the law's bans, or has any others.
+  claim before Economy.tick(law: used) { closes_the_same_roads(used, law) }
+
   var world = World {
     economy: Economy(roads.all, towns.workshops(), shoppers_seed),
     books: Books(),
@@ -44,7 +50,15 @@ pub fn World.new(law: Law) -> World {
   world
 }
 
+spec fn closes_the_same_roads(a: Law, b: Law) -> Bool {
+  every hop: Hop {
+    every good: Good { meets_ban(hop, a, good) == meets_ban(hop, b, good) }
+  }
+}
+
 pub fn World.advance(edit self, law: Law, seconds: F64) {
+  claim before Economy.tick(law: used) { used == law }
+
   @books.close_missing_tills(law)
   @spare += seconds * F64(ticks_per_second)
   while @spare >= 1.0 {

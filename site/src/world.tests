@@ -141,3 +141,50 @@ test "a world that begins with its border closed soon has no crossings, and trad
   world.advance(open, 60.0)
   expect world.books.figures().crossings > 12
 }
+
+// The towns that a good can be taken to from this one, without entering a country that bans it.
+fn towns_in_reach(start: TownId, good: Good, law: Law) -> Set<TownId> {
+  var reached = Set.of([start])
+  for _ in 0..town_count {
+    for index, road in roads.all {
+      houses = law.crossings.filter(crossing => crossing.post.road == index)
+      if reached.has(road.from) and houses.all(house => not law.bans(house.after, good)) {
+        reached.add(road.to)
+      }
+
+      if reached.has(road.to) and houses.all(house => not law.bans(house.before, good)) {
+        reached.add(road.from)
+      }
+    }
+  }
+
+  reached
+}
+
+// The item is in this town, and each of its parts was in the town that next worked on it.
+fn expect_lawful(item: Item, town: TownId, law: Law) {
+  makers = item.record.filter(work => work.job is :making(_)).map(work => work.town)
+  for stage, maker in makers {
+    expect towns_in_reach(maker, Good.all[stage], law).has(makers.get(stage + 1) else town)
+  }
+}
+
+test "whatever is banned, a world opens with no wagon, stock, sale or duty that passed a ban" (
+  tariffs: [Tariffs; most_countries],
+) {
+  set_time_limit(120s)
+  law = Law { ..each(Lesson.one_border, :patchwork).policy().law, tariffs }
+  world = World(law)
+  for wagon in world.economy.wagons { expect_lawful(wagon.item, wagon.hop.to, law) }
+  for town, shop in world.economy.shops {
+    for item in shop.yard + shop.shelf.map(stock => stock.item) { expect_lawful(item, town, law) }
+  }
+
+  for entry in world.books.recent {
+    if entry.event is :table_sold(town, item) { expect_lawful(item, town, law) }
+  }
+
+  for seen in world.books.inspections() {
+    expect Good.all.any(good => not law.bans(seen.crossing.entered(seen.is_forward), good))
+  }
+}
