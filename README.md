@@ -8,7 +8,7 @@ An island of nineteen towns, where timber becomes boards, boards become legs and
 
 ## Open questions
 The ticket for bans doesn't settle these. Each says what the program does today.
-- **Should a ban stop loads that are already on the road?** It stops new orders, and those loads still arrive. So for a short while after a ban or a reload, a wagon can pass a customs house that reads "Closed", and pay there. They could be seized or sent back instead.
+- **Should a ban stop loads that are already on the road?** It stops new orders, and those loads still arrive. So for a short while after a ban, a wagon can pass a customs house that reads "Closed", and pay there. They could be seized or sent back instead.
 - **Should a ban count toward "Tax the borders until crossings fall below 12 a minute"?** It does, once the customs houses have charged twelve wagons.
 
 ## What you can do
@@ -49,6 +49,7 @@ These go beyond the brief.
 - The panel's running figures are rates: the last 30 seconds, doubled. The challenges go by the same figures. A till doesn't count a wagon that owed nothing as charged.
 - Shoppers have from $75 to $200, and leave if a table costs more. Stock that's unsold after 30 seconds is used up in its own town.
 - A map outlasts a reload, but not its tab. A new visit begins at the first screen.
+- A page opens on an island that has already traded unseen: for 100 seconds with the policy's bans and no duty, and then for 30 under the whole policy. So no wagon, stock, coin or figure that it opens with comes of a load that passed one of its bans.
 - *Who gains?* has settled figures: those of a fresh island, with empty shelves, that runs for six minutes under the policy on screen. It counts the tables sold in the last three, with all the work and duty that went into them and their parts.
   - The shoppers are always the same, so the same policy always gives the same figures. What they paid equals all the value added plus all the duty, to the cent.
   - Each change is from free trade, which is the same borders with no duty or ban anywhere. A price has no change if no table was bought in one of the two.
@@ -65,6 +66,7 @@ Most of these are about one step, such as a wagon's pace, a purchase or a change
 - **A town's first offer is its best,** and there is one if any stock can get round the bans. The offers are in order of cost. That the rest of the list has just the suppliers that can reach the town, at the right prices, is only tested.
 - **Shoppers go by the quote.** None turns down a table that's quoted at $75 or less, or orders one that's quoted at more than $200. If the duty rises while it's on the road, they can pay more than that.
 - **No new order is routed through a ban.** Its quoted route passes no customs house into a country that bans the good, whatever the club says. So that country's towns can only order the good from each other. A ban closes no other road or direction. Loads that set out before the ban can still pass it.
+- **A reload lifts no ban.** All through the unseen trade that a page opens with, just those roads are closed to each good that its policy closes. That nothing it then shows has passed a ban is only tested.
 - **With no ban on a good, no road is closed to it.** Its routes are chosen from all the roads, at the same costs and in the same order. That the figures are then what they were before there were bans is only tested.
 - **Every border on a road has a customs house.** Whatever is drawn or removed, there's one wherever the country changes from one pace to the next, and nowhere else. So a road's crossings lead from its first town's country to its last town's. A sliver that lies between two paces has none, and so no duty or ban. Which country a place is in is only tested.
 - **Every duty is paid once.** A wagon is inspected just when it passes a customs house, and pays just what's assessed, to the country that it's entering. While the policy stays the same, it pays along each road the duty that the road was priced with. At each town on the way, it takes the first road of a cheapest route that's clear of bans, or of a cheapest of all if there's no such route.
@@ -74,7 +76,7 @@ Most of these are about one step, such as a wagon's pace, a purchase or a change
 - **The settled books balance.** What shoppers paid for the counted tables equals all the countries' value added plus all their duty, to the cent. Each of those tables is credited to the country where it was sold, to those whose towns worked on it, and to those that took its duties. The figures are kept with the policy that they were worked out for. Which tables are counted, what free trade is, and turning the totals into the figures that are shown are only tested.
 
 The proofs stop short in three places.
-- **The policy in force.** Each tick buys, charges and chooses roads by the policy that it's given, but nothing proves that this is the one on screen. As the page opens or reloads, it isn't: the island first runs unseen under free trade, and what it orders then ignores your bans.
+- **The policy in force.** Each tick buys, charges and chooses roads by the policy that it's given, but nothing proves that this is the one on screen.
 - **Replacing the policy.** Undo, Redo, a reload and the starting maps replace it whole, so the rules about the club, rates, tariffs and bans don't cover them.
 - **The page.** No proof covers what it shows, or what its controls do.
 

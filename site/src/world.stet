@@ -1,6 +1,5 @@
 // The island's trade as it runs in real time, with the slow changes that only show in the picture.
 import shading { mix, saturate }
-import ./map/policy { Policy }
 import ./map/roads
 import ./map/towns
 import ./rules/books { Books }
@@ -31,7 +30,7 @@ pub type World {
 }
 
 // The world begins with some history, so that there are wagons and coins on the first screen. It
-// has had a spell of free trade, and then a shorter one under this law.
+// has had a spell with this law's bans but no duty, and then a shorter one under the whole law.
 pub fn World.new(law: Law) -> World {
   // No part of that history is free of the law's bans, or has any others.
   claim before Economy.tick(law: used) { closes_the_same_roads(used, law) }
@@ -43,9 +42,10 @@ pub fn World.new(law: Law) -> World {
   }
 
   // The first minute or so only fills the shelves, which would be a false boom in the charts.
-  world.advance(Policy().law, 80.0)
+  duty_free = law.bans_alone()
+  world.advance(duty_free, 80.0)
   world.books.forget_history()
-  world.advance(Policy().law, 20.0)
+  world.advance(duty_free, 20.0)
   world.advance(law, 30.0)
   world
 }

@@ -1,4 +1,5 @@
 import ./map/lessons { Lesson }
+import ./map/policy { Policy }
 import ./map/towns { Town }
 import ./rules/books { Till }
 import ./rules/customs { Crossing, Post, Tariffs }
@@ -131,11 +132,12 @@ test "every load that's on the road when bans come still arrives" (
   }
 }
 
-test "a world that begins with its border closed soon has no crossings, and trade resumes after" {
+test "a world that begins with its border closed has no crossings, and trade resumes after" {
   set_time_limit(120s)
   open = Lesson.one_border.policy().law
   closed = Law { ..open, tariffs: [[:banned; 4]; most_countries] }
   var world = World(closed)
+  expect world.books.figures().crossings == 0
   world.advance(closed, 40.0)
   expect world.books.figures().crossings == 0 and world.books.figures().tables > 50
   world.advance(open, 60.0)
@@ -170,10 +172,11 @@ fn expect_lawful(item: Item, town: TownId, law: Law) {
 }
 
 test "whatever is banned, a world opens with no wagon, stock, sale or duty that passed a ban" (
+  lesson: Lesson,
   tariffs: [Tariffs; most_countries],
 ) {
   set_time_limit(120s)
-  law = Law { ..each(Lesson.one_border, :patchwork).policy().law, tariffs }
+  law = Law { ..lesson.policy().law, tariffs }
   world = World(law)
   for wagon in world.economy.wagons { expect_lawful(wagon.item, wagon.hop.to, law) }
   for town, shop in world.economy.shops {
@@ -187,4 +190,29 @@ test "whatever is banned, a world opens with no wagon, stock, sale or duty that 
   for seen in world.books.inspections() {
     expect Good.all.any(good => not law.bans(seen.crossing.entered(seen.is_forward), good))
   }
+}
+
+test "with no ban, a world's history is free trade, and it opens with wagons and coins" {
+  set_time_limit(120s)
+  law = each(Lesson.one_border, :the_club, :patchwork).policy().law
+  var twin = Economy(roads.all, towns.workshops(), shoppers_seed)
+  for _ in 0..100 * ticks_per_second { _ = twin.tick(Policy().law) }
+  for _ in 0..30 * ticks_per_second { _ = twin.tick(law) }
+  world = World(law)
+  expect world.economy.wagons == twin.wagons and twin.wagons.size > 20
+  expect law.crossings.any(crossing => world.books.till(crossing.post).cents > 0)
+}
+
+test "a ban brings no duty or exemption into a world's history" {
+  set_time_limit(120s)
+  var policy = Lesson.the_club.policy()
+  policy.set_tariff(0, :timber, :banned)
+  policy.set_tariff(1, :boards, :rate(40))
+  world = World(policy.law)
+
+  // The books' recent entries cover just the 30 seconds under the whole law.
+  seen = world.books.inspections()
+  tills = policy.law.crossings.map(crossing => world.books.till(crossing.post))
+  expect tills.sum(till => till.cents) == seen.sum(it => it.verdict.cents()) > 0
+  expect tills.sum(till => till.exempted) == seen.count(it => it.verdict is :exempt) > 0
 }

@@ -54,6 +54,31 @@ pub fn Law.has_ban_at(self, crossing: Crossing) -> Bool {
   Good.all.any(good => @bans(crossing.before, good) or @bans(crossing.after, good))
 }
 
+// The same bans, with no duty and no club. Only the customs houses that have a ban are left.
+pub fn Law.bans_alone(self) -> Law {
+  claim every country: Country {
+    every good: Good { result.bans(country, good) == @bans(country, good) }
+  }
+
+  claim every kept in result.crossings {
+    any crossing in @crossings { kept == Crossing { ..crossing, rate: 0 } }
+  }
+
+  claim every crossing in @crossings {
+    if @has_ban_at(crossing) { result.crossings.has(Crossing { ..crossing, rate: 0 }) }
+  }
+
+  var tariffs = @tariffs
+  for edit own in tariffs {
+    for edit tariff in own {
+      if tariff is :rate(_) { tariff = :as_crossing }
+    }
+  }
+
+  crossings = @crossings.filter(it => @has_ban_at(it)).map(it => Crossing { ..it, rate: 0 })
+  Law { owners: @owners, crossings, club: Club {}, tariffs }
+}
+
 // The lowest and the highest of the rates that the goods meet at a crossing, either way, leaving
 // out those that are banned. It's none if they all are.
 pub fn Law.rate_range(self, crossing: Crossing) -> (Percent, Percent)? {
