@@ -111,3 +111,38 @@ test "wagons never run into each other" {
     for i in 1..places.size { expect places[i] - places[i - 1] >= 17 }
   }
 }
+
+// ## Bans that come one after another
+
+// Legs go from town 2 to town 3, by way of town 5 and then through either 6 or 7. The way through 6
+// is the shorter. Those two are countries 6 and 7, and the other towns are in country 0.
+fn fork() -> (Economy, Law) {
+  var shops = [Workshop { trade: :sawmill, wage: 0 }; town_count], law = samples.law()
+  shops[3].trade = :joinery
+  ways: List<(TownId, TownId, Size)> = [(2, 5, 50), (5, 6, 50), (6, 3, 50), (5, 7, 90), (7, 3, 90)]
+  law.owners = [0; town_count]
+  (law.owners[6], law.owners[7]) = (6, 7)
+  for road, (from, to, _) in ways {
+    (before, after) = (law.owners[from], law.owners[to])
+    if before == after { continue }
+    law.crossings.push(Crossing { post: Post { road, pace: 25 }, before, after, rate: 0 })
+  }
+
+  var economy = Economy(ways.map(((from, to, paces)) => Road { from, to, paces }), shops, 1)
+  economy.shops[2].shelf = [Stock { item: samples.item(:legs, [(2, 1000)]), made_at: 0 }]
+  (economy, law)
+}
+
+fn countries_entered(events: [Event]) -> List<Int> {
+  events.filter_map(event => {
+    if event is :inspected(seen) { seen.crossing.entered(seen.is_forward) } else { none }
+  })
+}
+
+test "a load that a new ban hems in passes that one, and not one that came before it set out" {
+  var (economy, law) = fork()
+  law.tariffs[6][Int(Good.legs)] = :banned
+  expect run(edit economy, law, 1).any(event => event is :ordered(3, _))
+  law.tariffs[7][Int(Good.legs)] = :banned
+  expect countries_entered(run(edit economy, law, 20)) == [7, 0]
+}
