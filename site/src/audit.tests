@@ -148,3 +148,66 @@ test "so it does on the patchwork, whichever good one country bans" {
   chosen.set_tariff(each(chosen.atlas.countries()), each(Good.all), :banned)
   _ = audit(chosen.law, 60)
 }
+
+// ## While the policy keeps changing
+
+type Move = flip_ban(TownId, Good) | ban_widely(u8, Good) | unite(TownId, TownId) | take_back
+
+fn make(move: Move, edit policies: List<Policy>) {
+  var policy = policies[policies.size - 1]
+  owners = copy policy.law.owners
+  match move {
+    :flip_ban(town, good) => {
+      is_banned = policy.law.bans(owners[town], good)
+      policy.set_tariff(owners[town], good, if is_banned { :as_crossing } else { :banned })
+    }
+
+    // Generated numbers lean toward small ones, so this scatters the bits that choose countries.
+    :ban_widely(chosen, good) => for country in policy.atlas.countries() {
+      if ((Int(chosen) * 37) >> country) % 2 == 1 { policy.set_tariff(country, good, :banned) }
+    }
+    :unite(a, b) => policy.remove_border(owners[a], owners[b])
+    :take_back => {
+      if policies.size > 1 { _ = policies.pop() }
+      return
+    }
+  }
+
+  policies.push(policy)
+}
+
+// Each customs house, direction and good that has a ban.
+fn bans_of(law: Law) -> List<(Post, Bool, Good)> {
+  law.crossings.flat_map(crossing => {
+    Good.all.flat_map(good => {
+      [true, false]
+        .filter(is_forward => law.bans(crossing.entered(is_forward), good))
+        .map(is_forward => (crossing.post, is_forward, good))
+    })
+  })
+}
+
+test "however bans come and go, a load passes only those that came after it set out" (
+  moves: [Move; 16],
+) {
+  set_time_limit(120s)
+  var economy = Economy(roads.all, towns.workshops(), 3)
+  var policies: List<Policy> = [Lesson.patchwork.policy()]
+  for _ in 0..30 * ticks_per_second { _ = economy.tick(policies[0].law) }
+
+  // For each wagon, the bans that have stood ever since it was ordered.
+  var older = Map.of(economy.wagons, wagon => (wagon.id, List<(Post, Bool, Good)>()))
+  for move in moves {
+    make(move, edit policies)
+    law = policies[policies.size - 1].law
+    bans = bans_of(law)
+    for _, edit standing in older { standing.retain(ban => bans.has(ban)) }
+    for _ in 0..3 * ticks_per_second {
+      _ = economy.tick(law)
+      for wagon in economy.wagons {
+        standing = older.get_or_insert(wagon.id, bans)
+        expect not standing.has((next_post(wagon), wagon.hop.is_forward, wagon.item.good))
+      }
+    }
+  }
+}
