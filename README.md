@@ -34,7 +34,8 @@ These go beyond the brief.
 - No order's quoted route enters a country that bans its good, even to pass through, and even if it's one of the club's tables. Routes go round, however far that is. The good may still be made and sold inside that country, and may leave it, though not by a road that comes back in.
   - With no ban, every price, route and figure is as it was before there were bans.
   - A ban is one of a country's tariffs, so it follows their rules for splits, unions, Undo, Redo and a reload. Unticking "banned" leaves the good "as the crossing", and moving its slider gives it a rate.
-  - A wagon that's already on its way when a ban comes finishes the road that it's on, and then goes round if it can. If it can't, it takes the cheapest route. Where it passes a ban, it's charged as if the good were "as the crossing".
+  - A wagon that's already on its way when a ban comes finishes the road that it's on, and then goes round if it can. If it can't, it takes the cheapest route that's clear of the bans that it set out under. Where it passes a ban, it's charged as if the good were "as the crossing".
+  - A load passes a ban only if it set out before that ban came. It has set out once it's ordered. A ban that's lifted and brought back is a new one, and so is one that a change of borders brings to a road.
   - A town's offers leave out the suppliers that a ban cuts off. If that leaves none while some have stock, its card says that a ban keeps the good out.
   - A customs house's card says "Banned" for that good and direction. Its label has the range of the rates that remain, and a red mark if anything is banned there. It reads "Closed" if everything is, both ways.
 - A slash runs on to the sea, and cuts a country that it has divided wherever it meets that country again. The map shows this before the pen lifts.
@@ -65,11 +66,12 @@ Most of these are about one step, such as a wagon's pace, a purchase or a change
 - **Nobody buys dearer.** When a town orders, no item of that kind on any shelf could be delivered for less by a route that's clear of bans, counting carriage and every duty on the way. A tie goes to the town that's listed first. The chosen item leaves its shelf, and sets out by the first road of its quoted route. When a town goes shopping is only tested.
 - **A town's first offer is its best,** and there is one if any stock can get round the bans. The offers are in order of cost. That the rest of the list has just the suppliers that can reach the town, at the right prices, is only tested.
 - **Shoppers go by the quote.** None turns down a table that's quoted at $75 or less, or orders one that's quoted at more than $200. If the duty rises while it's on the road, they can pay more than that.
-- **No new order is routed through a ban.** Its quoted route passes no customs house into a country that bans the good, whatever the club says. So that country's towns can only order the good from each other. A ban closes no other road or direction. Loads that set out before the ban can still pass it.
+- **No new order is routed through a ban.** Its quoted route passes no customs house into a country that bans the good, whatever the club says. So that country's towns can only order the good from each other. A ban closes no other road or direction.
+- **No load passes a ban that it set out under.** A wagon is never on a road that was closed to its load when it was ordered, and at each town since. Loads that set out before a ban can still pass it.
 - **A reload lifts no ban.** All through the unseen trade that a page opens with, just those roads are closed to each good that its policy closes. That nothing it then shows has passed a ban is only tested.
 - **With no ban on a good, no road is closed to it.** Its routes are chosen from all the roads, at the same costs and in the same order. That the figures are then what they were before there were bans is only tested.
 - **Every border on a road has a customs house.** Whatever is drawn or removed, there's one wherever the country changes from one pace to the next, and nowhere else. So a road's crossings lead from its first town's country to its last town's. A sliver that lies between two paces has none, and so no duty or ban. Which country a place is in is only tested.
-- **Every duty is paid once.** A wagon is inspected just when it passes a customs house, and pays just what's assessed, to the country that it's entering. While the policy stays the same, it pays along each road the duty that the road was priced with. At each town on the way, it takes the first road of a cheapest route that's clear of bans, or of a cheapest of all if there's no such route.
+- **Every duty is paid once.** A wagon is inspected just when it passes a customs house, and pays just what's assessed, to the country that it's entering. While the policy stays the same, it pays along each road the duty that the road was priced with. At each town on the way, it takes the first road of a cheapest route that's clear of bans, or if there's no such route, of the cheapest that's clear of those that it set out under.
 - **Only you change the club.** Drawing or removing a border admits no country, expels none whose name is still on the map, and leaves the threshold alone. A town that a new border moves goes to a new country, which begins outside the club. A union moves just the two countries' towns, which all take the name and the membership of the one that had more. Which side of a split keeps its name is only tested.
 - **Rates stay put.** A crossing's slider changes no other rate, and a new border changes no rate at a customs house that stays. A stroke that's refused changes nothing.
 - **Tariffs and bans stay with their country.** Setting one changes no other, and nothing else changes those of a country whose name stays on the map. After a split, every town is under the tariffs and bans that it had. A name that's free has none.
@@ -82,7 +84,7 @@ The proofs stop short in three places.
 
 ### Checked as it runs
 - Only a country that's on the map can join or leave the club or set a tariff or a ban, and an economy begins with empty shelves.
-- A wagon always has a route to its buyer.
+- A wagon always has a route to its buyer that's clear of the bans that it set out under.
 
 ### Only tested
 - That the ticks put those steps together. audit.tests follows every wagon for a minute, on each starting map and under random borders, rates, tariffs, bans and clubs. Each must be inspected at every crossing, keep out of any country that bans its load, and reach its buyer with the right record, at the quoted price. No stock may outstay its 30 seconds.

@@ -42,6 +42,9 @@ pub type Economy {
   }
   claim every wagon in @wagons { wagon.item.was_last_worked_in(wagon.seller) }
 
+  // No wagon is on a road that has been closed to its load ever since it set out.
+  claim every wagon in @wagons { not wagon.barred.has(wagon.hop.lane()) }
+
   // No two wagons share an id, so the papers that are shown are those of the one that was picked.
   claim every later, wagon in @wagons {
     wagon.id < @next_id and every earlier in 0..later { @wagons[earlier].id < wagon.id }
@@ -185,11 +188,13 @@ fn Economy.buy(edit self, offer: Offer, buyer: TownId, good: Good, law: Law) {
         hop: offer.route.hops[0],
         paces: 0,
         carriage: 0,
+        barred: market.closed_lanes(law, good),
       },
     ]
 
   item = @shops[offer.seller].sell(offer.slot, @now)
-  @wagons.push(Wagon { id: @next_id, item, seller: offer.seller, buyer, hop: offer.route.hops[0] })
+  (hop, barred) = (offer.route.hops[0], market.closed_lanes(law, good))
+  @wagons.push(Wagon { id: @next_id, item, seller: offer.seller, buyer, hop, barred })
   @next_id += 1
 }
 

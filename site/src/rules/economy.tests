@@ -146,3 +146,15 @@ test "a load that a new ban hems in passes that one, and not one that came befor
   law.tariffs[7][Int(Good.legs)] = :banned
   expect countries_entered(run(edit economy, law, 20)) == [7, 0]
 }
+
+test "a ban that's lifted and brought back counts as a new one" {
+  var (economy, law) = fork()
+  law.tariffs[6][Int(Good.legs)] = :banned
+  _ = run(edit economy, law, 1)
+
+  // The wagon reaches the fork while the way through 6 is open, and takes it.
+  law.tariffs[6][Int(Good.legs)] = :as_crossing
+  expect countries_entered(run(edit economy, law, 3)) == []
+  law.tariffs[6][Int(Good.legs)] = :banned
+  expect countries_entered(run(edit economy, law, 20)) == [6, 0]
+}

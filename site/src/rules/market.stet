@@ -1,7 +1,7 @@
 // Whom a workshop buys from.
 import ./customs { Law, owed }
 import ./goods { Good, Item }
-import ./routes { Hop, Route, cost_of, leads }
+import ./routes { Hop, Lane, Route, cost_of, leads }
 import ./units { Cents, Country, TownId, town_count }
 import ./workshop { Workshop }
 
@@ -89,6 +89,20 @@ pub fn open_network(roads: [Road], law: Law, item: Item) -> List<Hop> {
   }
 
   hops
+}
+
+// The lanes that would take this good into a country that bans it.
+pub fn closed_lanes(law: Law, good: Good) -> List<Lane> {
+  claim every hop: Hop { result.has(hop.lane()) == meets_ban(hop, law, good) }
+
+  var lanes = List<Lane>()
+  for crossing in law.crossings {
+    road = crossing.post.road
+    if law.bans(crossing.after, good) { lanes.push(Lane { road, is_forward: true }) }
+    if law.bans(crossing.before, good) { lanes.push(Lane { road, is_forward: false }) }
+  }
+
+  lanes
 }
 
 // Somewhere along its road, the hop enters a country that bans this good.

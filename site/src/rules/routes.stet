@@ -11,6 +11,11 @@ pub data Hop {
   duty: Cents,
 }
 
+// One direction of one road.
+pub data Lane { road: Size, is_forward: Bool }
+
+pub fn Hop.lane(self) -> Lane { Lane { road: @road, is_forward: @is_forward } }
+
 pub data Route { hops: List<Hop> = [], cost: Cents = 0 }
 
 // The cheapest route that has been found so far to each town.

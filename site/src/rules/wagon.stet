@@ -1,11 +1,12 @@
 // A wagon, which takes one item to its buyer and pays the duty on the way.
 import ./customs { Crossing, Law, Post, Verdict, owed }
 import ./goods { Item, Work }
-import ./market { Road }
-import ./routes { Hop, cost_of, leads }
+import ./market { Road, meets_ban }
+import ./routes { Hop, Lane, cost_of, leads }
 import ./units { Cents, Country, TownId }
 
 // `paces` is how far it has gone on this hop, and `carriage` is what its finished hops have cost.
+// `barred` has the lanes that were closed to its load when it set out, and at each town since.
 pub data Wagon {
   id: Int,
   item: Item,
@@ -14,6 +15,7 @@ pub data Wagon {
   hop: Hop,
   paces: Size = 0,
   carriage: Cents = 0,
+  barred: List<Lane> = [],
 }
 
 pub data Inspection { crossing: Crossing, is_forward: Bool, verdict: Verdict }
@@ -101,6 +103,13 @@ pub fn Wagon.reach_town(edit self, roads: [Road], law: Law) -> Bool {
   claim @carriage == old @carriage + old @hop.carriage
   claim (@id, @seller, @buyer) == old (@id, @seller, @buyer)
 
+  // It forgets only the bans that have been lifted, and takes no road that the others close.
+  claim result or every hop: Hop {
+    @barred.has(hop.lane()) == (old self).meets_older_ban(hop, law)
+  }
+
+  claim result or not @barred.has(@hop.lane())
+
   // All the carriage, and no duty, is recorded as the seller's work.
   claim if result {
     @item.record == old @item.record + [Work { town: @seller, job: :carriage, cents: @carriage }]
@@ -120,25 +129,42 @@ pub fn Wagon.reach_town(edit self, roads: [Road], law: Law) -> Bool {
     return true
   }
 
-  (@hop, @paces) = (@hops_ahead(roads, law)[0], 0)
+  (@hop, @paces, @barred) = (@hops_ahead(roads, law)[0], 0, @still_barred(law))
   false
 }
 
 // The rest of its journey after this hop, as the law stands. It goes round every ban, unless one
-// that came after it set out has left it no way to.
+// that came after it set out has left it no way to. Even then it goes round the older ones.
 pub fn Wagon.hops_ahead(self, roads: [Road], law: Law) -> List<Hop> {
   spec open = market.open_network(roads, law, @item)
   spec can_go_round = any way: List<Hop> { leads(open, way, @hop.to, @buyer) }
-  spec network = if can_go_round { open } else { market.network(roads, law, @item) }
+  spec allowed = market.network(roads, law, @item).filter(hop => not @meets_older_ban(hop, law))
+  spec network = if can_go_round { open } else { allowed }
   claim leads(network, result, @hop.to, @buyer)
   claim every way: List<Hop> {
     if leads(network, way, @hop.to, @buyer) { cost_of(result) <= cost_of(way) }
   }
 
+  claim every hop in result { not @meets_older_ban(hop, law) }
+
   if routes.cheapest(market.open_network(roads, law, @item), @hop.to, @buyer) is some(route) {
     return route.hops
   }
 
-  route = routes.cheapest(market.network(roads, law, @item), @hop.to, @buyer)
-  route?.hops else panic("a wagon only sets out for a town that it can reach")
+  barred = @still_barred(law)
+  hops = market.network(roads, law, @item).filter(hop => not barred.has(hop.lane()))
+  route = routes.cheapest(hops, @hop.to, @buyer)
+  route?.hops else panic("the route that it last chose is clear of the older bans")
+}
+
+// The hop was closed to its load when it set out, and still is.
+spec fn Wagon.meets_older_ban(self, hop: Hop, law: Law) -> Bool {
+  @barred.has(hop.lane()) and meets_ban(hop, law, @item.good)
+}
+
+fn Wagon.still_barred(self, law: Law) -> List<Lane> {
+  claim every hop: Hop { result.has(hop.lane()) == @meets_older_ban(hop, law) }
+
+  closed = market.closed_lanes(law, @item.good)
+  @barred.filter(lane => closed.has(lane))
 }
