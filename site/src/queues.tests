@@ -1,7 +1,7 @@
 // Watches the wagons that wait at the towns, on the real island.
 import ./map/lessons { Lesson }
-import ./rules/customs { Law }
-import ./rules/units { Percent, ticks_per_second }
+import ./rules/customs { Law, Tariffs }
+import ./rules/units { Percent, most_countries, ticks_per_second }
 import ./world { World }
 
 // Expects every wagon to keep its turn, and returns the most ticks for which one stood still.
@@ -35,4 +35,15 @@ test "for ten minutes on a busy map, no wagon loses its turn or stands for over 
   var policy = lesson.policy()
   policy.set_every_rate(rate)
   expect 0 < longest_wait(policy.law, 600) <= 30 * ticks_per_second
+}
+
+test "no wagon loses its turn under any rate and tariffs" (
+  lesson: Lesson,
+  rate: Percent,
+  tariffs: [Tariffs; most_countries],
+) {
+  set_time_limit(120s)
+  var policy = lesson.policy()
+  policy.set_every_rate(rate)
+  expect longest_wait(Law { ..policy.law, tariffs }, 40) <= 30 * ticks_per_second
 }

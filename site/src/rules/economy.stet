@@ -65,6 +65,9 @@ pub fn Economy.tick(edit self, law: Law) -> List<Event> {
   // Nothing is sold behind the back of `buy`, which has to prove that it's the cheapest.
   claim never uses Workshop.sell except [Economy.buy]
 
+  // Nor does a wagon move behind the back of `move_wagons`, which has to prove that it's its turn.
+  claim never uses Wagon.roll except [Economy.move_wagons]
+
   // Every purchase, duty and choice of road goes by the law that it was given.
   claim before Economy.buy(law: used) { used == law }
   claim before Wagon.roll(law: used) { used == law }
@@ -189,6 +192,7 @@ fn Economy.buy(edit self, offer: Offer, buyer: TownId, good: Good, law: Law) {
         paces: 0,
         carriage: 0,
         barred: market.closed_lanes(law, good),
+        waited: 0,
       },
     ]
 
@@ -201,9 +205,32 @@ fn Economy.buy(edit self, offer: Offer, buyer: TownId, good: Good, law: Law) {
 fn Economy.move_wagons(edit self, law: Law, edit events: List<Event>) {
   claim before Wagon.roll(wagon, road, _) { road == (old @roads)[wagon.hop.road] }
 
+  // Each wagon goes one pace, or else has waited one more tick.
+  spec before = old @wagons
+  claim @wagons.size == before.size and every k, was in before {
+    (@wagons[k].paces, @wagons[k].waited) == (was.paces + 1, 0)
+      or (@wagons[k].paces, @wagons[k].waited) == (was.paces, was.waited + 1)
+  }
+
+  // No wagon is left waiting for a road while a later one takes it.
+  claim every k, early in before {
+    every j, late in before {
+      is_later = early.hop.lane() == late.hop.lane()
+        and early.paces == 0
+        and late.paces == 0
+        and late.waited < early.waited
+      if is_later and @wagons[k].paces == 0 { @wagons[j].paces == 0 }
+    }
+  }
+
   for index in 0..@wagons.size {
-    if @wagons.any(other => is_just_ahead(other, @wagons[index])) { continue }
+    if @wagons.any(other => is_just_ahead(other, @wagons[index])) {
+      @wagons[index].waited += 1
+      continue
+    }
+
     edit wagon = @wagons[index]
+    wagon.waited = 0
     if wagon.roll(@roads[wagon.hop.road], law) is some(seen) { events.push(:inspected(seen)) }
   }
 }

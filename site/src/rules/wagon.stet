@@ -7,6 +7,7 @@ import ./units { Cents, Country, TownId }
 
 // `paces` is how far it has gone on this hop, and `carriage` is what its finished hops have cost.
 // `barred` has the lanes that were closed to its load when it set out, and at each town since.
+// `waited` is the number of ticks since it last moved or was ordered.
 pub data Wagon {
   id: Int,
   item: Item,
@@ -16,6 +17,7 @@ pub data Wagon {
   paces: Size = 0,
   carriage: Cents = 0,
   barred: List<Lane> = [],
+  waited: Size = 0,
 }
 
 pub data Inspection { crossing: Crossing, is_forward: Bool, verdict: Verdict }
