@@ -45,14 +45,24 @@ fn in_plain_view(world: World) -> List<Wagon> {
   })
 }
 
-test "a table that both countries worked on is green at one end and red at the other" {
-  set_time_limit(3m)
-  (tab, world) = (viewer.open(), viewer.first_world())
-  mixed = in_plain_view(world).filter(wagon => {
+fn mixed_tables(world: World) -> List<Wagon> {
+  in_plain_view(world).filter(wagon => {
     shares = wagon.item.shares(viewer.first_law().owners)
     wagon.item.good == :table and min(shares[0], shares[1]) * 4 > wagon.item.value
   })
+}
 
+test "a table that both countries worked on is green at one end and red at the other" {
+  set_time_limit(3m)
+  var ahead = viewer.first_world(), time = 0s
+  while mixed_tables(ahead).is_empty() {
+    ahead.advance(viewer.first_law(), 1.0)
+    time += 1s
+  }
+
+  tab = viewer.open()
+  world = viewer.play_for(tab, time, viewer.first_law())
+  mixed = mixed_tables(world)
   expect not mixed.is_empty()
   for wagon in mixed {
     top = wagons.pose(world, wagon).at - vec2(0, 3.2 * wagons.size)
@@ -95,9 +105,9 @@ test "a thriving town has cottages, and a quiet one has only its unsold stock" {
 test "a busy road is wide, and an unused one is only a track" {
   set_time_limit(3m)
   (tab, world) = (viewer.open(), viewer.first_world())
-  (busy, unused) = (0, 10)
+  (busy, unused) = (0, 29)
   expect world.wear[busy] > 0.3 and world.wear[unused] < 0.05
-  expect is_painted(tab, roads.point(busy, 30) + vec2(0, 0.9), 0xfdf3d6)
+  expect is_painted(tab, roads.point(busy, 50) + vec2(0, 0.9), 0xfdf3d6)
   expect not is_painted(tab, roads.point(unused, 30) + vec2(0.9, 0), 0xfdf3d6)
 }
 

@@ -16,9 +16,9 @@ test "with no duty, the island's figures are the same under any borders, and not
   policy = each(Lesson.open_roads.policy(), at_no_duty(:patchwork))
   gains = Gains(policy.law)
   expect gains.of_island() == Outcome {
-    tables: unchanged(78),
-    price: unchanged(6958),
-    added: unchanged(5404),
+    tables: unchanged(80),
+    price: unchanged(6964),
+    added: unchanged(5548),
     duty: unchanged(0),
   }
 
@@ -37,21 +37,21 @@ test "one border at 25% moves work to Verdany, and makes everyone's tables deare
   set_time_limit(120s)
   gains = Gains(Lesson.one_border.policy().law)
   (verdany, rubria) = (gains.of_country(0), gains.of_country(1))
-  expect verdany.price == Figure { amount: 8590, change: 8590 - 7048 }
-  expect verdany.added == Figure { amount: 3970, change: 3970 - 2402 }
-  expect rubria.price?.amount == 7069
-    and nearest(gains.free.accounts[1].spent, gains.free.accounts[1].tables) == 6699
-  expect rubria.added == Figure { amount: 1696, change: 1696 - 3002 }
-  expect gains.price_change() == PriceChange { total: 1228, duty: 795, making: 433 }
+  expect verdany.price == Figure { amount: 8589, change: 8589 - 7018 }
+  expect verdany.added == Figure { amount: 4214, change: 4214 - 2430 }
+  expect rubria.price?.amount == 7085
+    and nearest(gains.free.accounts[1].spent, gains.free.accounts[1].tables) == 6800
+  expect rubria.added == Figure { amount: 1613, change: 1613 - 3118 }
+  expect gains.price_change() == PriceChange { total: 1231, duty: 693, making: 538 }
 }
 
 test "a tariff that keeps tables out protects Verdany's makers, and collects nothing" {
   set_time_limit(120s)
   var policy = at_no_duty(:one_border)
-  policy.set_tariff(0, :table, :rate(50))
+  policy.set_tariff(0, :table, :rate(60))
   gains = Gains(policy.law)
   (verdany, rubria) = (gains.of_country(0), gains.of_country(1))
-  expect (nearest(verdany.added.amount, 100), nearest(rubria.added.amount, 100)) == (41, 18)
+  expect (nearest(verdany.added.amount, 100), nearest(rubria.added.amount, 100)) == (42, 19)
   expect verdany.price.map(price => nearest(price.amount, 100)) == 81
   expect gains.settled.accounts[0].duty == 0
 }
@@ -87,18 +87,18 @@ test "an island where no shopper can afford a table has no price to explain" {
   }
 
   gains = Gains(policy.law)
-  expect gains.of_island().tables == Figure { amount: 0, change: -78 }
+  expect gains.of_island().tables == Figure { amount: 0, change: -80 }
   expect gains.price_change() is none
 }
 
-test "a ban on tables leaves Verdany to make its own, and collects nothing" {
+test "a ban on tables leaves Verdany to make its own, and to collect only on a few parts" {
   set_time_limit(120s)
   var policy = Lesson.one_border.policy()
   policy.set_tariff(0, :table, :banned)
   gains = Gains(policy.law)
   verdany = gains.of_country(0)
-  expect (verdany.tables.amount, verdany.price?.amount) == (56, 8557)
-  expect (verdany.added.amount, gains.settled.accounts[0].duty) == (5293, 0)
+  expect (verdany.tables.amount, verdany.price?.amount) == (56, 8555)
+  expect (verdany.added.amount, gains.settled.accounts[0].duty) == (5327, 987)
 }
 
 test "a closed border makes tables dearer than free trade, and none of that is duty" {
@@ -109,6 +109,6 @@ test "a closed border makes tables dearer than free trade, and none of that is d
   }
 
   gains = Gains(policy.law)
-  expect [0, 1].map(country => gains.of_country(country).price?.amount) == [8143, 7766]
-  expect gains.price_change() == PriceChange { total: 1095, duty: 0, making: 1095 }
+  expect [0, 1].map(country => gains.of_country(country).price?.amount) == [8172, 7766]
+  expect gains.price_change() == PriceChange { total: 1111, duty: 0, making: 1111 }
 }

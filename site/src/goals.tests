@@ -33,7 +33,7 @@ test "every goal can be met" {
   expect met_under(Lesson.the_club.policy(), 25) == [:duty_free]
   expect met_under(Lesson.one_border.policy(), 100).has(:quiet_border)
   expect met_under(Lesson.patchwork.policy(), 10).has(:four_flags)
-  expect met_under(Lesson.patchwork.policy(), 60).has(:full_coffers)
+  expect met_under(Lesson.patchwork.policy(), 80).has(:full_coffers)
   expect met_under(Lesson.patchwork.policy(), 100).has(:dear_tables)
 
   var southeast = Policy()

@@ -61,10 +61,10 @@ test "a wagon's papers show a duty that it paid at its buyer's door" {
 
   viewer.draw(tab, [vec2(57.8, 2), vec2(57.8, 30)])
   viewer.tap(tab, wagons.pose(world, wagon).at - vec2(0, 1.5))
-  expect tab.texts(css(".worth")) == ["It's worth $15.00 before duty, and has paid $0.00."]
+  expect tab.texts(css(".worth")) == ["It's worth $9.00 before duty, and has paid $0.00."]
   tab.click("Hurry")
   wait(2s)
-  expect tab.texts(css(".worth")) == ["It's worth $15.00 before duty, and has paid $3.75."]
+  expect tab.texts(css(".worth")) == ["It's worth $9.00 before duty, and has paid $2.25."]
 }
 
 test "a customs house can be given its own rate, or have its border removed" {

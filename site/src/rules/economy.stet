@@ -223,8 +223,15 @@ fn Economy.move_wagons(edit self, law: Law, edit events: List<Event>) {
     }
   }
 
+  // Nor does any wait without cause: another is on its road, beside it or a little way ahead.
+  claim every k, was in before {
+    @wagons[k].paces > was.paces or any j, other in before {
+      j != k and other.hop.lane() == was.hop.lane() and 0 <= other.paces - was.paces < 18
+    }
+  }
+
   for index in 0..@wagons.size {
-    if @wagons.any(other => is_just_ahead(other, @wagons[index])) {
+    if @wagons.any(other => holds_up(other, @wagons[index])) {
       @wagons[index].waited += 1
       continue
     }
@@ -235,10 +242,11 @@ fn Economy.move_wagons(edit self, law: Law, edit events: List<Event>) {
   }
 }
 
-fn is_just_ahead(other: Wagon, wagon: Wagon) -> Bool {
-  other.hop.road == wagon.hop.road
-    and other.hop.is_forward == wagon.hop.is_forward
-    and 0 < other.paces - wagon.paces < following_distance
+// The other is just ahead on the same road, or has waited longer at the same place.
+fn holds_up(other: Wagon, wagon: Wagon) -> Bool {
+  if other.hop.lane() != wagon.hop.lane() { return false }
+  lead = other.paces - wagon.paces
+  if lead == 0 { other.waited > wagon.waited } else { 0 < lead < following_distance }
 }
 
 fn Economy.unload_wagons(edit self, law: Law, edit events: List<Event>) {

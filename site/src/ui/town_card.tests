@@ -47,8 +47,12 @@ test "Plankford's boards go round Rosany's ban to Whittle, by Southgate and Kerf
     (Tariff.banned, "Southgate Kerf Whittle", 510),
   )
   policy.set_tariff(5, :boards, tariff)
-  offer = viewer.first_world().economy
-      .offers_to(Int(Town.whittle), policy.law)
+  var world = viewer.first_world()
+  while world.economy.shops[Int(Town.plankford)].shelf.is_empty() {
+    world.advance(viewer.first_law(), 0.05)
+  }
+
+  offer = world.economy.offers_to(Int(Town.whittle), policy.law)
       .first_where(offer => offer.seller == Int(Town.plankford))
     else panic("Plankford has boards")
   expect offer.route.hops.map(hop => Text(towns.named(hop.to).title)).join(" ") == stops

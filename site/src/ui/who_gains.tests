@@ -18,9 +18,9 @@ fn open_paused() -> BrowserTab {
 }
 
 const first_rows: List<Text> = [
-  "Verdany | 56 ▼1 | $85.90 ▲$15.42 | $3,970 ▲$1,568 | $362 ▲$362",
-  "Rubria | 20 ±0 | $70.69 ▲$3.71 | $1,696 ▼$1,306 | $248 ▲$248",
-  "The island | 77 ▼1 | $81.87 ▲$12.28 | $5,667 ▲$262 | $610 ▲$610",
+  "Verdany | 57 ▼3 | $85.89 ▲$15.71 | $4,214 ▲$1,784 | $316 ▲$316",
+  "Rubria | 20 ▲1 | $70.85 ▲$2.85 | $1,613 ▼$1,505 | $223 ▲$223",
+  "The island | 78 ▼2 | $81.95 ▲$12.31 | $5,827 ▲$279 | $538 ▲$538",
 ]
 
 test "the first screen says who gains from its border, and why tables are dearer" with test_tabs {
@@ -28,13 +28,13 @@ test "the first screen says who gains from its border, and why tables are dearer
   tab = open_paused()
   expect shown(tab) == first_rows and not tab.is_visible("Working it out…")
   expect tab.texts(css(".verdict")) == [
-    "On the whole island, a table is $12.28 dearer than under free trade: $7.95 of duty, and $4.33 of making and carrying.",
+    "On the whole island, a table is $12.31 dearer than under free trade: $6.93 of duty, and $5.38 of making and carrying.",
   ]
 }
 
 test "with no duty nothing has changed, and a country with no shoppers has a dash" with test_tabs {
   set_time_limit(3m)
-  (tab, island) = (open_paused(), "The island | 78 ±0 | $69.58 ±$0.00 | $5,404 ±$0 | $0 ±$0")
+  (tab, island) = (open_paused(), "The island | 80 ±0 | $69.64 ±$0.00 | $5,548 ±$0 | $0 ±$0")
   tab.click("Open roads")
   wait(1s)
   expect shown(tab) == [island.replace("The island", "Verdany"), island]
@@ -75,11 +75,11 @@ test "a member that bans tables and makes none buys none, until Undo" with test_
   tab.click("Ban tables")
   expect is_marked(tab)
   wait(1s)
-  expect shown(tab)[2].starts_with("Azuria | 0 ▼19 | – | ") and not is_marked(tab)
+  expect shown(tab)[2].starts_with("Azuria | 0 ▼20 | – | ") and not is_marked(tab)
 
   tab.click("Undo")
   wait(1s)
-  expect shown(tab)[2].starts_with("Azuria | 20 ▲1 | $70.96 ")
+  expect shown(tab)[2].starts_with("Azuria | 20 ±0 | $71.46 ")
 }
 
 test "whenever a change comes, figures that aren't marked are for the rate on screen"
