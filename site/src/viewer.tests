@@ -4,6 +4,7 @@ import test_tabs { BrowserTab, TestColor, css, open_blank_tab, wait }
 import ./camera { Camera }
 import ./map/lessons { Lesson }
 import ./rules/customs { Law }
+import ./map/nations { Nation }
 import ./map/towns { Town }
 import ./ui/lettering
 import ./world { World }
@@ -54,6 +55,23 @@ pub type Tint = red | green | blue
 pub fn tint_at(tab: BrowserTab, x: F32, y: F32) -> Tint {
   color = color_at(tab, vec2(x, y))
   if color.r > max(color.g, color.b) { :red } else if color.g > color.b { :green } else { :blue }
+}
+
+// The country whose color the land has here. The ground deepens a color by raising it to a power,
+// so this goes by the proportions of the channels' logarithms.
+pub fn land_at(tab: BrowserTab, at: Vec2) -> Nation {
+  color = color_at(tab, at)
+  seen = hue_of(F32(color.r), F32(color.g), F32(color.b))
+  nearest = Nation.all.min_by(nation => {
+    hue = hue_of(F32(nation.land >> 16), F32((nation.land >> 8) & 255), F32(nation.land & 255))
+    (hue - seen).length()
+  })
+
+  nearest else panic("there are nations")
+}
+
+fn hue_of(r: F32, g: F32, b: F32) -> Vec2 {
+  vec2((r / 255).ln(), (g / 255).ln()) / (r * g * b / 255 / 255 / 255).ln()
 }
 
 // Whether a place has this color, as CSS writes it.

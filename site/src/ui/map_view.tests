@@ -1,5 +1,8 @@
 import test_tabs { BrowserTab, css, wait }
 import ../art/wagons
+import ../map/atlas { Atlas }
+import ../map/borders
+import ../map/lessons { Lesson }
 import ../map/nations { Nation }
 import ../map/towns { Town }
 import ../viewer { is_painted, tint_at }
@@ -115,4 +118,63 @@ test "the keys alone can bring any corner of a zoomed map into view" {
   press_times(tab, "left", 36)
   press_times(tab, "up", 24)
   expect tab.bounding_box(name).overlaps(map)
+}
+
+// ## The land shows the policy in force
+
+// There's open ground at each of these, and one is in each of the patchwork's countries.
+const meadows = [
+  vec2(48, 12), vec2(112, 46), vec2(15, 67), vec2(132, 80), vec2(24, 28), vec2(93, 63),
+]
+
+fn expect_land_of(tab: BrowserTab, atlas: Atlas) {
+  wait(200ms)
+  expect meadows.map(at => viewer.land_at(tab, at))
+    == meadows.map(at => Nation.all[atlas.country_at(at)])
+}
+
+// How many of these borders' pieces are inked. Some are always under a wagon or a customs house.
+fn percent_inked(tab: BrowserTab, lesson: Lesson) -> Int {
+  pieces = borders.of(lesson.policy().atlas).chunks(4).map(run => run[0])
+  pieces.count(piece => is_painted(tab, piece.from.mix(piece.to, 0.7), 0x33261f)) * 100
+    / pieces.size
+}
+
+test "a starting map that's chosen after a press of Space shows its own land and borders" {
+  set_time_limit(4m)
+  patchwork = Lesson.patchwork.policy().atlas
+  expect Set.of(meadows.map(at => patchwork.country_at(at))).size == 6
+  tab = viewer.open()
+  for lesson in [Lesson.patchwork, :open_roads] {
+    tab.set_gpu_drawing(false)
+    viewer.tap(tab, Town.norwick.at())
+    tab.press("space")
+
+    // The ground is only painted when a border moves.
+    tab.set_gpu_drawing(true)
+    tab.click(lesson.title)
+    expect_land_of(tab, lesson.policy().atlas)
+    inked = percent_inked(tab, :patchwork)
+    expect if lesson == :patchwork { inked > 60 } else { inked < 10 }
+  }
+}
+
+test "a border that's undone while the pen is down goes from the land at once" {
+  set_time_limit(4m)
+  tab = viewer.open()
+  viewer.draw(tab, [vec2(50, 25), vec2(50, 60)])
+  tab.focus(css("canvas"))
+  for key in ["space", "up", "ctrl+z"] { tab.press(key) }
+  expect_land_of(tab, Lesson.one_border.policy().atlas)
+}
+
+test "a border that Space began is dropped when the focus leaves the map" {
+  set_time_limit(3m)
+  tab = open_with_keys()
+  press_times(tab, "left", 10)
+  tab.press("space")
+  press_times(tab, "up", 5)
+  tab.press("tab")
+  tab.press_in(css("canvas"), "space")
+  expect tab.is_disabled("Undo")
 }
