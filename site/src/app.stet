@@ -43,7 +43,7 @@ fn draw(edit artist: Painter, canvas: HTMLCanvasElement) {
   artist.draw(canvas, Scene {
     world: game.world,
     law: game.policy.law,
-    atlas: game.draft?.preview else game.policy.atlas,
+    atlas: game.shown_atlas,
     draft: game.draft?.line.points else [],
     selected: game.selected,
     route: game.marked_route,

@@ -42,6 +42,20 @@ pub var speed = Speed.normal
 pub var world = World(@policy.law)
 pub var goals_met = Set.of(@kept.value.goals_met)
 
+// The land and the borders that the map shows.
+pub live shown_atlas = @draft?.preview else @policy.atlas
+
+// They're those of the policy in force, with at most one more cut, and that only under the pen.
+tested claim @shown_atlas == @policy.atlas
+  or (@draft is not none and has_one_more_cut(@shown_atlas, @policy.atlas))
+
+fn has_one_more_cut(shown: Atlas, in_force: Atlas) -> Bool {
+  cut = shown.cuts.last() else return false
+  shown.uncut == in_force.uncut
+    and shown.cuts == in_force.cuts + [cut]
+    and shown.corners[..cut.start] == in_force.corners
+}
+
 // The panel reads this copy of the world, so that its numbers hold still long enough to be read.
 pub var report = @world
 pub live marked_route = @selected?.route(@report.economy, @policy.law) else []

@@ -1,4 +1,4 @@
-import test_tabs { BrowserTab, css, wait }
+import test_tabs { BrowserTab, css, open_tab, wait }
 import ../art/wagons
 import ../map/atlas { Atlas }
 import ../map/borders
@@ -177,4 +177,36 @@ test "a border that Space began is dropped when the focus leaves the map" {
   tab.press("tab")
   tab.press_in(css("canvas"), "space")
   expect tab.is_disabled("Undo")
+}
+
+type Way = left | right | up | down
+type Step = space | go(Way) | undo | redo | escape | start_from(Lesson) | tab_away
+
+// The claim on `game.shown_atlas` is tried after each of these steps.
+test "whatever is done while the pen is down, the land follows the policy, and no line is left" (
+  steps: [Step; 8],
+) {
+  set_time_limit(3m)
+  (tab, map) = (open_tab("/"), css("canvas"))
+  tab.press("p")
+  tab.click("Patchwork")
+  tab.press_in(map, "space")
+  for step in steps {
+    tab.focus(map)
+    match step {
+      :space => tab.press("space")
+      :go(way) => press_times(tab, way.name, 4)
+      :undo => tab.press("ctrl+z")
+      :redo => tab.press("ctrl+shift+z")
+      :escape => tab.press("escape")
+      :start_from(lesson) => tab.click(lesson.title)
+      :tab_away => tab.press("tab")
+    }
+  }
+
+  // If a line had been left, Space would end it, and so make a country or say why not.
+  tab.focus("Pause")
+  before = (tab.texts(css(".members label")), tab.texts(css(".toasts")))
+  tab.press_in(map, "space")
+  expect (tab.texts(css(".members label")), tab.texts(css(".toasts"))) == before
 }
