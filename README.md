@@ -19,7 +19,7 @@ The ticket for bans doesn't settle these. Each says what the program does today.
 - **Form a club,** and choose how much of a table's value its members must add.
 - **Pick a town** to see the offers that it's choosing among, or **a wagon** to read its papers. *Supply lines* shows who buys from whom.
 - Start from one of four maps, try the six challenges, undo, pause or hurry. Scroll or pinch to zoom, and then Shift-drag to pan. Press ? for the keys.
-- **With only a keyboard,** Tab to the map. The arrow keys move a pen, which the view follows. Space begins or ends a border, and Enter picks what's under the pen.
+- **With only a keyboard,** Tab to the map. The arrow keys move a pen, which the view follows. Space begins or ends a border, and Enter picks what's under the pen. A border that Space began is dropped when the focus leaves the map.
 
 A reload keeps your borders, rates, tariffs, bans, club and finished challenges, though not the wagons, the coins or what could be undone. Each tab has its own map, which goes when the tab is closed.
 
@@ -39,6 +39,7 @@ These go beyond the brief.
   - A town's offers leave out the suppliers that a ban cuts off. If that leaves none while some have stock, its card says that a ban keeps the good out.
   - A customs house's card says "Banned" for that good and direction. Its label has the range of the rates that remain, and a red mark if anything is banned there. It reads "Closed" if everything is, both ways.
 - A slash runs on to the sea, and cuts a country that it has divided wherever it meets that country again. The map shows this before the pen lifts.
+- The map shows the borders that wagons pay at, changed only by the preview of a line that's being drawn. If the policy changes under the pen, as by Undo, the preview follows at once.
 - A stroke that comes back near its start is a ring, and holds all that it goes round, however many times. A stroke's end that's at sea goes no further.
 - A road has a customs house wherever the country changes from one pace to the next. A new one charges the rate that was last set for all, and one that stays where it was keeps its own. A sliver of a country that lies between two paces gets none, so wagons cross it free, whatever it bans.
 - Only a table can be exempt, and only as it enters a member of the club. Exactly the threshold is enough.
@@ -94,6 +95,7 @@ The proofs stop short in three places.
 - Turning strokes into countries, which side of a split keeps its name, that the land goes with its towns, and that a customs house stands on the line that was drawn.
 - That every cent that customs takes is in some item's price and in the right till, and how the shoppers' budgets are spread.
 - That a reload brings back the same policy, and that a map from before there were tariffs or bans still opens.
+- That the land is that of the policy in force, with at most the pen's line added. Page tests check this after every event.
 - That the settled figures are marked as out of date whenever their law isn't the one on screen. The page compares the two at every change.
 - Where the countries' names and the rates go, and that no label covers another.
 - That trade moves and recovers, and that each challenge can be met.

@@ -44,7 +44,7 @@ fn draw(edit artist: Painter, canvas: HTMLCanvasElement) {
     world: game.world,
     law: game.policy.law,
     atlas: game.shown_atlas,
-    draft: game.draft?.line.points else [],
+    draft: game.draft?.points else [],
     selected: game.selected,
     route: game.marked_route,
     shows_supply_lines: game.shows_supply_lines,

@@ -23,9 +23,6 @@ pub table Speed | title: Str | factor: F64 {
   fast          | "Hurry"    | 4.0
 }
 
-// A border that's being drawn, and the map as it would be if the pen were lifted now.
-pub data Draft { line: Stroke, preview: Atlas }
-
 pub type Dial = every_rate | rate_at(Post) | tariff(Country, Good) | threshold
 
 // Each tab has its own, so that two of them can't overwrite each other's maps.
@@ -35,15 +32,18 @@ live kept = storage.slot("game", saved.of(Lesson.one_border.policy(), Set()), ar
 var sliding: Dial? = none
 pub var selected: Selection? = none
 pub var shows_supply_lines = false
-pub var draft: Draft? = none
+pub var draft: Stroke? = none
 pub var history = History<Policy>.new(max_steps: 100)
 pub var policy = @kept.value.policy()
 pub var speed = Speed.normal
 pub var world = World(@policy.law)
 pub var goals_met = Set.of(@kept.value.goals_met)
 
-// The land and the borders that the map shows.
-pub live shown_atlas = @draft?.preview else @policy.atlas
+// The land and the borders that the map shows, as they would be if the pen were lifted now.
+pub live shown_atlas = match @draft {
+  some(line) => @policy.atlas.divided(line) catch _ { @policy.atlas }
+  none => @policy.atlas
+}
 
 // They're those of the policy in force, with at most one more cut, and that only under the pen.
 tested claim @shown_atlas == @policy.atlas
@@ -170,21 +170,19 @@ pub fn end_slide() { @sliding = none }
 
 // ## Drawing a border
 
-pub fn begin_border(at: Vec2) {
-  @draft = Draft { line: stroke.through([at]), preview: @policy.atlas }
-}
+pub fn begin_border(at: Vec2) { @draft = stroke.through([at]) }
 
+// A move that's too small to add a point leaves the draft alone, which spares a new preview.
 pub fn extend_border(to: Vec2) {
-  if edit @draft is some(drawn) and drawn.line.reach(to) {
-    drawn.preview = @policy.atlas.divided(drawn.line) catch _ { @policy.atlas }
-  }
+  var line = @draft else return
+  if line.reach(to) { @draft = line }
 }
 
 pub fn abandon_border() { @draft = none }
 
 pub fn finish_border() {
-  drawn = @draft.take() else return
-  change(it => it.draw_border(drawn.line)) catch refusal { toasts.show(explain(refusal)) }
+  line = @draft.take() else return
+  change(it => it.draw_border(line)) catch refusal { toasts.show(explain(refusal)) }
 }
 
 table explain(refusal: Refusal) -> Str {

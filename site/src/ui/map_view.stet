@@ -99,6 +99,11 @@ fn begin_or_finish() {
   if game.draft is none { game.begin_border(@pen) } else { game.finish_border() }
 }
 
+// The keys can't go on with their line once the focus has left, though a pointer can.
+fn lose_focus() {
+  if @pointers.count() == 0 { game.abandon_border() }
+}
+
 pub view MapView() {
   pen_pixel = @viewpoint.to_pixel(@pen)
 
@@ -114,6 +119,7 @@ pub view MapView() {
     on.pointercancel={cancel(event)}
     on.wheel={scroll(event)}
     on.keydown={press_key(event)}
+    on.blur={lose_focus()}
   ></canvas>
   <div class="pen" style.left="{pen_pixel.x}px" style.top="{pen_pixel.y}px"></div>
   <p id="pen-help" class="hint">{pen_help}</p>

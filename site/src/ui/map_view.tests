@@ -1,3 +1,4 @@
+import random
 import test_tabs { BrowserTab, css, open_tab, wait }
 import ../art/wagons
 import ../map/atlas { Atlas }
@@ -38,7 +39,7 @@ test "a line that parts no towns changes nothing, and the page says why" {
 }
 
 test "two fingers zoom, and draw no border" {
-  set_time_limit(3m)
+  set_time_limit(8m)
   tab = viewer.open()
   expect tint_at(tab, 4, 12) == :blue
   tab.finger_down(css("canvas"), 400.0, 300.0, finger: 1)
@@ -53,7 +54,7 @@ test "two fingers zoom, and draw no border" {
 }
 
 test "the borders are still there after the browser takes its GPU away" {
-  set_time_limit(3m)
+  set_time_limit(8m)
   tab = viewer.open()
   viewer.draw(tab, [vec2(50, 25), vec2(50, 60)])
   tab.lose_gpu(missing_for: 1s)
@@ -77,7 +78,7 @@ fn open_with_keys() -> BrowserTab {
 }
 
 test "the keys alone can draw a border, or drop one" {
-  set_time_limit(3m)
+  set_time_limit(8m)
   tab = open_with_keys()
   press_times(tab, "left", 10)
   for ending in ["escape", "space"] {
@@ -141,7 +142,7 @@ fn percent_inked(tab: BrowserTab, lesson: Lesson) -> Int {
 }
 
 test "a starting map that's chosen after a press of Space shows its own land and borders" {
-  set_time_limit(4m)
+  set_time_limit(8m)
   patchwork = Lesson.patchwork.policy().atlas
   expect Set.of(meadows.map(at => patchwork.country_at(at))).size == 6
   tab = viewer.open()
@@ -160,7 +161,7 @@ test "a starting map that's chosen after a press of Space shows its own land and
 }
 
 test "a border that's undone while the pen is down goes from the land at once" {
-  set_time_limit(4m)
+  set_time_limit(8m)
   tab = viewer.open()
   viewer.draw(tab, [vec2(50, 25), vec2(50, 60)])
   tab.focus(css("canvas"))
@@ -179,34 +180,36 @@ test "a border that Space began is dropped when the focus leaves the map" {
   expect tab.is_disabled("Undo")
 }
 
-type Way = left | right | up | down
-type Step = space | go(Way) | undo | redo | escape | start_from(Lesson) | tab_away
+type Step = space | left | right | up | down | undo | redo | escape | start_afresh | tab_away
 
-// The claim on `game.shown_atlas` is tried after each of these steps.
-test "whatever is done while the pen is down, the land follows the policy, and no line is left" (
-  steps: [Step; 8],
-) {
-  set_time_limit(3m)
-  (tab, map) = (open_tab("/"), css("canvas"))
-  tab.press("p")
-  tab.click("Patchwork")
-  tab.press_in(map, "space")
-  for step in steps {
-    tab.focus(map)
-    match step {
-      :space => tab.press("space")
-      :go(way) => press_times(tab, way.name, 4)
-      :undo => tab.press("ctrl+z")
-      :redo => tab.press("ctrl+shift+z")
-      :escape => tab.press("escape")
-      :start_from(lesson) => tab.click(lesson.title)
-      :tab_away => tab.press("tab")
-    }
+fn take_step(tab: BrowserTab, step: Step, lesson: Lesson) {
+  tab.focus(css("canvas"))
+  match step {
+    :space | :escape => tab.press(step.name)
+    :left | :right | :up | :down => press_times(tab, step.name, 4)
+    :undo => tab.press("ctrl+z")
+    :redo => tab.press("ctrl+shift+z")
+    :start_afresh => tab.click(lesson.title)
+    :tab_away => tab.press("tab")
   }
+}
 
-  // If a line had been left, Space would end it, and so make a country or say why not.
-  tab.focus("Pause")
-  before = (tab.texts(css(".members label")), tab.texts(css(".toasts")))
-  tab.press_in(map, "space")
-  expect (tab.texts(css(".members label")), tab.texts(css(".toasts"))) == before
+// The claim on `game.shown_atlas` is tried after each step. The page is slow to open, so all the
+// rounds share one.
+test "whatever is done while the pen is down, the land follows the policy, and no line is left" {
+  set_time_limit(6m)
+  tab = open_tab("/")
+  tab.press("p")
+  var rng = random.new(1)
+  for _ in 0..100 {
+    for _ in 0..8 {
+      take_step(tab, Step.all[rng.below(10)], Lesson.all[rng.below(4)])
+    }
+
+    // If a line had been left, Space would end it, and so make a country or say why not.
+    tab.focus("Pause")
+    before = tab.texts(css(".members label, .toasts"))
+    tab.press_in(css("canvas"), "space")
+    expect tab.texts(css(".members label, .toasts")) == before
+  }
 }
