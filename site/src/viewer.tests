@@ -108,6 +108,24 @@ pub fn draw(tab: BrowserTab, places: [Vec2]) {
 
 pub fn tap(tab: BrowserTab, at: Vec2) { draw(tab, [at]) }
 
+// Where the middle of a label is, in pixels from the map's corner, which is the window's.
+pub fn middle_of(tab: BrowserTab, label: Str) -> (F64, F64) {
+  box = tab.bounding_box(label)
+  (box.x + box.width / 2, box.y + box.height / 2)
+}
+
+// Clicks whatever is at this pixel of the map.
+pub fn click_pixel(tab: BrowserTab, x: F64, y: F64) {
+  tab.point_at(css(".map"), x, y)
+  tab.pointer_down()
+  tab.pointer_up()
+}
+
+pub fn click_label(tab: BrowserTab, label: Str) {
+  (x, y) = middle_of(tab, label)
+  click_pixel(tab, x, y)
+}
+
 pub fn ring(tab: BrowserTab, town: Town) {
   corners = [
     vec2(-4, -9), vec2(4, -9), vec2(8, -4), vec2(8, 4), vec2(4, 9), vec2(-4, 9), vec2(-8, 4),

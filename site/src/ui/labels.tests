@@ -47,3 +47,74 @@ test "nor does a label hide another when it has the mark of a ban" {
   wait(300ms)
   expect_all_apart(tab)
 }
+
+// ## The pointer
+
+const by_sawley = "25% between Lathebury and Sawley"
+
+fn open_at(width: Int, height: Int) -> BrowserTab {
+  tab = viewer.open()
+  tab.set_gpu_drawing(false)
+  tab.resize(width, height)
+  wait(300ms)
+  tab
+}
+
+fn is_zoomed(tab: BrowserTab) -> Bool { tab.is_enabled("Zoom out") }
+
+fn countries(tab: BrowserTab) -> Int { tab.count(css(".members label")) }
+
+test "a pinch with one finger on a rate zooms, and draws no border" {
+  set_time_limit(4m)
+  (tab, map) = (open_at(390, 844), css(".map"))
+  for fingers in [[1, 2], [2, 1]] {
+    expect not is_zoomed(tab)
+    (x, y) = viewer.middle_of(tab, by_sawley)
+    for finger in fingers {
+      tab.finger_down(map, if finger == 1 { x } else { x - 45 }, y, finger: finger)
+    }
+
+    tab.finger_move(map, x + 60, y, finger: 1)
+    tab.finger_move(map, x - 105, y, finger: 2)
+    for finger in fingers { tab.finger_up(finger: finger) }
+    expect is_zoomed(tab) and countries(tab) == 2 and tab.is_disabled("Undo")
+    tab.click("Show all")
+  }
+}
+
+fn drag_label(tab: BrowserTab, label: Str, to: Vec2) {
+  (x, y) = viewer.middle_of(tab, label)
+  tab.point_at(css(".map"), x, y)
+  tab.pointer_down()
+  viewer.point(tab, to)
+  tab.pointer_up()
+}
+
+test "over a rate, the wheel zooms, a drag draws and a click opens its card" {
+  set_time_limit(4m)
+  tab = open_at(1200, 640)
+  (x, y) = viewer.middle_of(tab, by_sawley)
+  tab.point_at(css(".map"), x, y)
+  tab.scroll_by(css(".map"), 0.0, -300.0)
+  expect is_zoomed(tab)
+  tab.click("Show all")
+
+  drag_label(tab, by_sawley, vec2(2, 33))
+  expect countries(tab) == 3 and tab.count(css(".inspector")) == 0
+  tab.click("Undo")
+  viewer.click_label(tab, by_sawley)
+  expect tab.is_visible("On the road between Lathebury and Sawley.")
+}
+
+test "a click on each town's name opens its card, and a drag from a name still draws" {
+  set_time_limit(4m)
+  tab = open_at(1200, 640)
+  for id, town in Town.all {
+    viewer.click_label(tab, css(".town-name", text: town.title))
+    country = nations.title(viewer.first_law().owners[id])
+    expect tab.texts(css(".inspector h2")) == ["{town.title}, in {country}"]
+  }
+
+  drag_label(tab, css(".town-name", text: "Dovetail"), vec2(44, 2))
+  expect countries(tab) == 3
+}
