@@ -118,3 +118,32 @@ test "a click on each town's name opens its card, and a drag from a name still d
   drag_label(tab, css(".town-name", text: "Dovetail"), vec2(44, 2))
   expect countries(tab) == 3
 }
+
+// Returns the start of the card that's open, and closes it.
+fn take_card(tab: BrowserTab) -> List<Text> {
+  words = tab.texts(css(".inspector h2, .inspector > p:first-of-type"))
+  tab.press("escape")
+  words
+}
+
+// `point_at` fails unless it's the canvas that has the pointer. So a drag, a pinch or the wheel
+// can't tell these places from the bare map.
+test "any part of any label is the map's to handle, and a click there picks what Enter on it does" {
+  set_time_limit(10m)
+  (width, height) = each((1200, 640), (390, 844))
+  tab = open_at(width, height)
+  tab.click("A club")
+  tab.press_in("Verdany, on the map", "enter")
+  tab.click("Ban tables")
+  for k, box in tab.bounding_boxes(css(".map > button")) {
+    tab.press_in(css(".map > button:nth-of-type({k + 1})"), "enter")
+    card = take_card(tab)
+    expect card.size == 2
+    for (x, y) in [(1.0, 1.0), (box.width - 1, box.height - 1)] {
+      tab.point_at(css("canvas"), box.x + x, box.y + y)
+      tab.pointer_down()
+      tab.pointer_up()
+      expect take_card(tab) == card
+    }
+  }
+}
