@@ -58,6 +58,7 @@ These go beyond the brief.
   - Each change is from free trade, which is the same borders with no duty or ban anywhere. A price has no change if no table was bought in one of the two.
   - Prices are shown to the nearest cent, and the rest to the nearest dollar or table. A change is worked out before rounding, so it can be one off the difference of two figures as they're shown. In the sentence, making and carrying is what's left after the duty, so the parts add up.
   - Figures that aren't marked as out of date belong to the policy on screen. A border that's still being drawn isn't yet part of it.
+- A click or a tap on a name or a rate picks what it labels, even if a wagon is passing, and so does Enter with the pen on it. A drag, a pinch or the wheel does there what it does on the bare map. Tab reaches every label.
 - Each country's name is on its land, clear of the towns' names. In a country that's too small for it, the name's middle is. A rate that would cover another label moves aside, and a line leads to its customs house.
 
 ### Proved
@@ -97,7 +98,7 @@ The proofs stop short in three places.
 - That a reload brings back the same policy, and that a map from before there were tariffs or bans still opens.
 - That the land is that of the policy in force, with at most the pen's line added. Page tests check this after every event.
 - That the settled figures are marked as out of date whenever their law isn't the one on screen. The page compares the two at every change.
-- Where the countries' names and the rates go, and that no label covers another.
+- Where the countries' names and the rates go, that no label covers another, and what a pointer does on one.
 - That trade moves and recovers, and that each challenge can be met.
 - The page: its controls, its figures, and its picture, in which the tests look for land, sea, borders, roads, towns, striped loads, coins, stars, bubbles and marks. No test looks for the smoke, machinery, horses, gates, flying coins or a priced-out shopper's bubble. The page has only been run on Chromium's software GPU. Tests have no real worker, so the table's speed was measured by hand: 0.7 seconds on the starting maps, and 2.3 with over 300 customs houses.
 

@@ -28,9 +28,11 @@ canvas { position: absolute; width: 100%; height: 100%; touch-action: none; curs
 }
 canvas:focus-visible { outline-offset: -3px; }
 canvas:not(:focus-visible) ~ :is(.pen, #pen-help), canvas:focus-visible ~ .hint:not(#pen-help) { display: none; }
-.country-name, .town-name, .rate { position: absolute; font-weight: 700; line-height: 1.25; white-space: nowrap; }
+.country-name, .town-name, .rate {
+  position: absolute; pointer-events: none; font-weight: 700; line-height: 1.25; white-space: nowrap;
+}
 .country-name, .town-name {
-  translate: -50% 0; pointer-events: none; font-family: var(--font-heading);
+  translate: -50% 0; font-family: var(--font-heading);
   paint-order: stroke; -webkit-text-stroke: 3px var(--paper);
 }
 .country-name { translate: -50% -50%; font-style: italic; -webkit-text-stroke-width: 4px; }

@@ -82,7 +82,7 @@ test "a customs house can be given its own rate, or have its border removed" {
   tab.type("Duty at this crossing", "80")
   expect tab.texts(css(".rate")).join(" ") == "25% 25% 25% 25% 80% 25% 25%"
 
-  tab.click("25% between Norwick and Spindle")
+  viewer.click_label(tab, "25% between Norwick and Spindle")
   tab.click("Unite Verdany and Rubria")
   expect tab.count(css(".rate")) == 0
 }
@@ -92,9 +92,9 @@ test "an island that's united under Rubria is painted red" {
   tab = viewer.open()
   tab.set_gpu_drawing(false)
   viewer.draw(tab, [vec2(50, 25), vec2(50, 60)])
-  tab.click("25% between Norwick and Spindle")
+  viewer.click_label(tab, "25% between Norwick and Spindle")
   tab.click("Unite Verdany and Rubria")
-  tab.click("25% between Firwood and Millrace")
+  viewer.click_label(tab, "25% between Firwood and Millrace")
 
   // The ground is only painted when a border moves.
   tab.set_gpu_drawing(true)

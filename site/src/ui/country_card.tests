@@ -86,7 +86,7 @@ test "tariffs go through a split, a union and a reload, and a card goes with its
   pick(tab, "Azuria")
   expect tariffs(tab) == "– – – 50%"
   tab.type("Tariff on tables", "5")
-  tab.click(css(`.rate[aria-label$="between Millrace and Norwick"]`))
+  viewer.click_label(tab, css(`.rate[aria-label$="between Millrace and Norwick"]`))
   tab.click("Unite Verdany and Azuria")
   viewer.ring(tab, :kerf)
   for _ in 0..2 {

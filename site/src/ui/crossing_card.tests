@@ -15,7 +15,7 @@ test "a customs house shows each good's rate each way, and its label has the ran
   tab.type("Tariff on boards", "40")
   expect tab.texts(css(".rate")) == List.filled(7, Text("25–40%"))
 
-  tab.click("25–40% between Norwick and Spindle")
+  viewer.click_label(tab, "25–40% between Norwick and Spindle")
   tab.type("Duty at every crossing", "10")
   expect tab.texts(css(".rate")) == List.filled(7, Text("10–40%"))
   expect rates(tab) == [
@@ -46,7 +46,7 @@ test "a ban is on each card and marks each label, until everything is banned and
   tab.click("Ban tables")
   expect tab.texts(css(".rate")) == List.filled(7, Text("25%")) and tab.count(css(".rate svg")) == 7
   for crossing in viewer.first_law().crossings {
-    tab.click("25% and a ban between {roads.ends_of(crossing.post.road)}")
+    viewer.click_label(tab, "25% and a ban between {roads.ends_of(crossing.post.road)}")
     expect rates(tab)[1..4] == ["timber | 25% | 25%", "boards | 25% | 25%", "legs | 25% | 25%"]
 
     // The columns go by the way that the road runs.
@@ -71,7 +71,7 @@ test "a ban is on each card and marks each label, until everything is banned and
   }
 
   expect tab.texts(css(".rate")) == List.filled(7, Text("Closed"))
-  tab.click("Closed between Norwick and Spindle")
+  viewer.click_label(tab, "Closed between Norwick and Spindle")
   expect rates(tab)[1..] == Good.all.map(good => "{good.plural} | Banned | Banned")
   expect tab.count(css(".in-transit")) == 1
 }

@@ -1,6 +1,8 @@
 // The words on the map: each country's and town's name, and the rate at each customs house. They're
-// buttons, so that a keyboard can reach whatever they label.
+// buttons, so that a keyboard can reach whatever they label. They let the pointer through, so that
+// any gesture can begin on one, and the map asks `picked_at` of a tap.
 import icons { Icon }
+import page
 import shading { Vec2, vec2 }
 import ../camera { Camera }
 import ../game
@@ -8,7 +10,7 @@ import ../map/nations
 import ../map/roads
 import ../map/towns { Town }
 import ../rules/customs { Crossing, Law }
-import ../rules/units { Country }
+import ../selection { Selection }
 import ./lettering { Sign }
 import ./map_view
 import ./parts { InFlagColor }
@@ -36,9 +38,27 @@ live signs = List.filled_by(@notices.size, index => Sign {
 
 live sign_patches = lettering.sign_patches(@signs, @names, @em)
 
-// A name lets the pointer through, so that a border can begin on it. The map asks this of a tap.
-pub fn country_named_at(place: Vec2) -> Country? {
-  @names.first_where(name => name.patch(@em).holds(place))?.country
+// What the topmost label at this place is for. It goes by the browser's own measurements, since a
+// patch has room to spare, where a wagon may be passing.
+pub fn picked_at(place: Vec2) -> Selection? {
+  (map, pixel) = (try page.rect(".map"), map_view.viewpoint.to_pixel(place))
+  (x, y) = (map.x + pixel.x, map.y + pixel.y)
+  subjects = @names.map(name => Selection.country(name.country))
+    + Town.all.map(town => Selection.town(Int(town)))
+    + @signs.map(sign => Selection.crossing(sign.post))
+  subjects.last_where(subject => {
+    box = page.rect("#{id_for(subject)}") else return false
+    box.x <= x <= box.x + box.width and box.y <= y <= box.y + box.height
+  })
+}
+
+fn id_for(subject: Selection) -> HtmlName {
+  match subject {
+    :country(country) => "country-{country}"
+    :town(id) => "town-{id}"
+    :crossing(post) => "crossing-{post.road}-{post.pace}"
+    :wagon(_) => panic("a wagon has no label")
+  }
 }
 
 fn notice_at(crossing: Crossing, law: Law) -> Notice {
@@ -66,14 +86,14 @@ pub view Labels() {
       aria-label="{nations.title(name.country)}, on the map"
       at={name.at}
       size={lettering.country_size}
-      on.click={game.select(:country(name.country))}
+      subject={:country(name.country)}
     >
       <InFlagColor country={name.country}>{nations.title(name.country)}</InFlagColor>
     </Label>
   }
 
   for id, town in Town.all key id {
-    <Label class="plain town-name" at={town.at() + vec2(0, 3)} on.click={game.select(:town(id))}>
+    <Label class="plain town-name" at={town.at() + vec2(0, 3)} subject={:town(id)}>
       {town.title}
     </Label>
   }
@@ -85,7 +105,7 @@ pub view Labels() {
       class.closed={notice.is_closed}
       aria-label="{notice.spoken()} between {roads.ends_of(sign.post.road)}"
       at={@sign_patches[index].center}
-      on.click={game.select(:crossing(sign.post))}
+      subject={:crossing(sign.post)}
     >
       {notice.text}
       if notice.is_marked { <Icon name={icons.ban}/> }
@@ -105,10 +125,17 @@ view Leaders() {
   </svg>
 }
 
-view Label(at: Vec2, size: F32 = 1, children: view(), ...button) {
+view Label(subject: Selection, at: Vec2, size: F32 = 1, children: view(), ...button) {
   pixel = map_view.viewpoint.to_pixel(at)
   height = size * @em * map_view.viewpoint.scale()
-  <button style.left="{pixel.x}px" style.top="{pixel.y}px" style.font-size="{height}px" ...>
+  <button
+    id={id_for(subject)}
+    style.left="{pixel.x}px"
+    style.top="{pixel.y}px"
+    style.font-size="{height}px"
+    on.click={game.select(subject)}
+    ...
+  >
     children()
   </button>
 }

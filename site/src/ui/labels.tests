@@ -94,8 +94,10 @@ test "over a rate, the wheel zooms, a drag draws and a click opens its card" {
   set_time_limit(4m)
   tab = open_at(1200, 640)
   (x, y) = viewer.middle_of(tab, by_sawley)
-  tab.point_at(css(".map"), x, y)
-  tab.scroll_by(css(".map"), 0.0, -300.0)
+
+  // `scroll_by` goes straight to its target, so it's `point_at` that shows what's under the wheel.
+  tab.point_at(css("canvas"), x, y)
+  tab.scroll_by(css("canvas"), 0.0, -300.0)
   expect is_zoomed(tab)
   tab.click("Show all")
 
@@ -146,4 +148,14 @@ test "any part of any label is the map's to handle, and a click there picks what
       expect take_card(tab) == card
     }
   }
+}
+
+test "a tap picks the rate that it came down on, though the finger rolls off it" {
+  set_time_limit(4m)
+  (tab, map) = (open_at(390, 844), css(".map"))
+  box = tab.bounding_box(by_sawley)
+  tab.finger_down(map, box.x + 1, box.y + 1)
+  tab.finger_move(map, box.x - 1, box.y - 1)
+  tab.finger_up()
+  expect tab.is_visible("On the road between Lathebury and Sawley.")
 }

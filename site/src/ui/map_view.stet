@@ -20,6 +20,9 @@ pub var viewpoint = Camera {}
 pub live is_measured = @viewpoint.window != Camera {}.window
 var pointers = Pointers()
 
+// A tap picks what it came down on, since a finger may roll off a small label as it lifts.
+var pressed_at = island.center
+
 // The keyboard's place on the map.
 var pen = island.center
 
@@ -35,8 +38,9 @@ fn press(event: PointerEvent) {
   // The browser's menu takes over from this button, so the page might never hear it let go.
   if event.button == right_button { return }
   @pointers.press(event)
+  @pressed_at = place_of(event)
   if @pointers.count() == 1 and event.button == 0 and not event.shift {
-    game.begin_border(place_of(event))
+    game.begin_border(@pressed_at)
   } else {
     game.abandon_border()
   }
@@ -51,11 +55,11 @@ fn lift(event: PointerEvent) {
   is_tap = @pointers.lift(event)
   if not is_tap { return game.finish_border() }
   game.abandon_border()
-  pick(place_of(event))
+  pick(@pressed_at)
 }
 
 fn pick(place: Vec2) {
-  if labels.country_named_at(place) is some(country) { return game.select(:country(country)) }
+  if labels.picked_at(place) is some(subject) { return game.select(subject) }
   game.select_at(place)
 }
 

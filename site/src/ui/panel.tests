@@ -50,7 +50,7 @@ test "of two equal countries the button's first survives, and undoing it restore
   tab.set_gpu_drawing(false)
   tab.click("Patchwork")
   tab.click(second)
-  tab.click("25% between {roads.ends_of(crossing.post.road)}")
+  viewer.click_label(tab, "25% between {roads.ends_of(crossing.post.road)}")
   tab.click("Unite {first} and {second}")
   expect not tab.is_checked(first) and not tab.texts(css(".members label")).has(second)
   tab.click("Undo")
@@ -78,7 +78,7 @@ fn drag(tab: BrowserTab, slider: Str) {
 
 // The slider goes with its card, so it never hears the release.
 fn cut_a_drag_short(tab: BrowserTab) {
-  tab.click("25% between Norwick and Spindle")
+  viewer.click_label(tab, "25% between Norwick and Spindle")
   drag(tab, "Duty at this crossing")
   tab.press("escape")
   tab.pointer_up()
@@ -152,7 +152,7 @@ test "a reload keeps the borders, the rates and the club" {
   tab.set_gpu_drawing(false)
   viewer.draw(tab, [vec2(50, 25), vec2(50, 60)])
   tab.click("Azuria")
-  tab.click("25% between Norwick and Spindle")
+  viewer.click_label(tab, "25% between Norwick and Spindle")
   tab.type("Duty at this crossing", "80")
   tab.click("Close")
   before = settings(tab)
