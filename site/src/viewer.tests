@@ -21,6 +21,15 @@ pub fn open() -> BrowserTab {
   tab
 }
 
+// This is for tests of the layout, so nothing more is drawn.
+pub fn open_at(width: Int, height: Int) -> BrowserTab {
+  tab = open()
+  tab.set_gpu_drawing(false)
+  tab.resize(width, height)
+  wait(300ms)
+  tab
+}
+
 // A test's GPU is slow, so only the last two frames of a wait are drawn.
 pub fn look_after(tab: BrowserTab, time: Duration) {
   tab.set_gpu_drawing(false)

@@ -52,21 +52,13 @@ test "nor does a label hide another when it has the mark of a ban" {
 
 const by_sawley = "25% between Lathebury and Sawley"
 
-fn open_at(width: Int, height: Int) -> BrowserTab {
-  tab = viewer.open()
-  tab.set_gpu_drawing(false)
-  tab.resize(width, height)
-  wait(300ms)
-  tab
-}
-
 fn is_zoomed(tab: BrowserTab) -> Bool { tab.is_enabled("Zoom out") }
 
 fn countries(tab: BrowserTab) -> Int { tab.count(css(".members label")) }
 
 test "a pinch with one finger on a rate zooms, and draws no border" {
   set_time_limit(4m)
-  (tab, map) = (open_at(390, 844), css(".map"))
+  (tab, map) = (viewer.open_at(390, 844), css(".map"))
   for fingers in [[1, 2], [2, 1]] {
     expect not is_zoomed(tab)
     (x, y) = viewer.middle_of(tab, by_sawley)
@@ -92,7 +84,7 @@ fn drag_label(tab: BrowserTab, label: Str, to: Vec2) {
 
 test "over a rate, the wheel zooms, a drag draws and a click opens its card" {
   set_time_limit(4m)
-  tab = open_at(1200, 640)
+  tab = viewer.open_at(1200, 640)
   (x, y) = viewer.middle_of(tab, by_sawley)
 
   // `scroll_by` goes straight to its target, so it's `point_at` that shows what's under the wheel.
@@ -110,7 +102,7 @@ test "over a rate, the wheel zooms, a drag draws and a click opens its card" {
 
 test "a click on each town's name opens its card, and a drag from a name still draws" {
   set_time_limit(4m)
-  tab = open_at(1200, 640)
+  tab = viewer.open_at(1200, 640)
   for id, town in Town.all {
     viewer.click_label(tab, css(".town-name", text: town.title))
     country = nations.title(viewer.first_law().owners[id])
@@ -133,7 +125,7 @@ fn take_card(tab: BrowserTab) -> List<Text> {
 test "any part of any label is the map's to handle, and a click there picks what Enter on it does" {
   set_time_limit(10m)
   (width, height) = each((1200, 640), (390, 844))
-  tab = open_at(width, height)
+  tab = viewer.open_at(width, height)
   tab.click("A club")
   tab.press_in("Verdany, on the map", "enter")
   tab.click("Ban tables")
@@ -152,7 +144,7 @@ test "any part of any label is the map's to handle, and a click there picks what
 
 test "a tap picks the rate that it came down on, though the finger rolls off it" {
   set_time_limit(4m)
-  (tab, map) = (open_at(390, 844), css(".map"))
+  (tab, map) = (viewer.open_at(390, 844), css(".map"))
   box = tab.bounding_box(by_sawley)
   tab.finger_down(map, box.x + 1, box.y + 1)
   tab.finger_move(map, box.x - 1, box.y - 1)

@@ -1,0 +1,57 @@
+// A card comes into view when it's picked, and the panel is otherwise left alone.
+import shading { Vec2, vec2 }
+import test_tabs { BrowserTab, css, wait }
+import ../art/wagons
+import ../map/towns { Town }
+import ../viewer
+
+with test_tabs
+
+fn scroll_panel(tab: BrowserTab, by: F64) {
+  tab.scroll_by(css("aside"), 0.0, by)
+  wait(200ms)
+}
+
+fn is_in_panel(tab: BrowserTab, target: Str) -> Bool {
+  (box, panel) = (tab.bounding_box(target), tab.bounding_box(css("aside")))
+  panel.y - 1 <= box.y and box.y + box.height <= panel.y + panel.height + 1
+}
+
+fn expect_card_in_view(tab: BrowserTab, title: Str) {
+  expect tab.texts(css(".inspector h2")) == [title]
+  expect is_in_panel(tab, css(".inspector h2"))
+  expect tab.bounding_box(css("canvas")).y == 0.0
+}
+
+// On the first screen, this load of timber has just left Firwood, and is clear of every label.
+fn place_of_wagon() -> Vec2 {
+  world = viewer.first_world()
+  wagon = world.economy.wagons.first_where(wagon => wagon.hop.road == 0 and wagon.paces < 40)
+    else panic("timber has just left Firwood")
+  wagons.pose(world, wagon).at - vec2(0, 1.5)
+}
+
+test "on a phone, a town's, a rate's or a wagon's card comes into view, and can be scrolled away" {
+  set_time_limit(6m)
+  tab = viewer.open_at(390, 844)
+  scroll_panel(tab, 2000.0)
+  tab.tap("A club")
+  viewer.tap(tab, Town.westhaven.at())
+  expect_card_in_view(tab, "Westhaven, in Verdany")
+
+  scroll_panel(tab, 2000.0)
+  viewer.click_label(tab, "25% between Lathebury and Sawley")
+  expect_card_in_view(tab, "Customs house")
+
+  viewer.draw(tab, [vec2(52, 2), vec2(52, 30)])
+  scroll_panel(tab, 2000.0)
+  viewer.tap(tab, place_of_wagon())
+  expect_card_in_view(tab, "Timber for Millrace")
+
+  scroll_panel(tab, 350.0)
+  (papers, slider) = (tab.texts(css(".worth")), tab.bounding_box("Duty at every crossing"))
+  tab.click("Play")
+  wait(5s)
+  expect tab.texts(css(".worth")) != papers
+  expect tab.bounding_box("Duty at every crossing") == slider
+}
