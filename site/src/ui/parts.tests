@@ -55,3 +55,56 @@ test "on a phone, a town's, a rate's or a wagon's card comes into view, and can 
   expect tab.texts(css(".worth")) != papers
   expect tab.bounding_box("Duty at every crossing") == slider
 }
+
+type Subject = country | town | crossing | wagon
+
+// Returns the title that its card should have.
+fn pick(tab: BrowserTab, subject: Subject) -> Text {
+  (label, title) = match subject {
+    :country => ("Rubria, on the map", "Rubria's tariffs")
+    :town => ("Kerf", "Kerf, in Rubria")
+    :crossing => ("25% between Lathebury and Sawley", "Customs house")
+    :wagon => {
+      viewer.tap(tab, place_of_wagon())
+      return "Timber for Millrace"
+    }
+  }
+
+  tab.press_in(label, "enter")
+  wait(200ms)
+  title
+}
+
+// The last two windows are too short for the longest card.
+test "in any window, and from either end of the panel, every pick brings its card into view" {
+  set_time_limit(10m)
+  tab = viewer.open_at(1200, 640)
+  for (width, height) in [(1200, 640), (390, 844), (360, 560), (740, 280)] {
+    tab.resize(width, height)
+    wait(300ms)
+    for subject in Subject.all {
+      // After the first time, it's the card that's already open.
+      for distance in [2000.0, -2000.0, 2000.0] {
+        scroll_panel(tab, distance)
+        expect_card_in_view(tab, pick(tab, subject))
+      }
+    }
+  }
+}
+
+test "no card pulls the panel back as trade goes on, or as Undo brings the card back" {
+  set_time_limit(10m)
+  tab = viewer.open_at(390, 844)
+  for subject in Subject.all.reversed() {
+    _ = pick(tab, subject)
+    scroll_panel(tab, 2000.0)
+    tab.click("Play")
+    wait(2s)
+    for key in ["p", "ctrl+z"] {
+      if key == "ctrl+z" { tab.click("Open roads") }
+      tab.press(key)
+      wait(500ms)
+      expect not is_in_panel(tab, css(".inspector h2")) and is_in_panel(tab, css(".gains h2"))
+    }
+  }
+}
