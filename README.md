@@ -51,6 +51,7 @@ These go beyond the brief.
 - A tie between suppliers goes to the town that's listed first in map/towns.stet.
 - The panel's running figures are rates: the last 30 seconds, doubled. The challenges go by the same figures. A till doesn't count a wagon that owed nothing as charged.
 - Shoppers have from $75 to $200, and leave if a table costs more. Stock that's unsold after 30 seconds is used up in its own town.
+- Picking anything brings its card into view, even if that card is already open. After that, the panel stays wherever it's scrolled.
 - A map outlasts a reload, but not its tab. A new visit begins at the first screen.
 - A page opens on an island that has already traded unseen: for 100 seconds with the policy's bans and no duty, and then for 30 under the whole policy. So no wagon, stock, coin or figure that it opens with comes of a load that passed one of its bans.
 - *Who gains?* has settled figures: those of a fresh island, with empty shelves, that runs for six minutes under the policy on screen. It counts the tables sold in the last three, with all the work and duty that went into them and their parts.

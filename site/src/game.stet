@@ -31,6 +31,9 @@ live kept = storage.slot("game", saved.of(Lesson.one_border.policy(), Set()), ar
 // The slider whose moves are being gathered into one step to undo.
 var sliding: Dial? = none
 pub var selected: Selection? = none
+
+// This changes even when what's picked is already selected, and not when a wagon's papers do.
+pub var pick_count = 0
 pub var shows_supply_lines = false
 pub var draft: Stroke? = none
 pub var history = History<Policy>.new(max_steps: 100)
@@ -118,9 +121,12 @@ pub fn set_speed(chosen: Speed) { @speed = chosen }
 
 pub fn toggle_supply_lines() { @shows_supply_lines = not @shows_supply_lines }
 
-pub fn select(take choice: Selection?) { @selected = choice }
+pub fn select(take choice: Selection?) {
+  @selected = choice
+  @pick_count += 1
+}
 
-pub fn select_at(place: Vec2) { @selected = selection.pick(@world, @policy.law, place) }
+pub fn select_at(place: Vec2) { select(selection.pick(@world, @policy.law, place)) }
 
 // ## Changing the policy
 

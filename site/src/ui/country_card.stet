@@ -6,14 +6,6 @@ import ../rules/units { Country }
 import ./parts { Card, Range }
 
 pub view CountryCard(country: Country) {
-  // It may have been picked from further down the panel.
-  task show {
-    restart on country
-
-    await next_draw()
-    Window.scroll_into_view("inspector")
-  }
-
   <Card title="{nations.title(country)}'s tariffs">
     <p>"A wagon pays these as it enters, even if it's only passing through."</p>
     <div>

@@ -20,6 +20,15 @@ pub view Panel() {
     else => game.selected
   }
 
+  // If the card is too long for the panel, it's the heading that has to show.
+  task show_card {
+    restart on game.pick_count
+
+    await next_draw()
+    Window.scroll_into_view("inspector")
+    Window.scroll_into_view("inspector-heading")
+  }
+
   <aside>
     <header>
       <h1>"Draw a Border Anywhere"</h1>

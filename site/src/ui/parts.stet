@@ -42,7 +42,7 @@ pub view Range(label: Str, dial: Dial, percent: Percent) {
 // The frame round whatever has been picked on the map.
 pub view Card(title: Str, children: view()) {
   <section id="inspector" class="inspector" aria-label={title}>
-    <header>
+    <header id="inspector-heading">
       <h2>{title}</h2>
       <button class="ghost icon small" aria-label="Close" on.click={game.select(none)}>
         <Icon name={icons.x}/>
