@@ -6,13 +6,11 @@ An island of nineteen towns, where timber becomes boards, boards become legs and
     stet prove   # proves the claims
     stet test    # runs the tests, some of them in Chromium
 
-## Open questions
-The ticket for bans doesn't settle these. Each says what the program does today.
-- **Should a ban stop loads that are already on the road?** It stops new orders, and those loads still arrive. So for a short while after a ban, a wagon can pass a customs house that reads "Closed", and pay there. They could be seized or sent back instead.
-- **Should a ban count toward "Tax the borders until crossings fall below 12 a minute"?** It does, once the customs houses have charged twelve wagons.
+## Open question
+- **Should a reload keep a challenge that was met by a load that passed a ban?** A load that's on the road when a ban comes can still meet one, such as the club's. A reload keeps every finished challenge, so it keeps that one too, though nothing else that the page opens with comes of such a load.
 
 ## What you can do
-- **Drag** across the island to draw a border, or ring a town to make an enclave. A slash that ends on land runs straight on to the sea, but divides only the countries that it was drawn in. A hand that just overshoots into a neighbor leaves that one whole. A border needs a town on each side, and there's room for eight countries.
+- **Drag** across the island to draw a border, or ring a town to make an enclave. A slash that ends on land runs straight on to the sea, but divides only the countries that it was drawn in. A hand that just overshoots into a neighbor leaves that one whole, though overshoots at both ends add up. A border needs a town on each side, and there's room for eight countries.
 - **Set the duty** at every crossing at once. Or pick a customs house to set its own rate, to see what each good pays there, or to unite its two countries.
 - **Pick a country,** by its name on the map or its row in *Who gains?*, to set its tariff on each good. Move a good's slider to give it one, and tick "as the crossing" to take that away. Tick "banned" to keep the good out altogether.
 - **See who gains.** The panel's table has each country's settled figures, each with its change from free trade under it. It follows a change in about a second, even while paused.
@@ -34,7 +32,7 @@ These go beyond the brief.
 - No order's quoted route enters a country that bans its good, even to pass through, and even if it's one of the club's tables. Routes go round, however far that is. The good may still be made and sold inside that country, and may leave it, though not by a road that comes back in.
   - With no ban, every price, route and figure is as it was before there were bans.
   - A ban is one of a country's tariffs, so it follows their rules for splits, unions, Undo, Redo and a reload. Unticking "banned" leaves the good "as the crossing", and moving its slider gives it a rate.
-  - A wagon that's already on its way when a ban comes finishes the road that it's on, and then goes round if it can. If it can't, it takes the cheapest route that's clear of the bans that it set out under. Where it passes a ban, it's charged as if the good were "as the crossing".
+  - Loads that are on the road when a ban comes still arrive, so for a short while a wagon can pass a customs house that reads "Closed". Such a wagon finishes the road that it's on, and then goes round if it can. If it can't, it takes the cheapest route that's clear of the bans that it set out under. Where it passes a ban, it's charged as if the good were "as the crossing".
   - A load passes a ban only if it set out before that ban came. It has set out once it's ordered. A ban that's lifted and brought back is a new one, and so is one that a change of borders brings to a road.
   - A town's offers leave out the suppliers that a ban cuts off. If that leaves none while some have stock, its card says that a ban keeps the good out.
   - A customs house's card says "Banned" for that good and direction. Its label has the range of the rates that remain, and a red mark if anything is banned there. It reads "Closed" if everything is, both ways.
@@ -50,12 +48,16 @@ These go beyond the brief.
 - Wagons keep their distance, so they may queue at a town for a busy road. They take it one at a time, and the one that has waited longest goes first.
 - A tie between suppliers goes to the town that's listed first in map/towns.stet.
 - The panel's running figures are rates: the last 30 seconds, doubled. The challenges go by the same figures. A till doesn't count a wagon that owed nothing as charged.
+  - A ban counts toward "Tax the borders until crossings fall below 12 a minute", once the customs houses have charged twelve wagons. So does a border that's quiet at any rate.
+  - A table's countries are counted by the borders on screen, even if it was sold just before they came.
 - Shoppers have from $75 to $200, and leave if a table costs more. Stock that's unsold after 30 seconds is used up in its own town.
 - Picking anything brings its card into view, even if that card is already open. After that, the panel stays wherever it's scrolled.
 - A map outlasts a reload, but not its tab. A new visit begins at the first screen.
 - A page opens on an island that has already traded unseen: for 100 seconds with the policy's bans and no duty, and then for 30 under the whole policy. So no wagon, stock, coin or figure that it opens with comes of a load that passed one of its bans.
 - *Who gains?* has settled figures: those of a fresh island, with empty shelves, that runs for six minutes under the policy on screen. It counts the tables sold in the last three, with all the work and duty that went into them and their parts.
   - The shoppers are always the same, so the same policy always gives the same figures. What they paid equals all the value added plus all the duty, to the cent.
+  - It counts only three minutes, so a small change can be chance, and some maps with many bans haven't settled by then.
+  - Its price is the mean for those who still buy, so a ban can lower it.
   - Each change is from free trade, which is the same borders with no duty or ban anywhere. A price has no change if no table was bought in one of the two.
   - Prices are shown to the nearest cent, and the rest to the nearest dollar or table. A change is worked out before rounding, so it can be one off the difference of two figures as they're shown. In the sentence, making and carrying is what's left after the duty, so the parts add up.
   - Figures that aren't marked as out of date belong to the policy on screen. A border that's still being drawn isn't yet part of it.
@@ -92,7 +94,7 @@ The proofs stop short in three places.
 - A wagon always has a route to its buyer that's clear of the bans that it set out under.
 
 ### Only tested
-- That the ticks put those steps together. audit.tests follows every wagon for a minute, on each starting map and under random borders, rates, tariffs, bans and clubs. Each must be inspected at every crossing, keep out of any country that bans its load, and reach its buyer with the right record, at the quoted price. No stock may outstay its 30 seconds.
+- That the ticks put those steps together. audit.tests follows every wagon for a minute, on each starting map and under random borders, rates, tariffs, bans and clubs. Each must be inspected at every crossing, keep out of any country that bans its load, and reach its buyer with the right record, at the quoted price. No stock may outstay its 30 seconds. While bans and borders change, each must pass only the bans that came after it was ordered.
 - That the loads that are on the road when a ban comes all arrive, and that a town's card tells a ban from being sold out.
 - Turning strokes into countries, which side of a split keeps its name, that the land goes with its towns, and that a customs house stands on the line that was drawn.
 - That every cent that customs takes is in some item's price and in the right till, and how the shoppers' budgets are spread.
