@@ -244,9 +244,10 @@ fn Economy.move_wagons(edit self, law: Law, edit events: List<Event>) {
 
 // The other is just ahead on the same road, or has waited longer at the same place.
 fn holds_up(other: Wagon, wagon: Wagon) -> Bool {
-  if other.hop.lane() != wagon.hop.lane() { return false }
-  lead = other.paces - wagon.paces
-  if lead == 0 { other.waited > wagon.waited } else { 0 < lead < following_distance }
+  other.hop.road == wagon.hop.road
+    and other.hop.is_forward == wagon.hop.is_forward
+    and (0 < other.paces - wagon.paces < following_distance
+      or (other.paces == wagon.paces and other.waited > wagon.waited))
 }
 
 fn Economy.unload_wagons(edit self, law: Law, edit events: List<Event>) {
