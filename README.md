@@ -78,7 +78,7 @@ Most of these are about one step, such as a wagon's pace, a purchase or a change
 - **With no ban on a good, no road is closed to it.** Its routes are chosen from all the roads, at the same costs and in the same order. That the figures are then what they were before there were bans is only tested.
 - **Every border on a road has a customs house.** Whatever is drawn or removed, there's one wherever the country changes from one pace to the next, and nowhere else. So a road's crossings lead from its first town's country to its last town's. A sliver that lies between two paces has none, and so no duty or ban. Which country a place is in is only tested.
 - **Every duty is paid once.** A wagon is inspected just when it passes a customs house, and pays just what's assessed, to the country that it's entering. While the policy stays the same, it pays along each road the duty that the road was priced with. At each town on the way, it takes the first road of a cheapest route that's clear of bans, or if there's no such route, of the cheapest that's clear of those that it set out under.
-- **Wagons keep their turn.** None leaves a town while one that has waited longer for that road stays behind, and none stands still unless another is beside it or a little way ahead. How long the waits are is only tested: under 30 seconds, in ten minutes of the busiest starting maps.
+- **Wagons keep their turn.** None leaves a town while one that has waited longer for that road stays behind, and none stands still unless another is beside it or a little way ahead. How long the waits are is only tested: under 30 seconds, in ten minutes on each of three busy maps.
 - **Only you change the club.** Drawing or removing a border admits no country, expels none whose name is still on the map, and leaves the threshold alone. A town that a new border moves goes to a new country, which begins outside the club. A union moves just the two countries' towns, which all take the name and the membership of the one that had more. Which side of a split keeps its name is only tested.
 - **Rates stay put.** A crossing's slider changes no other rate, and a new border changes no rate at a customs house that stays. A stroke that's refused changes nothing.
 - **Tariffs and bans stay with their country.** Setting one changes no other, and nothing else changes those of a country whose name stays on the map. After a split, every town is under the tariffs and bans that it had. A name that's free has none.

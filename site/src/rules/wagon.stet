@@ -103,7 +103,7 @@ pub proof fn a_road_charges_what_it_quotes(wagon: Wagon, roads: [Road], law: Law
 pub fn Wagon.reach_town(edit self, roads: [Road], law: Law) -> Bool {
   claim result == (old @hop.to == @buyer)
   claim @carriage == old @carriage + old @hop.carriage
-  claim (@id, @seller, @buyer) == old (@id, @seller, @buyer)
+  claim (@id, @seller, @buyer, @waited) == old (@id, @seller, @buyer, @waited)
 
   // It forgets only the bans that have been lifted, and takes no road that the others close.
   claim result or every hop: Hop {
