@@ -6,9 +6,6 @@ An island of nineteen towns, where timber becomes boards, boards become legs and
     stet prove   # proves the claims
     stet test    # runs the tests, some of them in Chromium
 
-## Open question
-- **Should a reload keep a challenge that was met by a load that passed a ban?** A load that's on the road when a ban comes can still meet one, such as the club's. A reload keeps every finished challenge, so it keeps that one too, though nothing else that the page opens with comes of such a load.
-
 ## What you can do
 - **Drag** across the island to draw a border, or ring a town to make an enclave. A slash that ends on land runs straight on to the sea, but divides only the countries that it was drawn in. A hand that just overshoots into a neighbor leaves that one whole, though overshoots at both ends add up. A border needs a town on each side, and there's room for eight countries.
 - **Set the duty** at every crossing at once. Or pick a customs house to set its own rate, to see what each good pays there, or to unite its two countries.
@@ -53,6 +50,7 @@ These go beyond the brief.
 - Shoppers have from $75 to $200, and leave if a table costs more. Stock that's unsold after 30 seconds is used up in its own town.
 - Picking anything brings its card into view, even if that card is already open. After that, the panel stays wherever it's scrolled.
 - A map outlasts a reload, but not its tab. A new visit begins at the first screen.
+- A reload keeps every finished challenge, however it was met.
 - A page opens on an island that has already traded unseen: for 100 seconds with the policy's bans and no duty, and then for 30 under the whole policy. So no wagon, stock, coin or figure that it opens with comes of a load that passed one of its bans.
 - *Who gains?* has settled figures: those of a fresh island, with empty shelves, that runs for six minutes under the policy on screen. It counts the tables sold in the last three, with all the work and duty that went into them and their parts.
   - The shoppers are always the same, so the same policy always gives the same figures. What they paid equals all the value added plus all the duty, to the cent.
