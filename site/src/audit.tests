@@ -130,11 +130,7 @@ test "so it does under any borders, rates, tariffs, bans and club" (
   tariffs: [Tariffs; most_countries],
 ) {
   set_time_limit(120s)
-  var chosen = Policy()
-  for corners in lines {
-    chosen.draw_border(scribbles.line(corners)) catch _ { continue }
-  }
-
+  var chosen = scribbles.policy_from(lines)
   for k, crossing in copy chosen.law.crossings { chosen.set_rate(crossing.post, rates[k % 5]) }
   for town in members { chosen.set_member(chosen.law.owners[town], true) }
   chosen.set_threshold(threshold)

@@ -7,7 +7,7 @@ import ./viewer
 fn ban_everything(tab: BrowserTab, countries: Size) {
   wait(1s)
   for country in 0..countries {
-    tab.click("{nations.title(country)}, in the table")
+    viewer.pick_row(tab, nations.title(country))
     for good in Good.all { tab.click("Ban {good.plural}") }
   }
 
@@ -16,8 +16,7 @@ fn ban_everything(tab: BrowserTab, countries: Size) {
 
 test "nothing has crossed a closed border, at a reload or a minute after it" with test_tabs {
   set_time_limit(6m)
-  tab = viewer.open()
-  tab.set_gpu_drawing(false)
+  tab = viewer.open_quietly()
   tab.set_frame_rate(4)
   ban_everything(tab, 2)
   tab.click("Hurry")

@@ -7,8 +7,7 @@ with test_tabs
 
 test "a town lists its offers from the cheapest, and a higher duty reorders them" {
   set_time_limit(3m)
-  tab = viewer.open()
-  tab.set_gpu_drawing(false)
+  tab = viewer.open_quietly()
   viewer.tap(tab, Town.kerf.at())
   expect tab.is_visible("Kerf, in Rubria")
   expect tab.texts(css(".offers tbody tr:first-child > *"))
@@ -33,13 +32,9 @@ test "a wagon's marked route runs from the road that it's on to its buyer" {
 
 test "a wagon's papers give each country's share, and the value before duty" {
   set_time_limit(3m)
-  (tab, world) = (viewer.open(), viewer.first_world())
-  tab.set_gpu_drawing(false)
-  wagon = world.economy.wagons.first_where(wagon => {
-    wagon.item.good == :table and wagon.item.duty > 0 and wagons.pose(world, wagon).opacity == 1
-  }) else panic("a table that has paid duty is on the road")
-
-  viewer.tap(tab, wagons.pose(world, wagon).at - vec2(0, 1.5))
+  tab = viewer.open_quietly()
+  (wagon, place) = viewer.find_wagon(wagon => wagon.item.good == :table and wagon.item.duty > 0)
+  viewer.tap(tab, place)
   shares = wagon.item.shares(viewer.first_law().owners)
   expect tab.texts(css(".inspector tbody tr > :nth-child(1)")) == ["Verdany", "Rubria"]
   expect tab.texts(css(".inspector tbody tr > :nth-child(2)")) == shares[..2].map(dollars)
@@ -51,16 +46,10 @@ test "a wagon's papers give each country's share, and the value before duty" {
 
 test "a wagon's papers show a duty that it paid at its buyer's door" {
   set_time_limit(3m)
-  (tab, world) = (viewer.open(), viewer.first_world())
-  tab.set_gpu_drawing(false)
-  wagon = world.economy.wagons.first_where(wagon => {
-    wagon.buyer == Int(Town.millrace)
-      and wagon.hop.road == 0
-      and wagons.pose(world, wagon).opacity == 1
-  }) else panic("timber is on its way to Millrace")
-
+  tab = viewer.open_quietly()
+  (_, place) = viewer.find_wagon(wagon => wagon.buyer == Int(Town.millrace) and wagon.hop.road == 0)
   viewer.draw(tab, [vec2(57.8, 2), vec2(57.8, 30)])
-  viewer.tap(tab, wagons.pose(world, wagon).at - vec2(0, 1.5))
+  viewer.tap(tab, place)
   expect tab.texts(css(".worth")) == ["It's worth $9.00 before duty, and has paid $0.00."]
   tab.click("Hurry")
   wait(2s)
@@ -69,8 +58,7 @@ test "a wagon's papers show a duty that it paid at its buyer's door" {
 
 test "a customs house can be given its own rate, or have its border removed" {
   set_time_limit(3m)
-  tab = viewer.open()
-  tab.set_gpu_drawing(false)
+  tab = viewer.open_quietly()
   post = viewer.first_law().crossings[4].post
   viewer.tap(tab, customs_houses.booth_place(post) - vec2(0, 1.5))
   expect tab.is_visible("On the road between Plankford and Mortise.")
@@ -89,8 +77,7 @@ test "a customs house can be given its own rate, or have its border removed" {
 
 test "an island that's united under Rubria is painted red" {
   set_time_limit(3m)
-  tab = viewer.open()
-  tab.set_gpu_drawing(false)
+  tab = viewer.open_quietly()
   viewer.draw(tab, [vec2(50, 25), vec2(50, 60)])
   viewer.click_label(tab, "25% between Norwick and Spindle")
   tab.click("Unite Verdany and Rubria")
@@ -100,6 +87,6 @@ test "an island that's united under Rubria is painted red" {
   tab.set_gpu_drawing(true)
   tab.click("Unite Azuria and Rubria")
   wait(200ms)
-  expect tab.texts(css(".members label")) == ["Rubria"]
+  expect viewer.countries(tab) == ["Rubria"]
   expect viewer.tint_at(tab, 48, 12) == :red
 }

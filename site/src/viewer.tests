@@ -1,4 +1,4 @@
-// Helpers for the tests that open the page and look at its picture.
+// Helpers for the tests that open the page, use it and look at it.
 import shading { Vec2, vec2 }
 import test_tabs { BrowserTab, TestColor, css, open_blank_tab, wait }
 import ./camera { Camera }
@@ -8,6 +8,12 @@ import ./map/nations { Nation }
 import ./map/towns { Town }
 import ./ui/lettering
 import ./world { World }
+import ./art/wagons
+import ./map/island
+import ./rules/goods { Good }
+import ./rules/wagon { Wagon }
+
+// ## Opening the page
 
 // The page is paused before its first frame, so it shows exactly what `first_world` returns.
 pub fn open() -> BrowserTab {
@@ -21,13 +27,17 @@ pub fn open() -> BrowserTab {
   tab
 }
 
-// This is for tests of the layout, so nothing more is drawn.
-pub fn open_at(width: Int, height: Int) -> BrowserTab {
+// This is for a test that doesn't look at the picture, so nothing more is drawn.
+pub fn open_quietly() -> BrowserTab {
   tab = open()
   tab.set_gpu_drawing(false)
+  tab
+}
+
+// Gives the page time to measure its map, and to place the labels again.
+pub fn resize(tab: BrowserTab, width: Int, height: Int) {
   tab.resize(width, height)
   wait(300ms)
-  tab
 }
 
 // A test's GPU is slow, so only the last two frames of a wait are drawn.
@@ -41,6 +51,31 @@ pub fn look_after(tab: BrowserTab, time: Duration) {
 pub fn first_law() -> Law { Lesson.one_border.policy().law }
 
 pub fn first_world() -> World { World(first_law()) }
+
+// The first wagon of this kind that's in full view on the first screen, and the place to aim at.
+pub fn find_wagon(is_wanted: fn(Wagon) -> Bool) -> (Wagon, Vec2) {
+  world = first_world()
+  found = world.economy.wagons.first_where(wagon => {
+    is_wanted(wagon) and wagons.pose(world, wagon).opacity == 1
+  }) else panic("the first screen has such a wagon")
+
+  (found, wagons.pose(world, found).at - vec2(0, 1.5))
+}
+
+// Lets the page's world run on from the first screen, and returns the same world to compare with.
+pub fn play_for(tab: BrowserTab, time: Duration, law: Law) -> World {
+  tab.set_gpu_drawing(false)
+  tab.click("Play")
+  wait(time)
+  tab.click("Pause")
+  look_after(tab, 0s)
+
+  var twin = first_world()
+  twin.advance(law, F64(time.ms()) / 1000.0)
+  twin
+}
+
+// ## The picture
 
 // Where a place on the map is on the canvas, while the whole island shows.
 pub fn pixel_of(tab: BrowserTab, at: Vec2) -> Vec2 { camera_of(tab).to_pixel(at) }
@@ -96,6 +131,8 @@ pub fn is_gold(tab: BrowserTab, at: Vec2) -> Bool {
   color.r > 180 and color.g > 145 and color.b < 80
 }
 
+// ## The pointer
+
 pub fn point(tab: BrowserTab, at: Vec2) {
   pixel = pixel_of(tab, at)
   tab.point_at(css("canvas"), pixel.x, pixel.y)
@@ -143,15 +180,37 @@ pub fn ring(tab: BrowserTab, town: Town) {
   draw(tab, corners.map(corner => town.at() + corner))
 }
 
-// Lets the page's world run on from the first screen, and returns the same world to compare with.
-pub fn play_for(tab: BrowserTab, time: Duration, law: Law) -> World {
-  tab.set_gpu_drawing(false)
-  tab.click("Play")
-  wait(time)
-  tab.click("Pause")
-  look_after(tab, 0s)
+// ## The keyboard
 
-  var twin = first_world()
-  twin.advance(law, F64(time.ms()) / 1000.0)
-  twin
+pub fn press_times(tab: BrowserTab, key: Str, times: Int) {
+  for _ in 0..times { tab.press(key) }
+}
+
+// Puts the focus on the map, and takes the pen from the island's center, where it begins.
+pub fn move_pen(tab: BrowserTab, to: Vec2) {
+  tab.focus(css("canvas"))
+  steps = (to - island.center) / 3
+  for (far, less, more) in [(steps.x, "left", "right"), (steps.y, "up", "down")] {
+    press_times(tab, if far < 0 { less } else { more }, far.abs().round().to_int_clamped(0, 99))
+  }
+}
+
+// ## The panel
+
+// Opens a country's card by its name on the map.
+pub fn pick_country(tab: BrowserTab, name: Str) { tab.press_in("{name}, on the map", "enter") }
+
+// Opens it by its row in "Who gains?", which is there even if the tab has no GPU.
+pub fn pick_row(tab: BrowserTab, name: Str) { tab.click("{name}, in the table") }
+
+pub fn ban(tab: BrowserTab, country: Str, good: Good) {
+  pick_country(tab, country)
+  tab.click("Ban {good.plural}")
+}
+
+pub fn countries(tab: BrowserTab) -> List<Text> { tab.texts(css(".members label")) }
+
+// Each of the table's rows that the selector matches, as one line.
+pub fn rows(tab: BrowserTab, selector: Str, columns: Size) -> List<Text> {
+  tab.texts(css("{selector} > *")).chunks(columns).map(row => row.join(" | "))
 }

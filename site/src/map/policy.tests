@@ -95,11 +95,7 @@ test "after any scribbles, each road's crossings lead from one town's country to
   lines: [[(u8, u8); 4]; 3],
   pair: (TownId, TownId),
 ) {
-  var policy = Policy()
-  for corners in lines {
-    policy.draw_border(scribbles.line(corners)) catch _ { continue }
-  }
-
+  var policy = scribbles.policy_from(lines)
   policy.remove_border(policy.law.owners[pair.0], policy.law.owners[pair.1])
   for index, road in roads.all {
     var country = policy.atlas.country_at(towns.named(road.from).at())

@@ -1,6 +1,7 @@
 // Strokes for the tests that draw at random.
 import math { tau }
 import shading { Vec2, direction, vec2 }
+import ./policy { Policy }
 import ./stroke { Stroke }
 
 // Generated numbers lean toward small ones, so this scatters them over the map.
@@ -9,6 +10,16 @@ pub fn on_map(pair: (u8, u8)) -> Vec2 {
 }
 
 pub fn line(corners: [(u8, u8)]) -> Stroke { stroke.through(corners.map(on_map)) }
+
+// The open island, once each of these lines has been drawn on it or refused.
+pub fn policy_from(lines: [[(u8, u8); 4]]) -> Policy {
+  var made = Policy()
+  for corners in lines {
+    made.draw_border(line(corners)) catch _ { continue }
+  }
+
+  made
+}
 
 pub fn slash(x1: F32, y1: F32, x2: F32, y2: F32) -> Stroke {
   stroke.through([vec2(x1, y1), vec2(x2, y2)])

@@ -2,19 +2,10 @@ import shading { vec2 }
 import test_tabs { BrowserTab, css, wait }
 import ../map/lessons { Lesson }
 import ../map/towns { Town }
-import ../viewer
-import ../map/island
+import ../viewer { pick_country }
 import ./lettering
 
 with test_tabs
-
-fn open_quietly() -> BrowserTab {
-  tab = viewer.open()
-  tab.set_gpu_drawing(false)
-  tab
-}
-
-fn pick(tab: BrowserTab, name: Str) { tab.press_in("{name}, on the map", "enter") }
 
 fn tariffs(tab: BrowserTab) -> Text { tab.texts(css(".tariff b")).join(" ") }
 
@@ -24,7 +15,7 @@ fn place_of_name(tab: BrowserTab, country: Country) -> shading.Vec2 {
 
 test "a tap on a country's name opens its card, and a drag from there still draws a border" {
   set_time_limit(3m)
-  tab = open_quietly()
+  tab = viewer.open_quietly()
   expect tab.texts(css(".country-name")) == ["Verdany", "Rubria"]
   viewer.tap(tab, place_of_name(tab, 1))
   expect tab.texts(css(".inspector h2")) == ["Rubria's tariffs"]
@@ -37,15 +28,8 @@ test "a tap on a country's name opens its card, and a drag from there still draw
 
 test "the keys alone can pick a country with the pen, and set a tariff as one step to undo" {
   set_time_limit(3m)
-  tab = open_quietly()
-  tab.focus(css("canvas"))
-  steps = (place_of_name(tab, 0) - island.center) / 3
-  for (far, less, more) in [(steps.x, "left", "right"), (steps.y, "up", "down")] {
-    for _ in 0..far.abs().round().to_int_clamped(0, 99) {
-      tab.press(if far < 0 { less } else { more })
-    }
-  }
-
+  tab = viewer.open_quietly()
+  viewer.move_pen(tab, place_of_name(tab, 0))
   tab.press("enter")
   expect tab.texts(css(".inspector h2")) == ["Verdany's tariffs"]
   tab.press_in("Charge legs as the crossing", "space")
@@ -69,8 +53,8 @@ test "the keys alone can pick a country with the pen, and set a tariff as one st
 
 test "a town's offers count its country's tariff" {
   set_time_limit(3m)
-  tab = open_quietly()
-  pick(tab, "Rubria")
+  tab = viewer.open_quietly()
+  pick_country(tab, "Rubria")
   tab.type("Tariff on timber", "30")
   viewer.tap(tab, Town.kerf.at())
   expect tab.texts(css(".offers tbody tr:first-child > *"))
@@ -79,11 +63,11 @@ test "a town's offers count its country's tariff" {
 
 test "tariffs go through a split, a union and a reload, and a card goes with its country" {
   set_time_limit(3m)
-  tab = open_quietly()
-  pick(tab, "Verdany")
+  tab = viewer.open_quietly()
+  pick_country(tab, "Verdany")
   tab.type("Tariff on tables", "50")
   viewer.ring(tab, :norwick)
-  pick(tab, "Azuria")
+  pick_country(tab, "Azuria")
   expect tariffs(tab) == "– – – 50%"
   tab.type("Tariff on tables", "5")
   viewer.click_label(tab, css(`.rate[aria-label$="between Millrace and Norwick"]`))
@@ -91,7 +75,7 @@ test "tariffs go through a split, a union and a reload, and a card goes with its
   viewer.ring(tab, :kerf)
   for _ in 0..2 {
     for (name, expected) in [("Verdany", "– – – 50%"), ("Azuria", "– – – –")] {
-      pick(tab, name)
+      pick_country(tab, name)
       expect tariffs(tab) == expected
     }
 
@@ -99,7 +83,7 @@ test "tariffs go through a split, a union and a reload, and a card goes with its
     wait(300ms)
   }
 
-  pick(tab, "Azuria")
+  pick_country(tab, "Azuria")
   tab.click("One border")
   expect tab.count(css(".inspector")) == 0
 }
@@ -108,8 +92,8 @@ fn bans(tab: BrowserTab) -> List<Good> { Good.all.filter(it => tab.is_checked("B
 
 test "the keys can ban a good as one step to undo, and a good has just one of the three choices" {
   set_time_limit(3m)
-  tab = open_quietly()
-  pick(tab, "Verdany")
+  tab = viewer.open_quietly()
+  pick_country(tab, "Verdany")
   tab.type("Tariff on legs", "60")
   tab.press_in("Ban legs", "space")
   expect bans(tab) == [:legs] and tariffs(tab) == "– – – –"
@@ -133,14 +117,13 @@ test "the keys can ban a good as one step to undo, and a good has just one of th
 
 test "a ban goes through a split and a reload, and the crossings' slider doesn't lift it" {
   set_time_limit(3m)
-  tab = open_quietly()
-  pick(tab, "Verdany")
-  tab.click("Ban legs")
+  tab = viewer.open_quietly()
+  viewer.ban(tab, "Verdany", :legs)
   viewer.ring(tab, :norwick)
   for rate in ["60", "0"] {
     tab.type("Duty at every crossing", rate)
     for name in ["Verdany", "Rubria", "Azuria"] {
-      pick(tab, name)
+      pick_country(tab, name)
       expect bans(tab) == (if name == "Rubria" { [] } else { [:legs] })
     }
 

@@ -3,15 +3,12 @@ import ../viewer
 
 with test_tabs
 
-fn rates(tab: BrowserTab) -> List<Text> {
-  tab.texts(css(".rates tr > *")).chunks(3).map(row => row.join(" | "))
-}
+fn rates(tab: BrowserTab) -> List<Text> { viewer.rows(tab, ".rates tr", 3) }
 
 test "a customs house shows each good's rate each way, and its label has the range" {
   set_time_limit(3m)
-  tab = viewer.open()
-  tab.set_gpu_drawing(false)
-  tab.press_in("Rubria, on the map", "enter")
+  tab = viewer.open_quietly()
+  viewer.pick_country(tab, "Rubria")
   tab.type("Tariff on boards", "40")
   expect tab.texts(css(".rate")) == List.filled(7, Text("25–40%"))
 
@@ -39,11 +36,9 @@ test "a customs house shows each good's rate each way, and its label has the ran
 
 test "a ban is on each card and marks each label, until everything is banned and they read Closed" {
   set_time_limit(4m)
-  tab = viewer.open()
-  tab.set_gpu_drawing(false)
+  tab = viewer.open_quietly()
   expect tab.count(css(".rate svg")) == 0
-  tab.press_in("Verdany, on the map", "enter")
-  tab.click("Ban tables")
+  viewer.ban(tab, "Verdany", :table)
   expect tab.texts(css(".rate")) == List.filled(7, Text("25%")) and tab.count(css(".rate svg")) == 7
   for crossing in viewer.first_law().crossings {
     viewer.click_label(tab, "25% and a ban between {roads.ends_of(crossing.post.road)}")
@@ -63,7 +58,7 @@ test "a ban is on each card and marks each label, until everything is banned and
   expect tab.texts(css(".exemption")) == ["A table enters Rubria free if the club added 60% of it."]
 
   for name in ["Verdany", "Rubria"] {
-    tab.press_in("{name}, on the map", "enter")
+    viewer.pick_country(tab, name)
     for good in Good.all.filter(good => not tab.is_checked("Ban {good.plural}")) {
       expect not tab.texts(css(".rate")).has("Closed")
       tab.click("Ban {good.plural}")

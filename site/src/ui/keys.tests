@@ -1,4 +1,5 @@
 import test_tabs { css, open_tab }
+import ../viewer
 
 test "the keys pause, undo and show their own list" with test_tabs {
   set_time_limit(3m)
@@ -6,9 +7,9 @@ test "the keys pause, undo and show their own list" with test_tabs {
   tab.press("p")
   expect tab.attribute("Pause", "aria-pressed") == "true"
   tab.click("Patchwork")
-  expect tab.count(css(".members label")) == 6
+  expect viewer.countries(tab).size == 6
   tab.press("ctrl+z")
-  expect tab.count(css(".members label")) == 2
+  expect viewer.countries(tab).size == 2
   tab.press("?")
   expect tab.is_visible("Pause or play")
 }

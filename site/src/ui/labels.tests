@@ -15,36 +15,31 @@ fn expect_all_apart(tab: BrowserTab) {
 
 test "where two borders run close together, no label hides another" {
   set_time_limit(4m)
-  tab = viewer.open()
-  tab.set_gpu_drawing(false)
+  tab = viewer.open_quietly()
   expect tab.count(css(".leaders line")) == 0
   viewer.draw(tab, [vec2(77, 2), vec2(77, 54)])
   expect tab.count(css(".leaders line")) > 0
   expect_all_apart(tab)
 
-  tab.press_in("Verdany, on the map", "enter")
+  viewer.pick_country(tab, "Verdany")
   tab.type("Tariff on legs", "100")
   expect tab.texts(css(".rate")).has("25–100%")
   expect_all_apart(tab)
 
-  tab.resize(390, 800)
-  wait(300ms)
+  viewer.resize(tab, 390, 800)
   expect_all_apart(tab)
 }
 
 test "nor does a label hide another when it has the mark of a ban" {
   set_time_limit(4m)
-  tab = viewer.open()
-  tab.set_gpu_drawing(false)
+  tab = viewer.open_quietly()
   viewer.draw(tab, [vec2(77, 2), vec2(77, 54)])
-  tab.press_in("Verdany, on the map", "enter")
-  tab.click("Ban tables")
+  viewer.ban(tab, "Verdany", :table)
   marked = tab.count(css(".rate svg"))
   expect 0 < marked < tab.count(css(".rate"))
   expect_all_apart(tab)
 
-  tab.resize(390, 800)
-  wait(300ms)
+  viewer.resize(tab, 390, 800)
   expect_all_apart(tab)
 }
 
@@ -54,11 +49,10 @@ const by_sawley = "25% between Lathebury and Sawley"
 
 fn is_zoomed(tab: BrowserTab) -> Bool { tab.is_enabled("Zoom out") }
 
-fn countries(tab: BrowserTab) -> Int { tab.count(css(".members label")) }
-
 test "a pinch with one finger on a rate zooms, and draws no border" {
   set_time_limit(4m)
-  (tab, map) = (viewer.open_at(390, 844), css(".map"))
+  (tab, map) = (viewer.open_quietly(), css(".map"))
+  viewer.resize(tab, 390, 844)
   for fingers in [[1, 2], [2, 1]] {
     expect not is_zoomed(tab)
     (x, y) = viewer.middle_of(tab, by_sawley)
@@ -69,7 +63,7 @@ test "a pinch with one finger on a rate zooms, and draws no border" {
     tab.finger_move(map, x + 60, y, finger: 1)
     tab.finger_move(map, x - 105, y, finger: 2)
     for finger in fingers { tab.finger_up(finger: finger) }
-    expect is_zoomed(tab) and countries(tab) == 2 and tab.is_disabled("Undo")
+    expect is_zoomed(tab) and viewer.countries(tab).size == 2 and tab.is_disabled("Undo")
     tab.click("Show all")
   }
 }
@@ -84,7 +78,7 @@ fn drag_label(tab: BrowserTab, label: Str, to: Vec2) {
 
 test "over a rate, the wheel zooms, a drag draws and a click opens its card" {
   set_time_limit(4m)
-  tab = viewer.open_at(1200, 640)
+  tab = viewer.open_quietly()
   (x, y) = viewer.middle_of(tab, by_sawley)
 
   // `scroll_by` goes straight to its target, so it's `point_at` that shows what's under the wheel.
@@ -94,7 +88,7 @@ test "over a rate, the wheel zooms, a drag draws and a click opens its card" {
   tab.click("Show all")
 
   drag_label(tab, by_sawley, vec2(2, 33))
-  expect countries(tab) == 3 and tab.count(css(".inspector")) == 0
+  expect viewer.countries(tab).size == 3 and tab.count(css(".inspector")) == 0
   tab.click("Undo")
   viewer.click_label(tab, by_sawley)
   expect tab.is_visible("On the road between Lathebury and Sawley.")
@@ -102,7 +96,7 @@ test "over a rate, the wheel zooms, a drag draws and a click opens its card" {
 
 test "a click on each town's name opens its card, and a drag from a name still draws" {
   set_time_limit(4m)
-  tab = viewer.open_at(1200, 640)
+  tab = viewer.open_quietly()
   for id, town in Town.all {
     viewer.click_label(tab, css(".town-name", text: town.title))
     country = nations.title(viewer.first_law().owners[id])
@@ -110,7 +104,7 @@ test "a click on each town's name opens its card, and a drag from a name still d
   }
 
   drag_label(tab, css(".town-name", text: "Dovetail"), vec2(44, 2))
-  expect countries(tab) == 3
+  expect viewer.countries(tab).size == 3
 }
 
 // Returns the start of the card that's open, and closes it.
@@ -125,10 +119,10 @@ fn take_card(tab: BrowserTab) -> List<Text> {
 test "any part of any label is the map's to handle, and a click there picks what Enter on it does" {
   set_time_limit(10m)
   (width, height) = each((1200, 640), (390, 844))
-  tab = viewer.open_at(width, height)
+  tab = viewer.open_quietly()
+  viewer.resize(tab, width, height)
   tab.click("A club")
-  tab.press_in("Verdany, on the map", "enter")
-  tab.click("Ban tables")
+  viewer.ban(tab, "Verdany", :table)
   for k, box in tab.bounding_boxes(css(".map > button")) {
     tab.press_in(css(".map > button:nth-of-type({k + 1})"), "enter")
     card = take_card(tab)
@@ -144,7 +138,8 @@ test "any part of any label is the map's to handle, and a click there picks what
 
 test "a tap picks the rate that it came down on, though the finger rolls off it" {
   set_time_limit(4m)
-  (tab, map) = (viewer.open_at(390, 844), css(".map"))
+  (tab, map) = (viewer.open_quietly(), css(".map"))
+  viewer.resize(tab, 390, 844)
   box = tab.bounding_box(by_sawley)
   tab.finger_down(map, box.x + 1, box.y + 1)
   tab.finger_move(map, box.x - 1, box.y - 1)

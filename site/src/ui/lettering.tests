@@ -48,11 +48,7 @@ test "after any scribbles, each name is on its land and clear of the others" (
   pair: (TownId, TownId),
 ) {
   set_time_limit(120s)
-  var policy = Policy()
-  for corners in lines {
-    policy.draw_border(scribbles.line(corners)) catch _ { continue }
-  }
-
+  var policy = scribbles.policy_from(lines)
   policy.remove_border(policy.law.owners[pair.0], policy.law.owners[pair.1])
   for em in ems { check_names(policy.atlas, em) }
 }
@@ -82,11 +78,7 @@ test "a rate stays over its customs house until another border comes close" {
 
 test "after any scribbles, no rate covers another label" (lines: [[(u8, u8); 4]; 5]) {
   set_time_limit(120s)
-  var policy = Policy()
-  for corners in lines {
-    policy.draw_border(scribbles.line(corners)) catch _ { continue }
-  }
-
+  policy = scribbles.policy_from(lines)
   widest = "10–100%".char_count()
   for letters in [widest, widest + labels.mark_letters] {
     for em in ems { _ = check_signs(policy, letters, em) }

@@ -1,12 +1,11 @@
 import random
 import test_tabs { BrowserTab, css, open_tab, wait }
-import ../art/wagons
 import ../map/atlas { Atlas }
 import ../map/borders
 import ../map/lessons { Lesson }
 import ../map/nations { Nation }
 import ../map/towns { Town }
-import ../viewer { is_painted, tint_at }
+import ../viewer { is_painted, press_times, tint_at }
 
 with test_tabs
 
@@ -65,21 +64,10 @@ test "the borders are still there after the browser takes its GPU away" {
 
 // ## The keyboard
 
-fn press_times(tab: BrowserTab, key: Str, times: Int) {
-  for _ in 0..times { tab.press(key) }
-}
-
-// The pen begins at the island's center.
-fn open_with_keys() -> BrowserTab {
-  tab = viewer.open()
-  tab.set_gpu_drawing(false)
-  tab.focus(css("canvas"))
-  tab
-}
-
 test "the keys alone can draw a border, or drop one" {
   set_time_limit(8m)
-  tab = open_with_keys()
+  tab = viewer.open_quietly()
+  tab.focus(css("canvas"))
   press_times(tab, "left", 10)
   for ending in ["escape", "space"] {
     expect tab.is_disabled("Undo")
@@ -89,7 +77,7 @@ test "the keys alone can draw a border, or drop one" {
   }
 
   expect tab.is_visible(pen_help) and tab.is_visible(css(".pen"))
-  expect tab.texts(css(".members label")) == ["Verdany", "Rubria", "Azuria"]
+  expect viewer.countries(tab) == ["Verdany", "Rubria", "Azuria"]
   viewer.look_after(tab, 0s)
   expect is_painted(tab, westhaven_roof, Nation.azuria.flag)
   expect is_painted(tab, Town.millrace.at() - vec2(0, 2.6), Nation.verdany.flag)
@@ -97,21 +85,16 @@ test "the keys alone can draw a border, or drop one" {
 
 test "the keys alone can pick a wagon" {
   set_time_limit(3m)
-  (tab, world) = (open_with_keys(), viewer.first_world())
-  wagon = world.economy.wagons.first_where(wagon => {
-    wagon.buyer == Int(Town.millrace) and wagons.pose(world, wagon).opacity == 1
-  }) else panic("timber is on its way to Millrace")
-
-  steps = (island.center - wagons.pose(world, wagon).at + vec2(0, 1.5)) / pen_step
-  press_times(tab, "left", steps.x.round().to_int_clamped(0, 99))
-  press_times(tab, "up", steps.y.round().to_int_clamped(0, 99))
+  tab = viewer.open_quietly()
+  (_, place) = viewer.find_wagon(wagon => wagon.buyer == Int(Town.millrace))
+  viewer.move_pen(tab, place)
   tab.press("enter")
   expect tab.texts(css(".inspector h2")) == ["Timber for Millrace"]
 }
 
 test "the keys alone can bring any corner of a zoomed map into view" {
   set_time_limit(3m)
-  tab = open_with_keys()
+  tab = viewer.open_quietly()
   tab.press_in("Zoom in", "enter")
   tab.focus(css("canvas"))
   (map, name) = (tab.bounding_box(css("canvas")), css(".town-name", text: "Firwood"))
@@ -171,7 +154,8 @@ test "a border that's undone while the pen is down goes from the land at once" {
 
 test "a border that Space began is dropped when the focus leaves the map" {
   set_time_limit(3m)
-  tab = open_with_keys()
+  tab = viewer.open_quietly()
+  tab.focus(css("canvas"))
   press_times(tab, "left", 10)
   tab.press("space")
   press_times(tab, "up", 5)

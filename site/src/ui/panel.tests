@@ -10,18 +10,17 @@ const duty = "Duty at every crossing"
 
 test "a lesson brings its own countries and club, and can be undone" {
   tab = open_tab("/")
-  expect tab.texts(css(".members label")) == ["Verdany", "Rubria"]
+  expect viewer.countries(tab) == ["Verdany", "Rubria"]
   tab.click("A club")
   expect ["Verdany", "Rubria", "Azuria"].map(name => tab.is_checked(name)) == [false, true, true]
   tab.click("Undo")
-  expect tab.texts(css(".members label")) == ["Verdany", "Rubria"]
+  expect viewer.countries(tab) == ["Verdany", "Rubria"]
   expect not tab.is_checked("Rubria")
 }
 
 test "the club keeps its members and its threshold when a border is drawn" {
   set_time_limit(3m)
-  tab = viewer.open()
-  tab.set_gpu_drawing(false)
+  tab = viewer.open_quietly()
   tab.click("Verdany")
   tab.type("Tables enter free if the club added", "90")
   viewer.draw(tab, [vec2(50, 25), vec2(50, 60)])
@@ -46,13 +45,12 @@ test "of two equal countries the button's first survives, and undoing it restore
   }) else panic("two neighbors have as many towns")
 
   (first, second) = (nations.title(crossing.before), nations.title(crossing.after))
-  tab = viewer.open()
-  tab.set_gpu_drawing(false)
+  tab = viewer.open_quietly()
   tab.click("Patchwork")
   tab.click(second)
   viewer.click_label(tab, "25% between {roads.ends_of(crossing.post.road)}")
   tab.click("Unite {first} and {second}")
-  expect not tab.is_checked(first) and not tab.texts(css(".members label")).has(second)
+  expect not tab.is_checked(first) and not viewer.countries(tab).has(second)
   tab.click("Undo")
   expect tab.is_checked(second)
 }
@@ -86,13 +84,12 @@ fn cut_a_drag_short(tab: BrowserTab) {
 
 test "closing a customs house's card while its slider is held doesn't spoil the next Undo" {
   set_time_limit(3m)
-  tab = viewer.open()
-  tab.set_gpu_drawing(false)
+  tab = viewer.open_quietly()
   cut_a_drag_short(tab)
   tab.click("Patchwork")
   tab.type(duty, "60")
   tab.click("Undo")
-  expect (tab.count(css(".members label")), tab.value(duty)) == (6, "25")
+  expect (viewer.countries(tab).size, tab.value(duty)) == (6, "25")
 }
 
 test "two drags of one slider are two steps, and so are the keys on either side of an Undo" {
@@ -118,19 +115,18 @@ test "running a slider along with the arrow keys doesn't push a map out of Undo'
   }
 
   for _ in 0..2 { tab.click("Undo") }
-  expect tab.count(css(".members label")) == 2
+  expect viewer.countries(tab).size == 2
 }
 
 // The countries, the club and the rates.
 fn settings(tab: BrowserTab) -> Text {
-  names = tab.texts(css(".members label")).map(name => "{name} {tab.is_checked(name)}")
+  names = viewer.countries(tab).map(name => "{name} {tab.is_checked(name)}")
   (names + tab.texts(css(".slider b, .rate"))).join(", ")
 }
 
 test "whatever follows a drag that was cut short, Undo takes back the next drag and nothing else" {
   set_time_limit(6m)
-  tab = viewer.open()
-  tab.set_gpu_drawing(false)
+  tab = viewer.open_quietly()
   for slider in [duty, "Tables enter free if the club added"] {
     for between in ["Pause", "Patchwork", "Rubria", "Undo"] {
       tab.click("A club")
@@ -148,8 +144,7 @@ test "whatever follows a drag that was cut short, Undo takes back the next drag 
 
 test "a reload keeps the borders, the rates and the club" {
   set_time_limit(3m)
-  tab = viewer.open()
-  tab.set_gpu_drawing(false)
+  tab = viewer.open_quietly()
   viewer.draw(tab, [vec2(50, 25), vec2(50, 60)])
   tab.click("Azuria")
   viewer.click_label(tab, "25% between Norwick and Spindle")

@@ -1,7 +1,6 @@
 // A card comes into view when it's picked, and the panel is otherwise left alone.
 import shading { Vec2, vec2 }
 import test_tabs { BrowserTab, css, wait }
-import ../art/wagons
 import ../map/towns { Town }
 import ../viewer
 
@@ -24,16 +23,15 @@ fn expect_card_in_view(tab: BrowserTab, title: Str) {
 }
 
 // On the first screen, this load of timber has just left Firwood, and is clear of every label.
-fn place_of_wagon() -> Vec2 {
-  world = viewer.first_world()
-  wagon = world.economy.wagons.first_where(wagon => wagon.hop.road == 0 and wagon.paces < 40)
-    else panic("timber has just left Firwood")
-  wagons.pose(world, wagon).at - vec2(0, 1.5)
+fn tap_timber(tab: BrowserTab) {
+  (_, place) = viewer.find_wagon(wagon => wagon.hop.road == 0 and wagon.paces < 40)
+  viewer.tap(tab, place)
 }
 
 test "on a phone, a town's, a rate's or a wagon's card comes into view, and can be scrolled away" {
   set_time_limit(6m)
-  tab = viewer.open_at(390, 844)
+  tab = viewer.open_quietly()
+  viewer.resize(tab, 390, 844)
   scroll_panel(tab, 2000.0)
   tab.tap("A club")
   viewer.tap(tab, Town.westhaven.at())
@@ -45,7 +43,7 @@ test "on a phone, a town's, a rate's or a wagon's card comes into view, and can 
 
   viewer.draw(tab, [vec2(52, 2), vec2(52, 30)])
   scroll_panel(tab, 2000.0)
-  viewer.tap(tab, place_of_wagon())
+  tap_timber(tab)
   expect_card_in_view(tab, "Timber for Millrace")
 
   scroll_panel(tab, 350.0)
@@ -56,37 +54,37 @@ test "on a phone, a town's, a rate's or a wagon's card comes into view, and can 
   expect tab.bounding_box("Duty at every crossing") == slider
 }
 
-type Subject = country | town | crossing | wagon
+// One thing of each kind that can be picked, and the title of its card.
+table Subject | title: Str {
+  country     | "Rubria's tariffs"
+  town        | "Kerf, in Rubria"
+  crossing    | "Customs house"
+  wagon       | "Timber for Millrace"
+}
 
-// Returns the title that its card should have.
-fn pick(tab: BrowserTab, subject: Subject) -> Text {
-  (label, title) = match subject {
-    :country => ("Rubria, on the map", "Rubria's tariffs")
-    :town => ("Kerf", "Kerf, in Rubria")
-    :crossing => ("25% between Lathebury and Sawley", "Customs house")
-    :wagon => {
-      viewer.tap(tab, place_of_wagon())
-      return "Timber for Millrace"
-    }
+fn pick(tab: BrowserTab, subject: Subject) {
+  match subject {
+    :country => viewer.pick_country(tab, "Rubria")
+    :town => tab.press_in("Kerf", "enter")
+    :crossing => tab.press_in("25% between Lathebury and Sawley", "enter")
+    :wagon => tap_timber(tab)
   }
 
-  tab.press_in(label, "enter")
   wait(200ms)
-  title
 }
 
 // The last two windows are too short for the longest card.
 test "in any window, and from either end of the panel, every pick brings its card into view" {
   set_time_limit(10m)
-  tab = viewer.open_at(1200, 640)
+  tab = viewer.open_quietly()
   for (width, height) in [(1200, 640), (390, 844), (360, 560), (740, 280)] {
-    tab.resize(width, height)
-    wait(300ms)
+    viewer.resize(tab, width, height)
     for subject in Subject.all {
       // After the first time, it's the card that's already open.
       for distance in [2000.0, -2000.0, 2000.0] {
         scroll_panel(tab, distance)
-        expect_card_in_view(tab, pick(tab, subject))
+        pick(tab, subject)
+        expect_card_in_view(tab, subject.title)
       }
     }
   }
@@ -94,9 +92,10 @@ test "in any window, and from either end of the panel, every pick brings its car
 
 test "no card pulls the panel back as trade goes on, or as Undo brings the card back" {
   set_time_limit(10m)
-  tab = viewer.open_at(390, 844)
+  tab = viewer.open_quietly()
+  viewer.resize(tab, 390, 844)
   for subject in Subject.all.reversed() {
-    _ = pick(tab, subject)
+    pick(tab, subject)
     scroll_panel(tab, 2000.0)
     tab.click("Play")
     wait(2s)

@@ -3,15 +3,6 @@ import ../map/lessons { Lesson }
 import ../rules/customs { Tariff }
 import ../viewer
 
-fn open_with_ban(lesson: Lesson, country: Str, good: Good) -> BrowserTab {
-  tab = viewer.open()
-  tab.set_gpu_drawing(false)
-  tab.click(lesson.title)
-  tab.press_in("{country}, on the map", "enter")
-  tab.click("Ban {good.plural}")
-  tab
-}
-
 fn suppliers(tab: BrowserTab, town: Town) -> List<Text> {
   tab.press_in(town.title, "enter")
   tab.texts(css(".offers tbody tr > :first-child"))
@@ -19,7 +10,9 @@ fn suppliers(tab: BrowserTab, town: Town) -> List<Text> {
 
 test "a ban on tables cuts Westhaven off from Rubria's, and lets Verdany's out" with test_tabs {
   set_time_limit(4m)
-  tab = open_with_ban(:one_border, "Verdany", :table)
+  tab = viewer.open_quietly()
+  tab.click("One border")
+  viewer.ban(tab, "Verdany", :table)
   expect suppliers(tab, :westhaven) == ["Dovetail"]
   expect suppliers(tab, :eastmart).sorted() == ["Dovetail", "Mortise", "Tenon"]
 }
@@ -61,7 +54,9 @@ test "Plankford's boards go round Rosany's ban to Whittle, by Southgate and Kerf
 
 test "a town that's cut off says that a ban keeps the good out, until Undo" with test_tabs {
   set_time_limit(4m)
-  tab = open_with_ban(:the_club, "Azuria", :table)
+  tab = viewer.open_quietly()
+  tab.click("A club")
+  viewer.ban(tab, "Azuria", :table)
   expect suppliers(tab, :southgate) == []
   expect tab.is_visible("A ban keeps tables out.") and not tab.screen().contains("sold out")
   tab.click("Undo")
@@ -70,7 +65,9 @@ test "a town that's cut off says that a ban keeps the good out, until Undo" with
 
 test "a town is sold out, and not cut off, once nobody has the good in stock" with test_tabs {
   set_time_limit(4m)
-  tab = open_with_ban(:open_roads, "Verdany", :legs)
+  tab = viewer.open_quietly()
+  tab.click("Open roads")
+  viewer.ban(tab, "Verdany", :legs)
   for town in [Town.dovetail, :tenon, :mortise] { viewer.ring(tab, town) }
   tab.press_in("Dovetail", "enter")
   expect tab.is_visible("A ban keeps legs out.")

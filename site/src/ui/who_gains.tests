@@ -2,9 +2,7 @@ import test_tabs { BrowserTab, css, open_tab, wait }
 import ../map/towns
 import ../viewer
 
-fn shown(tab: BrowserTab) -> List<Text> {
-  tab.texts(css(".gains tbody tr > *")).chunks(5).map(row => row.join(" | "))
-}
+fn shown(tab: BrowserTab) -> List<Text> { viewer.rows(tab, ".gains tbody tr", 5) }
 
 fn is_marked(tab: BrowserTab) -> Bool { tab.is_visible("Out of date…") }
 
@@ -52,7 +50,7 @@ test "the figures follow a tariff while the world is paused, and come back with 
     with test_tabs {
   set_time_limit(3m)
   tab = open_paused()
-  tab.click("Rubria, in the table")
+  viewer.pick_row(tab, "Rubria")
   running = tab.texts(css(".figures dd"))
   tab.type("Tariff on legs", "60")
   expect is_marked(tab) and shown(tab) == first_rows
@@ -71,7 +69,7 @@ test "a member that bans tables and makes none buys none, until Undo" with test_
   tab = open_paused()
   tab.click("A club")
   wait(1s)
-  tab.click("Azuria, in the table")
+  viewer.pick_row(tab, "Azuria")
   tab.click("Ban tables")
   expect is_marked(tab)
   wait(1s)
@@ -113,8 +111,7 @@ test "a row that's out of date can't open a country that has gone" with test_tab
 
 test "eight countries fit a small window, and any part of a row opens its card" with test_tabs {
   set_time_limit(4m)
-  tab = viewer.open()
-  tab.set_gpu_drawing(false)
+  tab = viewer.open_quietly()
   tab.click("Patchwork")
   for town in [towns.Town.norwick, :whittle] { viewer.ring(tab, town) }
   tab.type("Duty at every crossing", "70")
