@@ -70,3 +70,16 @@ test "a ban is on each card and marks each label, until everything is banned and
   expect rates(tab)[1..] == Good.all.map(good => "{good.plural} | Banned | Banned")
   expect tab.count(css(".in-transit")) == 1
 }
+
+test "Undo brings back a card that went with its customs house, but not one that a union closed" {
+  set_time_limit(4m)
+  tab = viewer.open_quietly()
+  viewer.click_label(tab, "25% between Norwick and Spindle")
+  tab.click("Open roads")
+  expect tab.count(css(".inspector")) == 0 and tab.is_visible("Things to try")
+  tab.click("Undo")
+  expect tab.is_visible("On the road between Norwick and Spindle.")
+  tab.click("Unite Verdany and Rubria")
+  tab.click("Undo")
+  expect tab.count(css(".rate")) == 7 and tab.count(css(".inspector")) == 0
+}

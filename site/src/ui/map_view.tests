@@ -37,6 +37,44 @@ test "a line that parts no towns changes nothing, and the page says why" {
   expect tab.is_disabled("Undo")
 }
 
+test "a line that's too short changes nothing and picks nothing, and the page says why" {
+  set_time_limit(4m)
+  tab = viewer.open_quietly()
+  viewer.draw(tab, [vec2(50, 40), vec2(50, 45)])
+  expect tab.is_visible("Draw a longer line to make a border.")
+  expect tab.count(css(".inspector")) == 0 and tab.is_disabled("Undo")
+}
+
+test "a ninth country is refused, and the refusal isn't a step to undo" {
+  set_time_limit(4m)
+  tab = viewer.open_quietly()
+  tab.click("Patchwork")
+  for town in [Town.norwick, :whittle] { viewer.ring(tab, town) }
+  expect viewer.countries(tab).size == 8
+  viewer.ring(tab, :tenon)
+  expect tab.is_visible("The island has room for eight countries. Remove a border first.")
+  expect viewer.countries(tab).size == 8
+  tab.click("Undo")
+  expect viewer.countries(tab).size == 7
+}
+
+test "with Shift held, a drag moves a zoomed map, and neither draws nor picks" {
+  set_time_limit(4m)
+  tab = viewer.open_quietly()
+  tab.click("Zoom in")
+  (x, y) = viewer.middle_of(tab, "Mortise")
+  tab.key_down("shift")
+  tab.point_at(css("canvas"), 400.0, 200.0)
+  tab.pointer_down()
+  tab.point_at(css("canvas"), 500.0, 260.0)
+  tab.pointer_up()
+  tab.key_up("shift")
+  moved = viewer.middle_of(tab, "Mortise")
+  expect ((moved.0 - x).round(), (moved.1 - y).round()) == (100.0, 60.0)
+  expect tab.count(css(".inspector")) == 0 and tab.texts(css(".toasts")).join("") == ""
+  expect tab.is_disabled("Undo")
+}
+
 test "two fingers zoom, and draw no border" {
   set_time_limit(8m)
   tab = viewer.open()

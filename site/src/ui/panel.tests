@@ -67,6 +67,19 @@ test "each use of a slider is a step to undo" {
   expect tab.value(duty) == "60"
 }
 
+test "Undo goes back a hundred steps, and no further" {
+  set_time_limit(4m)
+  tab = open_tab("/")
+  tab.click("Pause")
+  for _ in 0..101 { tab.click("Verdany") }
+  for _ in 0..100 {
+    expect tab.is_enabled("Undo")
+    tab.click("Undo")
+  }
+
+  expect tab.is_disabled("Undo") and tab.is_checked("Verdany")
+}
+
 // Leaves the pointer down.
 fn drag(tab: BrowserTab, slider: Str) {
   tab.point_at(slider, 230.0, 8.0)

@@ -30,6 +30,20 @@ test "the first screen says who gains from its border, and why tables are dearer
   ]
 }
 
+// This is README.md's example.
+test "a duty of 60% moves more work to Verdany, and collects less" with test_tabs {
+  set_time_limit(3m)
+  tab = open_paused()
+  (added, duty) = (css(".gains td:nth-child(4) .amount"), css(".gains td:nth-child(5) .amount"))
+  expect tab.texts(added)[..2] == ["$4,214", "$1,613"] and tab.texts(duty).last() == "$538"
+  tab.type("Duty at every crossing", "60")
+  wait(1s)
+  expect tab.texts(added)[..2] == ["$5,259", "$744"] and tab.texts(duty).last() == "$276"
+  expect tab.texts(css(".verdict")) == [
+    "On the whole island, a table is $13.34 dearer than under free trade: $3.65 of duty, and $9.69 of making and carrying.",
+  ]
+}
+
 test "with no duty nothing has changed, and a country with no shoppers has a dash" with test_tabs {
   set_time_limit(3m)
   (tab, island) = (open_paused(), "The island | 80 ±0 | $69.64 ±$0.00 | $5,548 ±$0 | $0 ±$0")
