@@ -6,8 +6,8 @@ import ./rules/books { Books }
 import ./rules/customs { Law }
 import ./rules/economy { Economy }
 import ./rules/goods { Good }
-import ./rules/market { meets_ban }
 import ./rules/routes { Hop }
+import ./rules/transport { meets_ban }
 import ./rules/units { TownId, ticks_per_second, town_count }
 import ./rules/wagon { Wagon }
 

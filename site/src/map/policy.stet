@@ -1,9 +1,9 @@
 // All that the student decides: the borders, the duty at each crossing, the tariffs and the club.
 import ../rules/customs { Club, Crossing, Law, Post, Tariff, Tariffs, no_tariffs }
 import ../rules/goods { Good, Item }
-import ../rules/market
-import ../rules/units { Country, Owners, Percent, TownId, most_countries, town_count }
 import ../rules/routes { Hop, leads }
+import ../rules/transport
+import ../rules/units { Country, Owners, Percent, TownId, most_countries, town_count }
 import ./atlas { Atlas }
 import ./roads
 import ./stroke { Stroke }

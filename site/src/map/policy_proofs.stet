@@ -52,13 +52,13 @@ proof fn same_country_between(policy: Policy, road: Size, start: Size, end: Size
 }
 
 // This is what a wagon needs of the law, to be charged at every crossing that it was quoted.
-pub proof fn law_fits_the_roads(policy: Policy) { claim market.fits(policy.law, roads.all) }
+pub proof fn law_fits_the_roads(policy: Policy) { claim transport.fits(policy.law, roads.all) }
 
 // A ban goes by the customs houses. This says that they leave no gap: on a road that's open to a
 // good, no pace takes a wagon from outside a country that bans it to inside.
 pub proof fn an_open_road_enters_no_ban(policy: Policy, hop: Hop, good: Good, pace: Size) {
   require hop.road < roads.all.size and pace < roads.all[hop.road].paces
-  require not market.meets_ban(hop, policy.law, good)
+  require not transport.meets_ban(hop, policy.law, good)
 
   spec near = country_along(policy.atlas, hop.road, pace)
   spec far = country_along(policy.atlas, hop.road, pace + 1)
@@ -67,7 +67,7 @@ pub proof fn an_open_road_enters_no_ban(policy: Policy, hop: Hop, good: Good, pa
 
 // Whatever the route, a country that bans a good is only supplied with it by its own towns.
 pub proof fn a_ban_stops_imports(policy: Policy, item: Item, way: [Hop], from: TownId, to: TownId) {
-  require leads(market.open_network(roads.all, policy.law, item), way, from, to)
+  require leads(transport.open_network(roads.all, policy.law, item), way, from, to)
   require policy.law.bans(policy.law.owners[to], item.good)
   claim policy.law.owners[from] == policy.law.owners[to]
 
@@ -80,7 +80,7 @@ pub proof fn a_ban_stops_imports(policy: Policy, item: Item, way: [Hop], from: T
 // If a wagon on an open road is under a ban after this many paces, it began in that country.
 proof fn began_inside(policy: Policy, hop: Hop, good: Good, gone: Size) {
   require hop.road < roads.all.size and gone <= roads.all[hop.road].paces
-  require not market.meets_ban(hop, policy.law, good)
+  require not transport.meets_ban(hop, policy.law, good)
 
   spec length = roads.all[hop.road].paces
   spec start = country_along(policy.atlas, hop.road, if hop.is_forward { 0 } else { length })

@@ -2,7 +2,7 @@
 import math { pi }
 import shading { Vec2, random, sin }
 import ../rules/customs { Post }
-import ../rules/market { Road }
+import ../rules/transport { Road }
 import ./towns { Town }
 
 const pace_length = 0.33

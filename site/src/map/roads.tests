@@ -1,6 +1,6 @@
-import ../rules/market
 import ../rules/routes
 import ../rules/samples
+import ../rules/transport
 import ./island
 
 test "each road runs from one of its towns to the other, and stays on land" {
@@ -12,7 +12,7 @@ test "each road runs from one of its towns to the other, and stays on land" {
 }
 
 test "every town has room on the land, and can be reached" {
-  network = market.network(all, samples.law(), samples.item(:timber, []))
+  network = transport.network(all, samples.law(), samples.item(:timber, []))
   for id, town in Town.all {
     expect island.inland(town.at()) > 5
     expect routes.cheapest(network, 0, id) is not none

@@ -2,7 +2,8 @@
 import random
 import ./customs { Law }
 import ./goods { Good, Item }
-import ./market { Inquiry, Offer, Road }
+import ./market { Inquiry, Offer }
+import ./transport { Road }
 import ./units { Cents, TownId, ticks_per_second, town_count }
 import ./wagon { Inspection, Wagon }
 import ./workshop { Workshop }
@@ -191,13 +192,13 @@ fn Economy.buy(edit self, offer: Offer, buyer: TownId, good: Good, law: Law) {
         hop: offer.route.hops[0],
         paces: 0,
         carriage: 0,
-        barred: market.closed_lanes(law, good),
+        barred: transport.closed_lanes(law, good),
         waited: 0,
       },
     ]
 
   item = @shops[offer.seller].sell(offer.slot, @now)
-  (hop, barred) = (offer.route.hops[0], market.closed_lanes(law, good))
+  (hop, barred) = (offer.route.hops[0], transport.closed_lanes(law, good))
   @wagons.push(Wagon { id: @next_id, item, seller: offer.seller, buyer, hop, barred })
   @next_id += 1
 }

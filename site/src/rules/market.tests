@@ -48,12 +48,6 @@ test "nothing is chosen if nothing can be delivered" {
   expect chosen(law_with(0), :legs, [(7, 1000)]) is none
 }
 
-test "it's the country that a wagon enters that decides the duty" {
-  hops = network(roads, law_with(30), samples.item(:table, [(2, 1000)]))
-  expect hops.map(hop => (hop.from, hop.to, hop.duty))
-    == [(0, 2, 0), (2, 0, 300), (2, 1, 0), (1, 2, 0)]
-}
-
 test "a buyer's own tariff turns it to a dearer supplier, and the seller's tariff doesn't" {
   stock: List<(TownId, Cents)> = [(0, 1000), (1, 1100)]
   var law = law_with(0)

@@ -1,8 +1,8 @@
 // A wagon, which takes one item to its buyer and pays the duty on the way.
 import ./customs { Crossing, Law, Post, Verdict, owed }
 import ./goods { Item, Work }
-import ./market { Road, meets_ban }
 import ./routes { Hop, Lane, cost_of, leads }
+import ./transport { Road, meets_ban }
 import ./units { Cents, Country, TownId }
 
 // `paces` is how far it has gone on this hop, and `carriage` is what its finished hops have cost.
@@ -91,7 +91,7 @@ pub fn Wagon.roll(edit self, road: Road, law: Law) -> Inspection? {
 
 // With `roll`'s claims, this says that a wagon pays just the duty that its road was priced with.
 pub proof fn a_road_charges_what_it_quotes(wagon: Wagon, roads: [Road], law: Law) {
-  require market.fits(law, roads) and market.is_true_hop(wagon.hop, roads, law, wagon.item)
+  require transport.fits(law, roads) and transport.is_true_hop(wagon.hop, roads, law, wagon.item)
 
   spec road = roads[wagon.hop.road]
   claim if wagon.paces == 0 { wagon.duty_ahead(road, law) == wagon.hop.duty }
@@ -122,7 +122,7 @@ pub fn Wagon.reach_town(edit self, roads: [Road], law: Law) -> Bool {
       and @paces == 0
       and @hop.from == old @hop.to
       and @hop == (old self).hops_ahead(roads, law).first()
-      and market.is_true_hop(@hop, roads, law, @item)
+      and transport.is_true_hop(@hop, roads, law, @item)
   }
 
   @carriage += @hop.carriage
@@ -138,9 +138,9 @@ pub fn Wagon.reach_town(edit self, roads: [Road], law: Law) -> Bool {
 // The rest of its journey after this hop, as the law stands. It goes round every ban, unless one
 // that came after it set out has left it no way to. Even then it goes round the older ones.
 pub fn Wagon.hops_ahead(self, roads: [Road], law: Law) -> List<Hop> {
-  spec open = market.open_network(roads, law, @item)
+  spec open = transport.open_network(roads, law, @item)
   spec can_go_round = any way: List<Hop> { leads(open, way, @hop.to, @buyer) }
-  spec allowed = market.network(roads, law, @item).filter(hop => not @meets_older_ban(hop, law))
+  spec allowed = transport.network(roads, law, @item).filter(hop => not @meets_older_ban(hop, law))
   spec network = if can_go_round { open } else { allowed }
   claim leads(network, result, @hop.to, @buyer)
   claim every way: List<Hop> {
@@ -149,12 +149,12 @@ pub fn Wagon.hops_ahead(self, roads: [Road], law: Law) -> List<Hop> {
 
   claim every hop in result { not @meets_older_ban(hop, law) }
 
-  if routes.cheapest(market.open_network(roads, law, @item), @hop.to, @buyer) is some(route) {
+  if routes.cheapest(transport.open_network(roads, law, @item), @hop.to, @buyer) is some(route) {
     return route.hops
   }
 
   barred = @still_barred(law)
-  hops = market.network(roads, law, @item).filter(hop => not barred.has(hop.lane()))
+  hops = transport.network(roads, law, @item).filter(hop => not barred.has(hop.lane()))
   route = routes.cheapest(hops, @hop.to, @buyer)
   route?.hops else panic("the route that it last chose is clear of the older bans")
 }
@@ -167,6 +167,6 @@ spec fn Wagon.meets_older_ban(self, hop: Hop, law: Law) -> Bool {
 fn Wagon.still_barred(self, law: Law) -> List<Lane> {
   claim every hop: Hop { result.has(hop.lane()) == @meets_older_ban(hop, law) }
 
-  closed = market.closed_lanes(law, @item.good)
+  closed = transport.closed_lanes(law, @item.good)
   @barred.filter(lane => closed.has(lane))
 }

@@ -23,7 +23,7 @@ fn law_with(posts: [(Pace, Percent)]) -> Law {
 }
 
 fn route_for(item: Item, law: Law) -> routes.Route {
-  routes.cheapest(market.network(roads, law, item), 0, 2) else panic("the towns are joined")
+  routes.cheapest(transport.network(roads, law, item), 0, 2) else panic("the towns are joined")
 }
 
 fn set_out(item: Item, law: Law) -> Wagon {
@@ -63,7 +63,7 @@ test "a road that three borders cross charges at each, even at its first and las
   ])
 
   item = samples.item(:legs, [(1, 1000)])
-  hop = market.network(roads, law, item)[if is_forward { 2 } else { 3 }]
+  hop = transport.network(roads, law, item)[if is_forward { 2 } else { 3 }]
   var wagon = Wagon { id: 0, item, seller: hop.from, buyer: hop.to, hop }, paid = List<Cents>()
   for _ in 0..10 { paid.push(wagon.roll(roads[1], law)?.verdict.cents() else 0) }
   expect (if is_forward { paid } else { paid.reversed() }) == [10, 200, 0, 0, 0, 0, 0, 0, 0, 500]
@@ -106,8 +106,8 @@ fn legs_past(tariff: Tariff, detour: Size) -> Item {
 
   law.tariffs[2][Int(goods.Good.legs)] = tariff
   item = samples.item(:legs, [(0, 4000)])
-  route =
-    routes.cheapest(market.open_network(ways, law, item), 0, 1) else panic("the towns are joined")
+  route = routes.cheapest(transport.open_network(ways, law, item), 0, 1)
+    else panic("the towns are joined")
   var wagon = Wagon { id: 0, item, seller: 0, buyer: 1, hop: route.hops[0] }
   loop {
     road = ways[wagon.hop.road]

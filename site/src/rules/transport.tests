@@ -1,0 +1,18 @@
+import ./customs { Crossing, Post }
+import ./samples
+
+// Town 2 is between towns 0 and 1, and each is in a country of its own.
+const roads = [Road { from: 0, to: 2, paces: 50 }, Road { from: 2, to: 1, paces: 100 }]
+
+fn two_borders() -> Law {
+  samples.law(crossings: [
+    Crossing { post: Post { road: 0, pace: 9 }, before: 0, after: 2, rate: 30 },
+    Crossing { post: Post { road: 1, pace: 9 }, before: 2, after: 1, rate: 30 },
+  ])
+}
+
+test "it's the country that a wagon enters that decides the duty" {
+  hops = network(roads, two_borders(), samples.item(:table, [(2, 1000)]))
+  expect hops.map(hop => (hop.from, hop.to, hop.duty))
+    == [(0, 2, 0), (2, 0, 300), (2, 1, 0), (1, 2, 0)]
+}
