@@ -44,7 +44,7 @@ pub type Economy {
   claim every wagon in @wagons { wagon.item.was_last_worked_in(wagon.seller) }
 
   // No wagon is on a road that has been closed to its load ever since it set out.
-  claim every wagon in @wagons { not wagon.barred.has(wagon.hop.lane()) }
+  claim every wagon in @wagons { not wagon.closed_all_along.has(wagon.hop.lane()) }
 
   // No two wagons share an id, so the papers that are shown are those of the one that was picked.
   claim every later, wagon in @wagons {
@@ -192,14 +192,14 @@ fn Economy.buy(edit self, offer: Offer, buyer: TownId, good: Good, law: Law) {
         hop: offer.route.hops[0],
         paces: 0,
         carriage: 0,
-        barred: transport.closed_lanes(law, good),
+        closed_all_along: transport.closed_lanes(law, good),
         waited: 0,
       },
     ]
 
   item = @shops[offer.seller].sell(offer.slot, @now)
-  (hop, barred) = (offer.route.hops[0], transport.closed_lanes(law, good))
-  @wagons.push(Wagon { id: @next_id, item, seller: offer.seller, buyer, hop, barred })
+  (hop, closed_all_along) = (offer.route.hops[0], transport.closed_lanes(law, good))
+  @wagons.push(Wagon { id: @next_id, item, seller: offer.seller, buyer, hop, closed_all_along })
   @next_id += 1
 }
 

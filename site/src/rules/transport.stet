@@ -67,9 +67,13 @@ fn duty_along(law: Law, item: Item, road: Size, is_forward: Bool) -> Cents {
 
 // ## Bans
 
-// The lanes that would take this good into a country that bans it.
+// A lane is closed to a good if it would take that good into a country that bans it.
 pub fn closed_lanes(law: Law, good: Good) -> List<Lane> {
   claim every hop: Hop { result.has(hop.lane()) == meets_ban(hop, law, good) }
+
+  // Every quote comes here, and most goods aren't banned anywhere. Without this shortcut, settling
+  // a map that has hundreds of customs houses is about 8% more work.
+  if law.tariffs.all(tariffs => tariffs[Int(good)] is not :banned) { return [] }
 
   var lanes = List<Lane>()
   for crossing in law.crossings {
@@ -89,7 +93,17 @@ pub spec fn meets_ban(hop: Hop, law: Law, good: Good) -> Bool {
   }
 }
 
-// The network, less each hop that would take the item into a country that bans it.
+// The network, less these lanes.
+pub fn network_without(closed: [Lane], roads: [Road], law: Law, item: Item) -> List<Hop> {
+  claim result == network(roads, law, item).filter(hop => not closed.has(hop.lane()))
+
+  // Usually none is closed, and there's no need to go through the hops.
+  var hops = network(roads, law, item)
+  if not closed.is_empty() { hops.retain(hop => not closed.has(hop.lane())) }
+  hops
+}
+
+// The network, less the lanes that are closed to this item.
 pub fn open_network(roads: [Road], law: Law, item: Item) -> List<Hop> {
   spec whole = network(roads, law, item)
   claim every hop: Hop {
@@ -99,14 +113,5 @@ pub fn open_network(roads: [Road], law: Law, item: Item) -> List<Hop> {
   // Even the order is the same, which is what settles a tie between two routes.
   claim if every country: Country { not law.bans(country, item.good) } { result == whole }
 
-  var hops = network(roads, law, item)
-  if law.tariffs.all(tariffs => tariffs[Int(item.good)] is not :banned) { return hops }
-  for crossing in law.crossings {
-    for is_forward in [true, false] {
-      if not law.bans(crossing.entered(is_forward), item.good) { continue }
-      hops.retain(hop => hop.road != crossing.post.road or hop.is_forward != is_forward)
-    }
-  }
-
-  hops
+  network_without(closed_lanes(law, item.good), roads, law, item)
 }

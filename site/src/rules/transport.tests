@@ -16,3 +16,13 @@ test "it's the country that a wagon enters that decides the duty" {
   expect hops.map(hop => (hop.from, hop.to, hop.duty))
     == [(0, 2, 0), (2, 0, 300), (2, 1, 0), (1, 2, 0)]
 }
+
+test "a ban closes the lanes into its country, to its own good alone" {
+  var law = two_borders()
+  law.tariffs[2][Int(Good.legs)] = :banned
+  expect closed_lanes(law, :legs)
+    == [Lane { road: 0, is_forward: true }, Lane { road: 1, is_forward: false }]
+  expect closed_lanes(law, :boards) == []
+  expect open_network(roads, law, samples.item(:legs, [(0, 1000)])).map(hop => (hop.from, hop.to))
+    == [(2, 0), (2, 1)]
+}

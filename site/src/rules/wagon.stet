@@ -6,8 +6,8 @@ import ./transport { Road, meets_ban }
 import ./units { Cents, Country, TownId }
 
 // `paces` is how far it has gone on this hop, and `carriage` is what its finished hops have cost.
-// `barred` has the lanes that were closed to its load when it set out, and at each town since.
-// `waited` is the number of ticks since it last moved or was ordered.
+// `closed_all_along` has the lanes that were closed to its load when it set out, and at each town
+// since. `waited` is the number of ticks since it last moved or was ordered.
 pub data Wagon {
   id: Int,
   item: Item,
@@ -16,7 +16,7 @@ pub data Wagon {
   hop: Hop,
   paces: Size = 0,
   carriage: Cents = 0,
-  barred: List<Lane> = [],
+  closed_all_along: List<Lane> = [],
   waited: Size = 0,
 }
 
@@ -105,12 +105,12 @@ pub fn Wagon.reach_town(edit self, roads: [Road], law: Law) -> Bool {
   claim @carriage == old @carriage + old @hop.carriage
   claim (@id, @seller, @buyer, @waited) == old (@id, @seller, @buyer, @waited)
 
-  // It forgets only the bans that have been lifted, and takes no road that the others close.
+  // It forgets only the lanes that have opened, and takes none of the others.
   claim result or every hop: Hop {
-    @barred.has(hop.lane()) == (old self).meets_older_ban(hop, law)
+    @closed_all_along.has(hop.lane()) == (old self).is_still_closed(hop, law)
   }
 
-  claim result or not @barred.has(@hop.lane())
+  claim result or not @closed_all_along.has(@hop.lane())
 
   // All the carriage, and no duty, is recorded as the seller's work.
   claim if result {
@@ -131,42 +131,41 @@ pub fn Wagon.reach_town(edit self, roads: [Road], law: Law) -> Bool {
     return true
   }
 
-  (@hop, @paces, @barred) = (@hops_ahead(roads, law)[0], 0, @still_barred(law))
+  (@hop, @paces, @closed_all_along) = (@hops_ahead(roads, law)[0], 0, @still_closed(law))
   false
 }
 
-// The rest of its journey after this hop, as the law stands. It goes round every ban, unless one
-// that came after it set out has left it no way to. Even then it goes round the older ones.
+// The rest of its journey after this hop, as the law stands. It takes no closed lane, unless a new
+// ban has left it no other way. Even then it takes none that has been closed all along.
 pub fn Wagon.hops_ahead(self, roads: [Road], law: Law) -> List<Hop> {
   spec open = transport.open_network(roads, law, @item)
   spec can_go_round = any way: List<Hop> { leads(open, way, @hop.to, @buyer) }
-  spec allowed = transport.network(roads, law, @item).filter(hop => not @meets_older_ban(hop, law))
+  spec allowed = transport.network(roads, law, @item).filter(hop => not @is_still_closed(hop, law))
   spec network = if can_go_round { open } else { allowed }
   claim leads(network, result, @hop.to, @buyer)
   claim every way: List<Hop> {
     if leads(network, way, @hop.to, @buyer) { cost_of(result) <= cost_of(way) }
   }
 
-  claim every hop in result { not @meets_older_ban(hop, law) }
+  claim every hop in result { not @is_still_closed(hop, law) }
 
   if routes.cheapest(transport.open_network(roads, law, @item), @hop.to, @buyer) is some(route) {
     return route.hops
   }
 
-  barred = @still_barred(law)
-  hops = transport.network(roads, law, @item).filter(hop => not barred.has(hop.lane()))
+  hops = transport.network_without(@still_closed(law), roads, law, @item)
   route = routes.cheapest(hops, @hop.to, @buyer)
-  route?.hops else panic("the route that it last chose is clear of the older bans")
+  route?.hops else panic("the route that it last chose has no lane that was closed all along")
 }
 
 // The hop was closed to its load when it set out, and still is.
-spec fn Wagon.meets_older_ban(self, hop: Hop, law: Law) -> Bool {
-  @barred.has(hop.lane()) and meets_ban(hop, law, @item.good)
+spec fn Wagon.is_still_closed(self, hop: Hop, law: Law) -> Bool {
+  @closed_all_along.has(hop.lane()) and meets_ban(hop, law, @item.good)
 }
 
-fn Wagon.still_barred(self, law: Law) -> List<Lane> {
-  claim every hop: Hop { result.has(hop.lane()) == @meets_older_ban(hop, law) }
+fn Wagon.still_closed(self, law: Law) -> List<Lane> {
+  claim every hop: Hop { result.has(hop.lane()) == @is_still_closed(hop, law) }
 
   closed = transport.closed_lanes(law, @item.good)
-  @barred.filter(lane => closed.has(lane))
+  @closed_all_along.filter(lane => closed.has(lane))
 }
