@@ -147,7 +147,7 @@ test "so it does on the patchwork, whichever good one country bans" {
 
 // ## While the policy keeps changing
 
-type Move = flip_ban(TownId, Good) | ban_widely(u8, Good) | unite(TownId, TownId) | take_back
+type Move = flip_ban(TownId, Good) | ban_widely(u8, Good) | unite(TownId, TownId) | undo
 
 fn make(move: Move, edit policies: List<Policy>) {
   var policy = policies[policies.size - 1]
@@ -163,7 +163,7 @@ fn make(move: Move, edit policies: List<Policy>) {
       if ((Int(chosen) * 37) >> country) % 2 == 1 { policy.set_tariff(country, good, :banned) }
     }
     :unite(a, b) => policy.remove_border(owners[a], owners[b])
-    :take_back => {
+    :undo => {
       if policies.size > 1 { _ = policies.pop() }
       return
     }

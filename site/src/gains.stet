@@ -1,11 +1,9 @@
 // Who gains from a policy: its settled figures, and how they differ from those of free trade.
-import ./map/roads
-import ./map/towns
 import ./rules/customs { Club, Law }
 import ./rules/economy { Economy }
 import ./rules/ledger { Account, Ledger }
 import ./rules/units { Country, ticks_per_second }
-import ./world { shoppers_seed }
+import ./world { fresh_economy }
 
 const minutes_run = 6
 const minutes_counted = 3
@@ -30,7 +28,7 @@ fn settle(law: Law) -> Ledger {
   claim before Economy.tick(law: used) { used == law }
   claim before Ledger.count(owners: used) { used == law.owners }
 
-  var economy = Economy(roads.all, towns.workshops(), shoppers_seed), ledger = Ledger()
+  var economy = fresh_economy(), ledger = Ledger()
   for _ in 0..(minutes_run - minutes_counted) * ticks_per_minute { _ = economy.tick(law) }
   for _ in 0..minutes_counted * ticks_per_minute {
     for event in economy.tick(law) {
@@ -41,12 +39,13 @@ fn settle(law: Law) -> Ledger {
   ledger
 }
 
-// `change` is from free trade. Both are rounded, but the change is worked out before that.
-pub data Figure { amount: Int, change: Int? }
+// A settled amount, and its change from free trade. Both are rounded, but the change is worked out
+// before that.
+pub data Comparison { amount: Int, change: Int? }
 
 // `price` is in cents, and is none if no table was bought. The rest are for each minute, in tables
 // or in dollars.
-pub data Outcome { tables: Figure, price: Figure?, added: Figure, duty: Figure }
+pub data Outcome { tables: Comparison, price: Comparison?, added: Comparison, duty: Comparison }
 
 pub fn Gains.of_country(self, country: Country) -> Outcome {
   compare(@settled.accounts[country], @free.accounts[country])
@@ -72,15 +71,18 @@ fn compare(settled: Account, free: Account) -> Outcome {
     price: if settled.tables == 0 {
       none
     } else {
-      Figure { amount: nearest(settled.spent, settled.tables), change: price_rise(settled, free) }
+      Comparison {
+        amount: nearest(settled.spent, settled.tables),
+        change: price_rise(settled, free),
+      }
     },
     added: each_minute(settled.added, free.added, 100),
     duty: each_minute(settled.duty, free.duty, 100),
   }
 }
 
-fn each_minute(settled: Int, free: Int, unit: Int) -> Figure {
-  Figure {
+fn each_minute(settled: Int, free: Int, unit: Int) -> Comparison {
+  Comparison {
     amount: nearest(settled, unit * minutes_counted),
     change: nearest(settled - free, unit * minutes_counted),
   }

@@ -1,6 +1,7 @@
 import ./map/lessons { Lesson }
 import ./map/policy { Policy }
 import ./map/scribbles
+import ./map/towns
 import ./rules/goods
 
 fn at_no_duty(lesson: Lesson) -> Policy {
@@ -9,7 +10,7 @@ fn at_no_duty(lesson: Lesson) -> Policy {
   policy
 }
 
-fn unchanged(amount: Int) -> Figure { Figure { amount, change: 0 } }
+fn unchanged(amount: Int) -> Comparison { Comparison { amount, change: 0 } }
 
 test "with no duty, the island's figures are the same under any borders, and nothing has changed" {
   set_time_limit(120s)
@@ -37,11 +38,11 @@ test "one border at 25% moves work to Verdany, and makes everyone's tables deare
   set_time_limit(120s)
   gains = Gains(Lesson.one_border.policy().law)
   (verdany, rubria) = (gains.of_country(0), gains.of_country(1))
-  expect verdany.price == Figure { amount: 8589, change: 8589 - 7018 }
-  expect verdany.added == Figure { amount: 4214, change: 4214 - 2430 }
+  expect verdany.price == Comparison { amount: 8589, change: 8589 - 7018 }
+  expect verdany.added == Comparison { amount: 4214, change: 4214 - 2430 }
   expect rubria.price?.amount == 7085
     and nearest(gains.free.accounts[1].spent, gains.free.accounts[1].tables) == 6800
-  expect rubria.added == Figure { amount: 1613, change: 1613 - 3118 }
+  expect rubria.added == Comparison { amount: 1613, change: 1613 - 3118 }
   expect gains.price_change() == PriceChange { total: 1231, duty: 693, making: 538 }
 }
 
@@ -69,9 +70,9 @@ test "a country's tariff is collected by that country alone" {
 
 test "a price has no change unless tables were bought both ways" {
   (some_sold, none_sold) = (Account { tables: 3, spent: 21_000 }, Account {})
-  expect compare(some_sold, none_sold).price == Figure { amount: 7000, change: none }
+  expect compare(some_sold, none_sold).price == Comparison { amount: 7000, change: none }
   expect compare(none_sold, some_sold).price is none
-  expect compare(none_sold, some_sold).tables == Figure { amount: 0, change: -1 }
+  expect compare(none_sold, some_sold).tables == Comparison { amount: 0, change: -1 }
 }
 
 test "an island where no shopper can afford a table has no price to explain" {
@@ -87,7 +88,7 @@ test "an island where no shopper can afford a table has no price to explain" {
   }
 
   gains = Gains(policy.law)
-  expect gains.of_island().tables == Figure { amount: 0, change: -80 }
+  expect gains.of_island().tables == Comparison { amount: 0, change: -80 }
   expect gains.price_change() is none
 }
 

@@ -130,7 +130,7 @@ pub fn select_at(place: Vec2) { select(selection.pick(@world, @policy.law, place
 
 // ## Changing the policy
 
-pub fn take_back() {
+pub fn undo() {
   end_slide()
   @history.undo(edit @policy)
 }

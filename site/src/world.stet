@@ -14,7 +14,10 @@ import ./rules/wagon { Wagon }
 const turn_per_tick = 0.2
 
 // Every island draws the same shoppers.
-pub const shoppers_seed = 1
+const shoppers_seed = 1
+
+// The island before any trade. Both the world on screen and the settled figures begin from this.
+pub fn fresh_economy() -> Economy { Economy(roads.all, towns.workshops(), shoppers_seed) }
 
 // `wear` is how busy each road has lately been, and `fortune` is the same for each town. Both go
 // from 0 to 1. `spare` is the part of a tick that has passed since the last one, and `last_paces`
@@ -36,7 +39,7 @@ pub fn World.new(law: Law) -> World {
   claim before Economy.tick(law: used) { closes_the_same_roads(used, law) }
 
   var world = World {
-    economy: Economy(roads.all, towns.workshops(), shoppers_seed),
+    economy: fresh_economy(),
     books: Books(),
     wear: List.filled(roads.all.size, F32(0)),
   }

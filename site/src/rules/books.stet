@@ -17,12 +17,12 @@ pub data Entry { at: Int, event: Event }
 pub data Till { cents: Cents = 0, charged: Int = 0, exempted: Int = 0 }
 
 // `table_price` is the mean, and is none if no table was sold. The rest are for each minute.
-pub data Figures { table_price: Cents?, tables: Int, duty: Cents, crossings: Int }
+pub data RunningFigures { table_price: Cents?, tables: Int, duty: Cents, crossings: Int }
 
 // `history` has the figures at even intervals over the last three minutes.
 pub type Books {
   pub readonly recent: List<Entry> = [],
-  pub readonly history: List<Figures> = [],
+  pub readonly history: List<RunningFigures> = [],
   tills: Map<Post, Till> = Map(),
 }
   // Each wagon that a till counts as charged has paid at least a cent.
@@ -83,10 +83,10 @@ pub fn Books.supply_lines(self) -> List<(TownId, TownId, Int)> {
   orders.map((pair, count) => (pair.0, pair.1, count)).sorted()
 }
 
-pub fn Books.figures(self) -> Figures {
+pub fn Books.figures(self) -> RunningFigures {
   (tables, inspections) = (@tables_sold(), @inspections())
   to_minute = 60 * ticks_per_second / recent_ticks
-  Figures {
+  RunningFigures {
     table_price: if tables.is_empty() {
       none
     } else {

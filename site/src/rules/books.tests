@@ -21,9 +21,9 @@ fn busy_day() -> Books {
 
 test "the figures cover the last half minute, and a till covers all time" {
   var books = busy_day()
-  expect books.figures() == Figures { table_price: 8000, tables: 4, duty: 700, crossings: 6 }
+  expect books.figures() == RunningFigures { table_price: 8000, tables: 4, duty: 700, crossings: 6 }
   books.record([], 601)
-  expect books.figures() == Figures { table_price: none, tables: 0, duty: 0, crossings: 0 }
+  expect books.figures() == RunningFigures { table_price: none, tables: 0, duty: 0, crossings: 0 }
   expect books.till(crossing(0).post) == Till { cents: 300, charged: 1, exempted: 1 }
 }
 

@@ -25,7 +25,7 @@ pub fn press(event: KeyEvent) {
     :pause => game.set_speed(if game.speed == :paused { :normal } else { :paused })
     :hurry => game.set_speed(if game.speed == :fast { :normal } else { :fast })
     :supply_lines => game.toggle_supply_lines()
-    :undo => game.take_back()
+    :undo => game.undo()
     :redo => game.redo()
     :cancel => if game.draft is none { game.select(none) } else { game.abandon_border() }
     :help => @shows_help = true

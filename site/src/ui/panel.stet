@@ -6,7 +6,7 @@ import ../map/lessons { Lesson }
 import ../map/nations
 import ./country_card { CountryCard }
 import ./crossing_card { CrossingCard }
-import ./figures { Figures }
+import ./gauges { Gauges }
 import ./parts { Slider, Swatch }
 import ./town_card { TownCard }
 import ./wagon_card { WagonCard }
@@ -36,7 +36,7 @@ pub view Panel() {
         "Timber becomes boards, legs and then tables. The stripes on each load show where its value was added."
       </p>
     </header>
-    <Figures/>
+    <Gauges/>
     <Rules/>
     match @picked {
       some(:country(country)) => <CountryCard country={country}/>

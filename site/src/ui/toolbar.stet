@@ -14,7 +14,7 @@ pub view Toolbar() {
         aria-label="Undo"
         data-tip="Undo"
         disabled={not game.history.can_undo()}
-        on.click={game.take_back()}
+        on.click={game.undo()}
       >
         <Icon name={icons.undo_2}/>
       </button>

@@ -1,7 +1,7 @@
 // The table of what each country gets out of the policy, once trade has settled under it.
 import fields
 import extra/data_table { column }
-import ../gains { Figure, Gains, Outcome, PriceChange }
+import ../gains { Comparison, Gains, Outcome, PriceChange }
 import ../game
 import ../map/nations
 import ../rules/units { Country, most_countries }
@@ -42,9 +42,9 @@ fn row_for(country: Country?, outcome: Outcome) -> GainsRow {
   }
 }
 
-fn cell_for(figure: Figure, write: fn(Int) -> Text) -> Cell {
-  amount = write(figure.amount)
-  change = figure.change else return Cell { amount }
+fn cell_for(compared: Comparison, write: fn(Int) -> Text) -> Cell {
+  amount = write(compared.amount)
+  change = compared.change else return Cell { amount }
   trend: Trend = if change > 0 { :rise } else if change < 0 { :fall } else { :level }
   Cell { amount, change: write(change.abs()), trend }
 }

@@ -2,23 +2,23 @@
 import ../game
 import ./parts { dollars }
 
-pub view Figures() {
+pub view Gauges() {
   (now, history) = (game.report.books.figures(), game.report.books.history)
 
   <dl class="figures">
-    <Figure
+    <Gauge
       label="A table costs"
       text={now.table_price.map(dollars) else "–"}
       values={history.filter_map(past => past.table_price)}
       least_range={2000}
     />
-    <Figure
+    <Gauge
       label="Sold a minute"
       text="{now.tables}"
       values={history.map(past => past.tables)}
       least_range={50}
     />
-    <Figure
+    <Gauge
       label="Duty a minute"
       text="${(now.duty / 100).with_commas()}"
       values={history.map(past => past.duty)}
@@ -27,7 +27,7 @@ pub view Figures() {
   </dl>
 }
 
-view Figure(label: Str, text: Str, values: List<Int>, least_range: Int) {
+view Gauge(label: Str, text: Str, values: List<Int>, least_range: Int) {
   line = heights(values, least_range)
   step = 100.0 / F64(max(line.size - 1, 1))
 
