@@ -1,16 +1,48 @@
-// The page, which finds a GPU and draws the world on every frame.
+// The page, and the tasks that run its world, save its game and draw each frame.
 import browser
 import gpu
 import graphics
 import widgets/toasts
 import widgets/tooltips
 import ./art/painter { Painter, Scene }
-import ./game
+import ./game/challenges
+import ./game/clock
+import ./game/decisions
+import ./game/drawing
+import ./game/inspector
+import ./game/saving
 import ./ui/keys
 import ./ui/labels { Labels }
 import ./ui/map_view { MapView }
 import ./ui/panel { Panel }
 import ./ui/toolbar { Toolbar }
+
+task run_world {
+  var last_frame = await Window.next_frame()
+  loop {
+    now = await Window.next_frame()
+
+    // A hidden tab gets no frames, so the gap is limited.
+    clock.advance(min(now - last_frame, 250.0) / 1000.0)
+    last_frame = now
+    inspector.follow_wagon()
+  }
+}
+
+// The challenges are judged at the same moments as the panel's figures are taken.
+task take_stock {
+  loop {
+    await sleep(500ms)
+    clock.update_report()
+    challenges.tick_those_met()
+  }
+}
+
+task save {
+  restart on decisions.policy, challenges.met
+
+  saving.save(decisions.policy, challenges.met)
+}
 
 var has_gpu: Bool? = none
 
@@ -41,13 +73,13 @@ task paint {
 
 fn draw(edit artist: Painter, canvas: HTMLCanvasElement) {
   artist.draw(canvas, Scene {
-    world: game.world,
-    law: game.policy.law,
-    atlas: game.shown_atlas,
-    draft: game.draft?.points else [],
-    selected: game.selected,
-    route: game.marked_route,
-    shows_supply_lines: game.shows_supply_lines,
+    world: clock.world,
+    law: decisions.policy.law,
+    atlas: drawing.shown_atlas,
+    draft: drawing.draft?.points else [],
+    selected: inspector.selected,
+    route: inspector.marked_route,
+    shows_supply_lines: toolbar.shows_supply_lines,
     camera: map_view.viewpoint,
   })
 }
@@ -60,7 +92,7 @@ view Page() {
       <Toolbar/>
       if @has_gpu == false {
         <p class="hint">"This page needs WebGPU."</p>
-      } else if not game.history.can_undo() {
+      } else if not decisions.history.can_undo() {
         <p class="hint">"Drag across the island to draw a border, or ring a town."</p>
       }
     </div>

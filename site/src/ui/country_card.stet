@@ -1,5 +1,5 @@
 // One country, and its tariffs.
-import ../game
+import ../game/decisions
 import ../map/nations
 import ../rules/goods { Good }
 import ../rules/units { Country }
@@ -20,8 +20,8 @@ pub view CountryCard(country: Country) {
 
 // Until there's a rate, its slider waits at the crossings' usual one.
 view Tariff(country: Country, good: Good) {
-  tariff = game.policy.law.tariff(country, good)
-  percent = if tariff is :rate(own) { own } else { game.policy.usual_rate }
+  tariff = decisions.policy.law.tariff(country, good)
+  percent = if tariff is :rate(own) { own } else { decisions.policy.usual_rate }
 
   <div class="tariff" class.unset={tariff is not :rate(_)} class.banned={tariff is :banned}>
     <span>{good.plural}</span>
@@ -34,7 +34,7 @@ view Tariff(country: Country, good: Good) {
         type="checkbox"
         aria-label="Charge {good.plural} as the crossing"
         checked={tariff is :as_crossing}
-        on.change={game.set_tariff(
+        on.change={decisions.set_tariff(
           country,
           good,
           if checked { :as_crossing } else { :rate(percent) },
@@ -46,7 +46,11 @@ view Tariff(country: Country, good: Good) {
         type="checkbox"
         aria-label="Ban {good.plural}"
         checked={tariff is :banned}
-        on.change={game.set_tariff(country, good, if checked { :banned } else { :as_crossing })}
+        on.change={decisions.set_tariff(
+          country,
+          good,
+          if checked { :banned } else { :as_crossing },
+        )}
       />
     </label>
   </div>

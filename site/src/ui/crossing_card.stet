@@ -1,7 +1,9 @@
 // One customs house: its rates and its takings.
 import fields
 import extra/data_table { column }
-import ../game
+import ../game/clock
+import ../game/decisions
+import ../game/inspector
 import ../map/nations
 import ../map/roads
 import ../rules/customs { Crossing, Law }
@@ -28,8 +30,14 @@ fn rate_text(law: Law, good: Good, entering: Country, crossing: Crossing) -> Tex
   }
 }
 
+// The card is closed, so that it doesn't come back with Undo.
+fn unite(crossing: Crossing) {
+  decisions.remove_border(crossing.before, crossing.after)
+  inspector.select(none)
+}
+
 pub view CrossingCard(crossing: Crossing) {
-  till = game.report.books.till(crossing.post)
+  till = clock.report.books.till(crossing.post)
 
   <Card title="Customs house">
     <p>"On the road between {roads.ends_of(crossing.post.road)}."</p>
@@ -39,7 +47,7 @@ pub view CrossingCard(crossing: Crossing) {
       "It has taken {dollars(till.cents)} from {till.charged.with_noun("wagon", "wagons")}, "
       "and let {till.exempted.with_noun("club table", "club tables")} through free."
     </p>
-    <button class="small" on.click={game.remove_border(crossing.before, crossing.after)}>
+    <button class="small" on.click={unite(crossing)}>
       "Unite {nations.title(crossing.before)} and {nations.title(crossing.after)}"
     </button>
   </Card>
@@ -51,19 +59,19 @@ view Rates(crossing: Crossing) {
     column("forward", "Into {nations.title(crossing.after)}", sortable: false, numeric: true),
     column("back", "Into {nations.title(crossing.before)}", sortable: false, numeric: true),
   ]
-  live rates = data_table.table(rows_for(crossing, game.policy.law), row => row.good, @columns)
+  live rates = data_table.table(rows_for(crossing, decisions.policy.law), row => row.good, @columns)
   live members = [crossing.after, crossing.before].filter(country => {
-    game.policy.law.club.members[country] and not game.policy.law.bans(country, :table)
+    decisions.policy.law.club.members[country] and not decisions.policy.law.bans(country, :table)
   })
 
   <data_table.Table table={@rates} label="What each good pays" class="rates" cards={false}/>
-  if game.policy.law.has_ban_at(crossing) {
+  if decisions.policy.law.has_ban_at(crossing) {
     <p class="in-transit">"A ban stops new orders. Loads that were on the road still arrive."</p>
   }
   if not @members.is_empty() {
     names = @members.map(country => Text(nations.title(country))).join(" or ")
     <p class="exemption">
-      "A table enters {names} free if the club added {game.policy.law.club.threshold}% of it."
+      "A table enters {names} free if the club added {decisions.policy.law.club.threshold}% of it."
     </p>
   }
 }

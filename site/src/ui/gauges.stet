@@ -1,9 +1,9 @@
 // The island's running figures, each with a line that shows its last few minutes.
-import ../game
+import ../game/clock
 import ./parts { dollars }
 
 pub view Gauges() {
-  (now, history) = (game.report.books.figures(), game.report.books.history)
+  (now, history) = (clock.report.books.figures(), clock.report.books.history)
 
   <dl class="figures">
     <Gauge

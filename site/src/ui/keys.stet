@@ -1,8 +1,12 @@
 // The keyboard's shortcuts, and the sheet that lists them.
 import widgets/dialog
 import widgets/shortcuts { Command }
-import ../game
+import ../game/clock
+import ../game/decisions
+import ../game/drawing
+import ../game/inspector
 import ./map_view
+import ./toolbar
 
 type Order = pause | hurry | supply_lines | undo | redo | cancel | help
 
@@ -22,12 +26,12 @@ var shows_help = false
 pub fn press(event: KeyEvent) {
   order = @listener.press(event, commands) else return
   match order {
-    :pause => game.set_speed(if game.speed == :paused { :normal } else { :paused })
-    :hurry => game.set_speed(if game.speed == :fast { :normal } else { :fast })
-    :supply_lines => game.toggle_supply_lines()
-    :undo => game.undo()
-    :redo => game.redo()
-    :cancel => if game.draft is none { game.select(none) } else { game.abandon_border() }
+    :pause => clock.set_speed(if clock.speed == :paused { :normal } else { :paused })
+    :hurry => clock.set_speed(if clock.speed == :fast { :normal } else { :fast })
+    :supply_lines => toolbar.toggle_supply_lines()
+    :undo => decisions.undo()
+    :redo => decisions.redo()
+    :cancel => if drawing.draft is none { inspector.select(none) } else { drawing.abandon_border() }
     :help => @shows_help = true
   }
 }

@@ -5,7 +5,8 @@ import icons { Icon }
 import page
 import shading { Vec2, vec2 }
 import ../camera { Camera }
-import ../game
+import ../game/decisions
+import ../game/inspector
 import ../map/nations
 import ../map/roads
 import ../map/towns { Town }
@@ -16,7 +17,7 @@ import ./map_view
 import ./parts { InFlagColor }
 
 // These change less often than the policy and the camera do, which spares the search for places.
-live borders = game.policy.atlas
+live borders = decisions.policy.atlas
 live em = lettering.em_at(map_view.viewpoint.scale())
 live largest_em = lettering.em_at(Camera { window: map_view.viewpoint.window }.scale())
 
@@ -29,10 +30,11 @@ data Notice { text: Text, is_marked: Bool = false, is_closed: Bool = false }
 // The mark of a ban takes the room of this many letters.
 pub const mark_letters = 2
 
-live notices = game.policy.law.crossings.map(crossing => notice_at(crossing, game.policy.law))
+live notices =
+  decisions.policy.law.crossings.map(crossing => notice_at(crossing, decisions.policy.law))
 
 live signs = List.filled_by(@notices.size, index => Sign {
-  post: game.policy.law.crossings[index].post,
+  post: decisions.policy.law.crossings[index].post,
   letters: @notices[index].letters(),
 })
 
@@ -133,7 +135,7 @@ view Label(subject: Selection, at: Vec2, size: F32 = 1, children: view(), ...but
     style.left="{pixel.x}px"
     style.top="{pixel.y}px"
     style.font-size="{height}px"
-    on.click={game.select(subject)}
+    on.click={inspector.select(subject)}
     ...
   >
     children()

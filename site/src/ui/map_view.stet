@@ -4,8 +4,12 @@ import shading { Vec2, vec2 }
 import extra/gestures { Motion, Pointers }
 import extra/zoomable/buttons
 import ../camera { Camera, closest_zoom }
-import ../game
+import ../game/clock
+import ../game/decisions
+import ../game/drawing
+import ../game/inspector
 import ../map/island
+import ../selection
 import ./labels
 
 const right_button = 2
@@ -40,32 +44,36 @@ fn press(event: PointerEvent) {
   @pointers.press(event)
   @pressed_at = place_of(event)
   if @pointers.count() == 1 and event.button == 0 and not event.shift {
-    game.begin_border(@pressed_at)
+    drawing.begin_border(@pressed_at)
   } else {
-    game.abandon_border()
+    drawing.abandon_border()
   }
 }
 
 fn drag(event: PointerEvent) {
   motion = @pointers.move(event) else return
-  if game.draft is none { @viewpoint.follow(motion) } else { game.extend_border(place_of(event)) }
+  if drawing.draft is none {
+    @viewpoint.follow(motion)
+  } else {
+    drawing.extend_border(place_of(event))
+  }
 }
 
 fn lift(event: PointerEvent) {
   is_tap = @pointers.lift(event)
-  if not is_tap { return game.finish_border() }
-  game.abandon_border()
+  if not is_tap { return drawing.finish_border() }
+  drawing.abandon_border()
   pick(@pressed_at)
 }
 
 fn pick(place: Vec2) {
-  if labels.picked_at(place) is some(subject) { return game.select(subject) }
-  game.select_at(place)
+  if labels.picked_at(place) is some(subject) { return inspector.select(subject) }
+  inspector.select(selection.pick(clock.world, decisions.policy.law, place))
 }
 
 fn cancel(event: PointerEvent) {
   @pointers.cancel(event)
-  game.abandon_border()
+  drawing.abandon_border()
 }
 
 fn scroll(event: PointerEvent) {
@@ -96,16 +104,16 @@ fn press_key(event: KeyEvent) {
 fn move_pen(way: Vec2) {
   @pen = (@pen + way * pen_step / @viewpoint.zoom).max(island.top_left)
     .min(island.top_left + island.size)
-  game.extend_border(@pen)
+  drawing.extend_border(@pen)
 }
 
 fn begin_or_finish() {
-  if game.draft is none { game.begin_border(@pen) } else { game.finish_border() }
+  if drawing.draft is none { drawing.begin_border(@pen) } else { drawing.finish_border() }
 }
 
 // The keys can't go on with their line once the focus has left, though a pointer can.
 fn lose_focus() {
-  if @pointers.count() == 0 { game.abandon_border() }
+  if @pointers.count() == 0 { drawing.abandon_border() }
 }
 
 pub view MapView() {

@@ -216,7 +216,7 @@ fn take_step(tab: BrowserTab, step: Step, lesson: Lesson) {
   }
 }
 
-// The claim on `game.shown_atlas` is tried after each step. The page is slow to open, so all the
+// The claim on `drawing.shown_atlas` is tried after each step. The page is slow to open, so all the
 // rounds share one.
 test "whatever is done while the pen is down, the land follows the policy, and no line is left" {
   set_time_limit(6m)

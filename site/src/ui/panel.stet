@@ -1,6 +1,8 @@
 // The panel beside the map, where the student sets the rules.
 import icons { Icon }
-import ../game
+import ../game/challenges
+import ../game/decisions
+import ../game/inspector
 import ../goals { Goal }
 import ../map/lessons { Lesson }
 import ../map/nations
@@ -14,15 +16,15 @@ import ./who_gains { WhoGains }
 
 pub view Panel() {
   // What was picked may have gone with a change of borders.
-  live picked = match game.selected {
-    some(:country(country)) if not game.policy.law.owners.has(country) => none
-    some(:crossing(post)) if game.policy.crossing_at(post) is none => none
-    else => game.selected
+  live picked = match inspector.selected {
+    some(:country(country)) if not decisions.policy.law.owners.has(country) => none
+    some(:crossing(post)) if decisions.policy.crossing_at(post) is none => none
+    else => inspector.selected
   }
 
   // If the card is too long for the panel, it's the heading that has to show.
   task show_card {
-    restart on game.pick_count
+    restart on inspector.pick_count
 
     await next_draw()
     Window.scroll_into_view("inspector")
@@ -42,7 +44,7 @@ pub view Panel() {
       some(:country(country)) => <CountryCard country={country}/>
       some(:town(id)) => <TownCard id={id}/>
       some(:wagon(wagon)) => <WagonCard wagon={wagon}/>
-      some(:crossing(post)) if game.policy.crossing_at(post) is some(crossing) => <CrossingCard
+      some(:crossing(post)) if decisions.policy.crossing_at(post) is some(crossing) => <CrossingCard
         crossing={crossing}
       />
       else => <section>
@@ -58,18 +60,22 @@ pub view Panel() {
 }
 
 view Rules() {
-  club = game.policy.law.club
+  club = decisions.policy.law.club
 
   <section>
-    <Slider label="Duty at every crossing" dial={:every_rate} percent={game.policy.usual_rate}/>
+    <Slider
+      label="Duty at every crossing"
+      dial={:every_rate}
+      percent={decisions.policy.usual_rate}
+    />
     <h2>"The club"</h2>
     <div class="members" role="group" aria-label="The club's members">
-      for country in game.policy.atlas.countries() {
+      for country in decisions.policy.atlas.countries() {
         <label>
           <input
             type="checkbox"
             checked={club.members[country]}
-            on.change={game.set_member(country, checked)}
+            on.change={decisions.set_member(country, checked)}
           />
           <Swatch country={country}/>
           {nations.title(country)}
@@ -85,7 +91,7 @@ view Lessons() {
     <h2>"Start from"</h2>
     <div class="lessons">
       for lesson in Lesson.all {
-        <button class="small" on.click={game.start_lesson(lesson)}>{lesson.title}</button>
+        <button class="small" on.click={decisions.start_lesson(lesson)}>{lesson.title}</button>
       }
     </div>
   </section>
@@ -96,7 +102,7 @@ view Goals() {
     <h2>"Things to try"</h2>
     <ul class="goals">
       for goal in Goal.all {
-        is_met = game.goals_met.has(goal)
+        is_met = challenges.met.has(goal)
         <li class.met={is_met}>
           <Icon name={if is_met { icons.circle_check } else { icons.circle_dashed }}/>
           if is_met { <span class="sr-only">"Done: "</span> }

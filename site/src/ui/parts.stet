@@ -1,6 +1,7 @@
 // Small pieces that the panel's sections share.
 import icons { Icon }
-import ../game { Dial }
+import ../game/decisions { Dial }
+import ../game/inspector
 import ../map/nations { Nation }
 import ../rules/units { Cents, Country, Percent }
 
@@ -33,9 +34,9 @@ pub view Range(label: Str, dial: Dial, percent: Percent) {
     max="100"
     aria-label={label}
     value={percent}
-    on.input={game.slide(dial, value)}
-    on.pointerdown={game.end_slide()}
-    on.blur={game.end_slide()}
+    on.input={decisions.slide(dial, value)}
+    on.pointerdown={decisions.end_slide()}
+    on.blur={decisions.end_slide()}
   />
 }
 
@@ -44,7 +45,7 @@ pub view Card(title: Str, children: view()) {
   <section id="inspector" class="inspector" aria-label={title}>
     <header id="inspector-heading">
       <h2>{title}</h2>
-      <button class="ghost icon small" aria-label="Close" on.click={game.select(none)}>
+      <button class="ghost icon small" aria-label="Close" on.click={inspector.select(none)}>
         <Icon name={icons.x}/>
       </button>
     </header>

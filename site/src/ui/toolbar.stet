@@ -1,6 +1,11 @@
 // The buttons that float over the map.
 import icons { Icon }
-import ../game { Speed }
+import ../game/clock { Speed }
+import ../game/decisions
+
+pub var shows_supply_lines = false
+
+pub fn toggle_supply_lines() { @shows_supply_lines = not @shows_supply_lines }
 
 pub view Toolbar() {
   <div class="toolbar">
@@ -13,22 +18,22 @@ pub view Toolbar() {
       <button
         aria-label="Undo"
         data-tip="Undo"
-        disabled={not game.history.can_undo()}
-        on.click={game.undo()}
+        disabled={not decisions.history.can_undo()}
+        on.click={decisions.undo()}
       >
         <Icon name={icons.undo_2}/>
       </button>
       <button
         aria-label="Redo"
         data-tip="Redo"
-        disabled={not game.history.can_redo()}
-        on.click={game.redo()}
+        disabled={not decisions.history.can_redo()}
+        on.click={decisions.redo()}
       >
         <Icon name={icons.redo_2}/>
       </button>
     </div>
     <div class="segmented">
-      <button aria-pressed={game.shows_supply_lines} on.click={game.toggle_supply_lines()}>
+      <button aria-pressed={@shows_supply_lines} on.click={toggle_supply_lines()}>
         <Icon name={icons.spline}/>
         "Supply lines"
       </button>
@@ -40,8 +45,8 @@ view SpeedButton(speed: Speed, icon: icons.Drawing) {
   <button
     aria-label={speed.title}
     data-tip={speed.title}
-    aria-pressed={game.speed == speed}
-    on.click={game.set_speed(speed)}
+    aria-pressed={clock.speed == speed}
+    on.click={clock.set_speed(speed)}
   >
     <Icon name={icon}/>
   </button>

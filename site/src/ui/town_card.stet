@@ -1,7 +1,8 @@
 // One town, and the offers that it's choosing among.
 import fields
 import extra/data_table { column }
-import ../game
+import ../game/clock
+import ../game/decisions
 import ../map/nations
 import ../map/towns { Town }
 import ../rules/goods { Good }
@@ -22,7 +23,7 @@ OfferRow is fields.Fields
 
 fn row_for(offer: Offer) -> OfferRow {
   OfferRow {
-    country: game.policy.law.owners[offer.seller],
+    country: decisions.policy.law.owners[offer.seller],
     supplier: towns.named(offer.seller).title,
     price: dollars(offer.price),
     carriage: dollars(offer.route.hops.sum(hop => hop.carriage)),
@@ -45,14 +46,15 @@ fn describe(town: Town) -> Text {
 pub view TownCard(id: TownId) {
   town = towns.named(id)
 
-  <Card title="{town.title}, in {nations.title(game.policy.law.owners[id])}">
+  <Card title="{town.title}, in {nations.title(decisions.policy.law.owners[id])}">
     <p>{describe(town)}</p>
     if town.trade.buys is some(good) { <Offers buyer={id} good={good}/> }
   </Card>
 }
 
 view Offers(buyer: TownId, good: Good) {
-  live rows = game.report.economy.offers_to(buyer, game.policy.law).map(offer => row_for(offer))
+  live rows =
+    clock.report.economy.offers_to(buyer, decisions.policy.law).map(offer => row_for(offer))
   live columns = [
     column("supplier", "From", sortable: false),
     column("price", "Price", sortable: false, numeric: true),
@@ -63,7 +65,7 @@ view Offers(buyer: TownId, good: Good) {
   live offers = data_table.table(@rows, row => row.supplier, @columns)
 
   // Roads join every town, so nothing but a ban can cut off stock.
-  if @rows.is_empty() and game.report.economy.has_in_stock(good) {
+  if @rows.is_empty() and clock.report.economy.has_in_stock(good) {
     <p><b>"A ban keeps {good.plural} out."</b>" It cuts off every town that has any in stock."</p>
     return
   }

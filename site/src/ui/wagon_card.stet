@@ -1,7 +1,7 @@
 // One wagon's papers, which say where the value of its load was added.
 import fields
 import extra/data_table { column }
-import ../game
+import ../game/decisions
 import ../map/nations
 import ../map/towns
 import ../rules/customs { Law }
@@ -64,7 +64,7 @@ pub view WagonCard(wagon: Wagon) {
     <p class="worth">
       "It's worth {dollars(item.value)} before duty, and has paid {dollars(item.duty)}."
     </p>
-    <p><b>{standing(item, game.policy.law)}</b></p>
+    <p><b>{standing(item, decisions.policy.law)}</b></p>
   </Card>
 }
 
@@ -74,7 +74,8 @@ view Shares(item: Item) {
     column("value", "Value added", sortable: false, numeric: true),
     column("share", "Share", sortable: false, numeric: true),
   ]
-  live shares = data_table.table(rows_for(item, game.policy.law.owners), row => row.name, @columns)
+  live shares =
+    data_table.table(rows_for(item, decisions.policy.law.owners), row => row.name, @columns)
 
   <data_table.Table table={@shares} label="Value added" cards={false}>
     view cell(row, field) {

@@ -2,7 +2,9 @@
 import fields
 import extra/data_table { column }
 import ../gains { Comparison, Gains, Outcome, PriceChange }
-import ../game
+import ../game/decisions
+import ../game/inspector
+import ../game/settling
 import ../map/nations
 import ../rules/units { Country, most_countries }
 import ./parts { Swatch, dollars }
@@ -78,16 +80,16 @@ pub view WhoGains() {
     column("added", "Value added", numeric: true, has_data: false),
     column("duty", "Duty collected", numeric: true, has_data: false),
   ]
-  live rows = game.gains.map(found => rows_for(found))
+  live rows = settling.gains.map(found => rows_for(found))
   live outcomes = data_table.table(@rows, row => row.name, @columns)
 
-  <section class="gains" class.stale={not game.has_current_gains} aria-label="Who gains?">
+  <section class="gains" class.stale={not settling.has_current_gains} aria-label="Who gains?">
     <header>
       <h2>"Who gains?"</h2>
       <span role="status">
-        if game.gains is none {
+        if settling.gains is none {
           <span class="badge warning">"Working it out…"</span>
-        } else if not game.has_current_gains {
+        } else if not settling.has_current_gains {
           <span class="badge warning">"Out of date…"</span>
         }
       </span>
@@ -108,7 +110,7 @@ pub view WhoGains() {
         }
       }
     </data_table.Table>
-    if game.gains is some(found) { <p class="verdict">{explain(found.price_change())}</p> }
+    if settling.gains is some(found) { <p class="verdict">{explain(found.price_change())}</p> }
   </section>
 }
 
@@ -117,9 +119,9 @@ view CountryButton(country: Country) {
   <button
     class="plain row-link"
     aria-label="{nations.title(country)}, in the table"
-    aria-current={game.selected == :country(country)}
-    disabled={not game.policy.law.owners.has(country)}
-    on.click={game.select(:country(country))}
+    aria-current={inspector.selected == :country(country)}
+    disabled={not decisions.policy.law.owners.has(country)}
+    on.click={inspector.select(:country(country))}
   >
     <Swatch country={country}/>
     {nations.title(country)}

@@ -1,8 +1,9 @@
 // What the page shows after a reload.
 import test_tabs { BrowserTab, css, open_tab, wait }
-import ./map/nations
-import ./map/roads
-import ./viewer
+import ../map/nations
+import ../map/roads
+import ../rules/goods { Good }
+import ../viewer
 
 fn ban_everything(tab: BrowserTab, countries: Size) {
   wait(1s)
