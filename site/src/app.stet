@@ -16,6 +16,7 @@ import ./ui/labels { Labels }
 import ./ui/map_view { MapView }
 import ./ui/panel { Panel }
 import ./ui/toolbar { Toolbar }
+import ./ui/viewport
 
 task run_world {
   var last_frame = await Window.next_frame()
@@ -66,7 +67,7 @@ task paint {
   loop {
     _ = await Window.next_frame()
     graphics.resize_to_display(canvas)
-    map_view.measure(canvas)
+    viewport.measure(canvas)
     draw(edit artist, canvas)
   }
 }
@@ -77,10 +78,10 @@ fn draw(edit artist: Painter, canvas: HTMLCanvasElement) {
     law: decisions.policy.law,
     atlas: drawing.shown_atlas,
     draft: drawing.draft?.points else [],
-    selected: inspector.selected,
+    selected: inspector.shown,
     route: inspector.marked_route,
     shows_supply_lines: toolbar.shows_supply_lines,
-    camera: map_view.viewpoint,
+    camera: viewport.camera,
   })
 }
 
@@ -88,7 +89,7 @@ view Page() {
   <main class="light" on.keydown={keys.press(event)}>
     <div class="map">
       <MapView/>
-      if @has_gpu == true and map_view.is_measured { <Labels/> }
+      if @has_gpu == true and viewport.is_measured { <Labels/> }
       <Toolbar/>
       if @has_gpu == false {
         <p class="hint">"This page needs WebGPU."</p>

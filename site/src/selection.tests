@@ -1,7 +1,11 @@
+import shading { vec2 }
 import test_tabs { css, wait }
+import ./art/customs_houses
+import ./map/towns { Town }
 import ./rules/customs { Tariff }
 import ./ui/parts { dollars }
 import ./viewer
+import ./map/lessons { Lesson }
 
 with test_tabs
 
@@ -15,6 +19,16 @@ test "a town lists its offers from the cheapest, and a higher duty reorders them
   tab.type("Duty at every crossing", "100")
   expect tab.texts(css(".offers tbody tr:first-child > *"))
     == ["Yewdale", "$17.00", "$1.76", "$0.00", "$18.76"]
+}
+
+test "a picked customs house follows its rate, and goes with its border, as a country does" {
+  var changed = Lesson.one_border.policy()
+  crossing = copy changed.law.crossings[0]
+  picks: List<Selection> = [:crossing(crossing), :country(0), :country(1), :town(3)]
+  changed.set_rate(crossing.post, 80)
+  expect picks.filter_map(pick => pick.under(changed))
+    == [:crossing(Crossing { ..crossing, rate: 80 }), :country(0), :country(1), :town(3)]
+  expect picks.filter_map(pick => pick.under(Policy())) == [:country(0), :town(3)]
 }
 
 test "a wagon's marked route runs from the road that it's on to its buyer" {

@@ -4,7 +4,6 @@ import shading { Rgb, Vec2, fract, sin, sqrt, srgb, vec2, white }
 import ../map/nations
 import ../map/roads
 import ../map/towns
-import ../rules/customs { Law }
 import ../rules/routes { Hop }
 import ../rules/units { Owners }
 import ../selection { Selection }
@@ -35,8 +34,8 @@ pub fn draw_route(edit pen: Pen, hops: [Hop], time: F32) {
 }
 
 // A pointer bobs over whatever is selected, for as long as that's on the map.
-pub fn draw_pointer(edit pen: Pen, selected: Selection, world: World, law: Law) {
-  tip = top_of(selected, world, law) else return
+pub fn draw_pointer(edit pen: Pen, selected: Selection, world: World) {
+  tip = top_of(selected, world) else return
   pen.start(tip + vec2(0, sin(world.time() * 5) * 0.4))
   pen.outline = 0.2
   for side in [F32(-1), 1] { pen.stick(vec2(0, 0), vec2(side * 1.3, 1.7), 1, highlighter) }
@@ -44,13 +43,12 @@ pub fn draw_pointer(edit pen: Pen, selected: Selection, world: World, law: Law) 
   pen.stick(vec2(0, 0), vec2(-1.3, 1.7), 1, highlighter)
 }
 
-fn top_of(selected: Selection, world: World, law: Law) -> Vec2? {
+fn top_of(selected: Selection, world: World) -> Vec2? {
   match selected {
     :town(id) => towns.named(id).at() - vec2(0, 8)
     :wagon(seen) => wagons.pose(world, try world.economy.find_wagon(seen.id)).at - vec2(0, 4.5)
-    :crossing(post) if law.crossings.any(crossing => crossing.post == post) =>
-      customs_houses.booth_place(post) - vec2(0, 6.8)
-    :country(_) | :crossing(_) => none
+    :crossing(crossing) => customs_houses.booth_place(crossing.post) - vec2(0, 6.8)
+    :country(_) => none
   }
 }
 

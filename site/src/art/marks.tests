@@ -27,3 +27,15 @@ test "a supply line runs from Plankford to Whittle, in the seller's color" {
   wait(200ms)
   expect is_painted(tab, over_the_lake, nations.Nation.verdany.flag)
 }
+
+test "a selected customs house has a pointer for as long as it stands" {
+  set_time_limit(12m)
+  tab = viewer.open()
+  tip = customs_houses.booth_place(viewer.first_law().crossings[4].post) - vec2(0, 6.9)
+  viewer.click_label(tab, "25% between Plankford and Mortise")
+  wait(200ms)
+  expect is_painted(tab, tip, 0xff9d00)
+  tab.click("Open roads")
+  wait(200ms)
+  expect not is_painted(tab, tip, 0xff9d00)
+}

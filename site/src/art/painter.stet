@@ -89,7 +89,7 @@ fn Painter.moving_shapes(self, scene: Scene) -> List<Shape> {
   shoppers.draw_bubbles(edit pen, world, scene.law.owners)
   boats.draw_all(edit pen, world.time())
   if scene.shows_supply_lines { marks.draw_supply_lines(edit pen, world, scene.law.owners) }
-  if scene.selected is some(selected) { marks.draw_pointer(edit pen, selected, world, scene.law) }
+  if scene.selected is some(selected) { marks.draw_pointer(edit pen, selected, world) }
   lines.draft(edit pen, scene.draft)
   pen.shapes
 }

@@ -3,7 +3,11 @@ import ../selection { Selection }
 import ./clock
 import ./decisions
 
+// This outlasts a country or a customs house that goes, so that Undo can bring its card back.
 pub var selected: Selection? = none
+
+// What the panel has a card for, and the map points at.
+pub live shown = @selected?.under(decisions.policy)
 
 // This changes even when what's picked is already selected, and not when a wagon's papers do.
 pub var pick_count = 0

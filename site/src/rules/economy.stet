@@ -4,7 +4,7 @@ import ./customs { Law }
 import ./goods { Good, Item }
 import ./market { Inquiry, Offer }
 import ./transport { Road }
-import ./units { Cents, TownId, ticks_per_second, town_count }
+import ./units { TownId, ticks_per_second, town_count }
 import ./wagon { Inspection, Wagon }
 import ./workshop { Workshop }
 

@@ -1,5 +1,6 @@
 // These use economy.tests' chain of five towns.
 import ./samples
+import ./units { Cents }
 import ./workshop { Stock }
 
 test "a high duty prices some shoppers out, and prices recover when it's lifted" {

@@ -1,8 +1,7 @@
 // The words on the map: each country's and town's name, and the rate at each customs house. They're
 // buttons, so that a keyboard can reach whatever they label. They let the pointer through, so that
-// any gesture can begin on one, and the map asks `picked_at` of a tap.
+// any gesture can begin on one, and picking.stet finds the one that a tap is on.
 import icons { Icon }
-import page
 import shading { Vec2, vec2 }
 import ../camera { Camera }
 import ../game/decisions
@@ -11,55 +10,63 @@ import ../map/nations
 import ../map/roads
 import ../map/towns { Town }
 import ../rules/customs { Crossing, Law }
+import ../rules/units { TownId }
 import ../selection { Selection }
-import ./lettering { Sign }
-import ./map_view
+import ./lettering { CountryName, Sign }
 import ./parts { InFlagColor }
+import ./viewport
 
 // These change less often than the policy and the camera do, which spares the search for places.
 live borders = decisions.policy.atlas
-live em = lettering.em_at(map_view.viewpoint.scale())
-live largest_em = lettering.em_at(Camera { window: map_view.viewpoint.window }.scale())
+live em = lettering.em_at(viewport.camera.scale())
+live largest_em = lettering.em_at(Camera { window: viewport.camera.window }.scale())
 
 // A name keeps its place at every zoom.
 live names = lettering.country_names(@borders, @largest_em)
 
 // What a customs house's label says. One that's closed needs no mark.
-data Notice { text: Text, is_marked: Bool = false, is_closed: Bool = false }
+pub data Notice { text: Text, is_marked: Bool = false, is_closed: Bool = false }
 
 // The mark of a ban takes the room of this many letters.
 pub const mark_letters = 2
 
-live notices =
-  decisions.policy.law.crossings.map(crossing => notice_at(crossing, decisions.policy.law))
+live crossings = decisions.policy.law.crossings
+live notices = @crossings.map(crossing => notice_at(crossing, decisions.policy.law))
 
-live signs = List.filled_by(@notices.size, index => Sign {
-  post: decisions.policy.law.crossings[index].post,
+live signs = List.filled_by(@crossings.size, index => Sign {
+  post: @crossings[index].post,
   letters: @notices[index].letters(),
 })
 
 live sign_patches = lettering.sign_patches(@signs, @names, @em)
 
-// What the topmost label at this place is for. It goes by the browser's own measurements, since a
-// patch has room to spare, where a wagon may be passing.
-pub fn picked_at(place: Vec2) -> Selection? {
-  (map, pixel) = (try page.rect(".map"), map_view.viewpoint.to_pixel(place))
-  (x, y) = (map.x + pixel.x, map.y + pixel.y)
-  subjects = @names.map(name => Selection.country(name.country))
-    + Town.all.map(town => Selection.town(Int(town)))
-    + @signs.map(sign => Selection.crossing(sign.post))
-  subjects.last_where(subject => {
-    box = page.rect("#{id_for(subject)}") else return false
-    box.x <= x <= box.x + box.width and box.y <= y <= box.y + box.height
+// A rate's `index` is its place among the customs houses, and `at` is where its middle goes.
+pub type Label =
+  | country(CountryName)
+  | town(TownId)
+  | rate(index: Size, crossing: Crossing, notice: Notice, at: Vec2)
+
+// Every label, in the order of the page. So a later one is on top, and Tab reaches it later.
+pub live all = @names.map(name => Label.country(name))
+  + Town.all.map(town => Label.town(Int(town)))
+  + List.filled_by(@crossings.size, index => {
+    Label.rate(index, @crossings[index], @notices[index], @sign_patches[index].center)
   })
+
+// A rate goes by its index, so that its button keeps the focus when a border moves.
+pub fn Label.id(self) -> HtmlName {
+  match self {
+    :country(name) => "country-{name.country}"
+    :town(id) => "town-{id}"
+    :rate(index, ..) => "rate-{index}"
+  }
 }
 
-fn id_for(subject: Selection) -> HtmlName {
-  match subject {
-    :country(country) => "country-{country}"
-    :town(id) => "town-{id}"
-    :crossing(post) => "crossing-{post.road}-{post.pace}"
-    :wagon(_) => panic("a wagon has no label")
+pub fn Label.subject(self) -> Selection {
+  match self {
+    :country(name) => :country(name.country)
+    :town(id) => :town(id)
+    :rate(_, crossing, ..) => :crossing(crossing)
   }
 }
 
@@ -82,36 +89,35 @@ fn Notice.spoken(self) -> Text {
 
 pub view Labels() {
   <Leaders/>
-  for name in @names {
-    <Label
-      class="plain country-name"
-      aria-label="{nations.title(name.country)}, on the map"
-      at={name.at}
-      size={lettering.country_size}
-      subject={:country(name.country)}
-    >
-      <InFlagColor country={name.country}>{nations.title(name.country)}</InFlagColor>
-    </Label>
-  }
-
-  for id, town in Town.all key id {
-    <Label class="plain town-name" at={town.at() + vec2(0, 3)} subject={:town(id)}>
-      {town.title}
-    </Label>
-  }
-
-  for index, sign in @signs key index {
-    notice = @notices[index]
-    <Label
-      class="plain rate"
-      class.closed={notice.is_closed}
-      aria-label="{notice.spoken()} between {roads.ends_of(sign.post.road)}"
-      at={@sign_patches[index].center}
-      subject={:crossing(sign.post)}
-    >
-      {notice.text}
-      if notice.is_marked { <Icon name={icons.ban}/> }
-    </Label>
+  for label in @all key label.id() {
+    match label {
+      :country(name) => <Button
+        class="plain country-name"
+        aria-label="{nations.title(name.country)}, on the map"
+        label={label}
+        at={name.at}
+        size={lettering.country_size}
+      >
+        <InFlagColor country={name.country}>{nations.title(name.country)}</InFlagColor>
+      </Button>
+      :town(id) => <Button
+        class="plain town-name"
+        label={label}
+        at={towns.named(id).at() + vec2(0, lettering.town_name_drop)}
+      >
+        {towns.named(id).title}
+      </Button>
+      :rate(_, crossing, notice, at) => <Button
+        class="plain rate"
+        class.closed={notice.is_closed}
+        aria-label="{notice.spoken()} between {roads.ends_of(crossing.post.road)}"
+        label={label}
+        at={at}
+      >
+        {notice.text}
+        if notice.is_marked { <Icon name={icons.ban}/> }
+      </Button>
+    }
   }
 }
 
@@ -120,22 +126,22 @@ view Leaders() {
   <svg class="leaders" aria-hidden="true">
     for index, sign in @signs key index {
       if @sign_patches[index] == sign.home(@em) { continue }
-      from = map_view.viewpoint.to_pixel(@sign_patches[index].center)
-      to = map_view.viewpoint.to_pixel(sign.roof() + vec2(0, 0.5))
+      from = viewport.camera.to_pixel(@sign_patches[index].center)
+      to = viewport.camera.to_pixel(sign.roof() + vec2(0, 0.5))
       <line x1={from.x} y1={from.y} x2={to.x} y2={to.y}/>
     }
   </svg>
 }
 
-view Label(subject: Selection, at: Vec2, size: F32 = 1, children: view(), ...button) {
-  pixel = map_view.viewpoint.to_pixel(at)
-  height = size * @em * map_view.viewpoint.scale()
+view Button(label: Label, at: Vec2, size: F32 = 1, children: view(), ...button) {
+  pixel = viewport.camera.to_pixel(at)
+  height = size * @em * viewport.camera.scale()
   <button
-    id={id_for(subject)}
+    id={label.id()}
     style.left="{pixel.x}px"
     style.top="{pixel.y}px"
     style.font-size="{height}px"
-    on.click={inspector.select(subject)}
+    on.click={inspector.select(label.subject())}
     ...
   >
     children()

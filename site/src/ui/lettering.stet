@@ -13,6 +13,9 @@ import ../rules/units { Country }
 // A country's name is this much larger than a town's.
 pub const country_size = 1.4
 
+// The top of a town's name is this far below the town.
+pub const town_name_drop = 3
+
 // The room that a label takes on the map. `half` is half of its width and height.
 pub data Patch { center: Vec2, half: Vec2 }
 
@@ -31,7 +34,7 @@ fn half_of(letters: Size, em: F32) -> Vec2 { vec2(F32(letters) * 0.68 + 1, 1.35)
 
 pub fn town_patch(town: Town, em: F32) -> Patch {
   half = half_of(town.title.size, em)
-  Patch { center: town.at() + vec2(0, 3 + half.y), half }
+  Patch { center: town.at() + vec2(0, town_name_drop + half.y), half }
 }
 
 // ## The countries' names

@@ -1,16 +1,13 @@
 // The canvas, and what the pointer and the keys do on it.
 import browser
 import shading { Vec2, vec2 }
-import extra/gestures { Motion, Pointers }
+import extra/gestures { Pointers }
 import extra/zoomable/buttons
-import ../camera { Camera, closest_zoom }
-import ../game/clock
-import ../game/decisions
+import ../camera { closest_zoom }
 import ../game/drawing
-import ../game/inspector
 import ../map/island
-import ../selection
-import ./labels
+import ./picking
+import ./viewport
 
 const right_button = 2
 
@@ -20,8 +17,6 @@ const pen_step = 3
 pub const pen_help = "Arrow keys move the pen. Space begins or ends a border, and Enter picks."
 
 pub var screen: HTMLCanvasElement? = none
-pub var viewpoint = Camera {}
-pub live is_measured = @viewpoint.window != Camera {}.window
 var pointers = Pointers()
 
 // A tap picks what it came down on, since a finger may roll off a small label as it lifts.
@@ -30,12 +25,9 @@ var pressed_at = island.center
 // The keyboard's place on the map.
 var pen = island.center
 
-pub fn measure(canvas: HTMLCanvasElement) {
-  size = vec2(F32(max(canvas.client_width, 1)), F32(max(canvas.client_height, 1)))
-  if size != @viewpoint.window { @viewpoint.window = size }
+fn place_of(event: PointerEvent) -> Vec2 {
+  viewport.camera.to_map(vec2(F32(event.x), F32(event.y)))
 }
-
-fn place_of(event: PointerEvent) -> Vec2 { @viewpoint.to_map(vec2(F32(event.x), F32(event.y))) }
 
 // One finger or the main button draws. A second finger, the middle button or Shift moves the map.
 fn press(event: PointerEvent) {
@@ -53,7 +45,7 @@ fn press(event: PointerEvent) {
 fn drag(event: PointerEvent) {
   motion = @pointers.move(event) else return
   if drawing.draft is none {
-    @viewpoint.follow(motion)
+    viewport.follow(motion)
   } else {
     drawing.extend_border(place_of(event))
   }
@@ -63,12 +55,7 @@ fn lift(event: PointerEvent) {
   is_tap = @pointers.lift(event)
   if not is_tap { return drawing.finish_border() }
   drawing.abandon_border()
-  pick(@pressed_at)
-}
-
-fn pick(place: Vec2) {
-  if labels.picked_at(place) is some(subject) { return inspector.select(subject) }
-  inspector.select(selection.pick(clock.world, decisions.policy.law, place))
+  picking.pick_at(@pressed_at)
 }
 
 fn cancel(event: PointerEvent) {
@@ -78,11 +65,7 @@ fn cancel(event: PointerEvent) {
 
 fn scroll(event: PointerEvent) {
   event.prevent_default()
-  @viewpoint.follow(gestures.wheel(event, always_zooms: true))
-}
-
-fn zoom_by(scale: F64) {
-  @viewpoint.follow(Motion { x: @viewpoint.window.x / 2, y: @viewpoint.window.y / 2, scale })
+  viewport.follow(gestures.wheel(event, always_zooms: true))
 }
 
 fn press_key(event: KeyEvent) {
@@ -93,16 +76,16 @@ fn press_key(event: KeyEvent) {
     "ArrowUp" => move_pen(vec2(0, -1))
     "ArrowDown" => move_pen(vec2(0, 1))
     " " => if not event.repeat { begin_or_finish() }
-    "Enter" => pick(@pen)
+    "Enter" => picking.pick_at(@pen)
     else => return
   }
 
   event.prevent_default()
-  @viewpoint.bring_into_view(@pen)
+  viewport.bring_into_view(@pen)
 }
 
 fn move_pen(way: Vec2) {
-  @pen = (@pen + way * pen_step / @viewpoint.zoom).max(island.top_left)
+  @pen = (@pen + way * pen_step / viewport.camera.zoom).max(island.top_left)
     .min(island.top_left + island.size)
   drawing.extend_border(@pen)
 }
@@ -117,7 +100,7 @@ fn lose_focus() {
 }
 
 pub view MapView() {
-  pen_pixel = @viewpoint.to_pixel(@pen)
+  pen_pixel = viewport.camera.to_pixel(@pen)
 
   <canvas
     role="application"
@@ -136,8 +119,8 @@ pub view MapView() {
   <div class="pen" style.left="{pen_pixel.x}px" style.top="{pen_pixel.y}px"></div>
   <p id="pen-help" class="hint">{pen_help}</p>
   <buttons.Buttons
-    can_zoom_in={@viewpoint.zoom < closest_zoom}
-    can_zoom_out={@viewpoint.zoom > 1}
-    on.zoom={zoom_by(value)}
+    can_zoom_in={viewport.camera.zoom < closest_zoom}
+    can_zoom_out={viewport.camera.zoom > 1}
+    on.zoom={viewport.zoom_by(value)}
   />
 }

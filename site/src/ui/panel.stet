@@ -15,13 +15,6 @@ import ./wagon_card { WagonCard }
 import ./who_gains { WhoGains }
 
 pub view Panel() {
-  // What was picked may have gone with a change of borders.
-  live picked = match inspector.selected {
-    some(:country(country)) if not decisions.policy.law.owners.has(country) => none
-    some(:crossing(post)) if decisions.policy.crossing_at(post) is none => none
-    else => inspector.selected
-  }
-
   // If the card is too long for the panel, it's the heading that has to show.
   task show_card {
     restart on inspector.pick_count
@@ -40,21 +33,19 @@ pub view Panel() {
     </header>
     <Gauges/>
     <Rules/>
-    match @picked {
+    match inspector.shown {
       some(:country(country)) => <CountryCard country={country}/>
       some(:town(id)) => <TownCard id={id}/>
       some(:wagon(wagon)) => <WagonCard wagon={wagon}/>
-      some(:crossing(post)) if decisions.policy.crossing_at(post) is some(crossing) => <CrossingCard
-        crossing={crossing}
-      />
-      else => <section>
+      some(:crossing(crossing)) => <CrossingCard crossing={crossing}/>
+      none => <section>
         <p class="muted">
           "Pick a country to set its tariffs, or a town, a wagon or a customs house for a closer look."
         </p>
       </section>
     }
     <WhoGains/>
-    if @picked is none { <Goals/> }
+    if inspector.shown is none { <Goals/> }
     <Lessons/>
   </aside>
 }

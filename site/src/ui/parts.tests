@@ -1,5 +1,5 @@
 // A card comes into view when it's picked, and the panel is otherwise left alone.
-import shading { Vec2, vec2 }
+import shading { vec2 }
 import test_tabs { BrowserTab, css, wait }
 import ../map/towns { Town }
 import ../viewer
