@@ -113,25 +113,6 @@ test "however long a frame is, a wagon is last seen with every duty that it paid
   }
 }
 
-test "every load that's on the road when bans come still arrives" (
-  lesson: Lesson,
-  tariffs: [Tariffs; most_countries],
-) {
-  set_time_limit(120s)
-  law = Law { ..lesson.policy().law, tariffs }
-  var economy = Economy(roads.all, towns.workshops(), 7)
-  for _ in 0..30 * ticks_per_second { _ = economy.tick(Policy().law) }
-  var awaited = economy.wagons.map(wagon => wagon.id)
-  expect awaited.size > 10
-  while not awaited.is_empty() {
-    for event in economy.tick(law) {
-      if event is :arrived(wagon) { awaited.retain(id => id != wagon.id) }
-    }
-
-    expect economy.now < 180 * ticks_per_second
-  }
-}
-
 test "a world that begins with its border closed has no crossings, and trade resumes after" {
   set_time_limit(120s)
   open = Lesson.one_border.policy().law

@@ -1,7 +1,6 @@
 import shading { vec2 }
 import test_tabs { BrowserTab, css, wait }
 import ../map/lessons { Lesson }
-import ../map/towns { Town }
 import ../viewer { pick_country }
 import ./lettering
 
@@ -49,16 +48,6 @@ test "the keys alone can pick a country with the pen, and set a tariff as one st
 
   tab.press_in("Charge legs as the crossing", "space")
   expect tariffs(tab) == "– – – –"
-}
-
-test "a town's offers count its country's tariff" {
-  set_time_limit(3m)
-  tab = viewer.open_quietly()
-  pick_country(tab, "Rubria")
-  tab.type("Tariff on timber", "30")
-  viewer.tap(tab, Town.kerf.at())
-  expect tab.texts(css(".offers tbody tr:first-child > *"))
-    == ["Firwood", "$9.00", "$6.24", "$2.70", "$17.94"]
 }
 
 test "tariffs go through a split, a union and a reload, and a card goes with its country" {

@@ -1,9 +1,30 @@
+import shading { vec2 }
 import test_tabs { BrowserTab, css }
+import ../art/customs_houses
 import ../viewer
 
 with test_tabs
 
 fn rates(tab: BrowserTab) -> List<Text> { viewer.rows(tab, ".rates tr", 3) }
+
+test "a customs house can be given its own rate, or have its border removed" {
+  set_time_limit(3m)
+  tab = viewer.open_quietly()
+  post = viewer.first_law().crossings[4].post
+  viewer.tap(tab, customs_houses.booth_place(post) - vec2(0, 1.5))
+  expect tab.is_visible("On the road between Plankford and Mortise.")
+  expect tab.has_text(
+    css(".takings"),
+    "taken {dollars(viewer.first_world().books.till(post).cents)} from",
+  )
+
+  tab.type("Duty at this crossing", "80")
+  expect tab.texts(css(".rate")).join(" ") == "25% 25% 25% 25% 80% 25% 25%"
+
+  viewer.click_label(tab, "25% between Norwick and Spindle")
+  tab.click("Unite Verdany and Rubria")
+  expect tab.count(css(".rate")) == 0
+}
 
 test "a customs house shows each good's rate each way, and its label has the range" {
   set_time_limit(3m)

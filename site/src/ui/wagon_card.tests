@@ -1,7 +1,36 @@
+import shading { vec2 }
+import test_tabs { css, wait }
+import ../map/towns { Town }
 import ../rules/customs { Club }
-import ../rules/goods
 import ../rules/samples
 import ../rules/units { Percent }
+import ../viewer
+
+test "a wagon's papers give each country's share, and the value before duty" with test_tabs {
+  set_time_limit(3m)
+  tab = viewer.open_quietly()
+  (wagon, place) = viewer.find_wagon(wagon => wagon.item.good == :table and wagon.item.duty > 0)
+  viewer.tap(tab, place)
+  shares = wagon.item.shares(viewer.first_law().owners)
+  expect tab.texts(css(".inspector tbody tr > :nth-child(1)")) == ["Verdany", "Rubria"]
+  expect tab.texts(css(".inspector tbody tr > :nth-child(2)")) == shares[..2].map(dollars)
+  expect tab.has_text(
+    css(".worth"),
+    "{dollars(shares.sum())} before duty, and has paid {dollars(wagon.item.duty)}",
+  )
+}
+
+test "a wagon's papers show a duty that it paid at its buyer's door" with test_tabs {
+  set_time_limit(3m)
+  tab = viewer.open_quietly()
+  (_, place) = viewer.find_wagon(wagon => wagon.buyer == Int(Town.millrace) and wagon.hop.road == 0)
+  viewer.draw(tab, [vec2(57.8, 2), vec2(57.8, 30)])
+  viewer.tap(tab, place)
+  expect tab.texts(css(".worth")) == ["It's worth $9.00 before duty, and has paid $0.00."]
+  tab.click("Hurry")
+  wait(2s)
+  expect tab.texts(css(".worth")) == ["It's worth $9.00 before duty, and has paid $2.25."]
+}
 
 test "a table that just misses the threshold isn't rounded up to it" {
   short = samples.item(:table, [(0, 4001), (1, 5999)])
