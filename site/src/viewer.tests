@@ -214,3 +214,9 @@ pub fn countries(tab: BrowserTab) -> List<Text> { tab.texts(css(".members label"
 pub fn rows(tab: BrowserTab, selector: Str, columns: Size) -> List<Text> {
   tab.texts(css("{selector} > *")).chunks(columns).map(row => row.join(" | "))
 }
+
+// The countries, the club and the rates.
+pub fn settings(tab: BrowserTab) -> Text {
+  names = countries(tab).map(name => "{name} {tab.is_checked(name)}")
+  (names + tab.texts(css(".slider b, .rate"))).join(", ")
+}

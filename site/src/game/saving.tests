@@ -1,9 +1,28 @@
 // What the page shows after a reload.
+import shading { vec2 }
 import test_tabs { BrowserTab, css, open_tab, wait }
 import ../map/nations
 import ../map/roads
 import ../rules/goods { Good }
 import ../viewer
+
+with test_tabs
+
+test "a reload keeps the borders, the rates and the club" {
+  set_time_limit(3m)
+  tab = viewer.open_quietly()
+  viewer.draw(tab, [vec2(50, 25), vec2(50, 60)])
+  tab.click("Azuria")
+  viewer.click_label(tab, "25% between Norwick and Spindle")
+  tab.type("Duty at this crossing", "80")
+  tab.click("Close")
+  before = viewer.settings(tab)
+  tab.reload()
+  wait(300ms)
+  expect viewer.settings(tab) == before
+}
+
+// ## Under bans
 
 fn ban_everything(tab: BrowserTab, countries: Size) {
   wait(1s)
@@ -15,7 +34,7 @@ fn ban_everything(tab: BrowserTab, countries: Size) {
   tab.click("Close")
 }
 
-test "nothing has crossed a closed border, at a reload or a minute after it" with test_tabs {
+test "nothing has crossed a closed border, at a reload or a minute after it" {
   set_time_limit(6m)
   tab = viewer.open_quietly()
   tab.set_frame_rate(4)
@@ -39,8 +58,7 @@ test "nothing has crossed a closed border, at a reload or a minute after it" wit
   }
 }
 
-test "a closed patchwork has sold nothing and taken no duty, from a reload's first frame"
-    with test_tabs {
+test "a closed patchwork has sold nothing and taken no duty, from a reload's first frame" {
   set_time_limit(3m)
   tab = open_tab("/")
   tab.set_frame_rate(4)

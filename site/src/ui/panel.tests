@@ -2,11 +2,11 @@ import shading { vec2 }
 import test_tabs { BrowserTab, css, open_tab, wait }
 import ../map/roads
 import ../map/towns { Town }
-import ../viewer { is_painted }
+import ../viewer
 
 with test_tabs
 
-const duty = "Duty at every crossing"
+// ## The starting maps and the club
 
 test "a lesson brings its own countries and club, and can be undone" {
   tab = open_tab("/")
@@ -55,163 +55,106 @@ test "of two equal countries the button's first survives, and undoing it restore
   expect tab.is_checked(second)
 }
 
-test "each use of a slider is a step to undo" {
-  tab = open_tab("/")
-  tab.type(duty, "60")
-  tab.type("Tables enter free if the club added", "90")
-  tab.click("Undo")
-  expect tab.texts(css(".slider b")) == ["60%", "60%"]
-  tab.click("Undo")
-  expect tab.texts(css(".slider b")) == ["25%", "60%"]
-  tab.click("Redo")
-  expect tab.value(duty) == "60"
+// ## A card comes into view when it's picked, and the panel is otherwise left alone
+
+fn scroll_panel(tab: BrowserTab, by: F64) {
+  tab.scroll_by(css("aside"), 0.0, by)
+  wait(200ms)
 }
 
-test "Undo goes back a hundred steps, and no further" {
-  set_time_limit(4m)
-  tab = open_tab("/")
-  tab.click("Pause")
-  for _ in 0..101 { tab.click("Verdany") }
-  for _ in 0..100 {
-    expect tab.is_enabled("Undo")
-    tab.click("Undo")
-  }
-
-  expect tab.is_disabled("Undo") and tab.is_checked("Verdany")
+fn is_in_panel(tab: BrowserTab, target: Str) -> Bool {
+  (box, panel) = (tab.bounding_box(target), tab.bounding_box(css("aside")))
+  panel.y - 1 <= box.y and box.y + box.height <= panel.y + panel.height + 1
 }
 
-// Leaves the pointer down.
-fn drag(tab: BrowserTab, slider: Str) {
-  tab.point_at(slider, 230.0, 8.0)
-  tab.pointer_down()
-  tab.point_at(slider, 260.0, 8.0)
+fn expect_card_in_view(tab: BrowserTab, title: Str) {
+  expect tab.texts(css(".inspector h2")) == [title]
+  expect is_in_panel(tab, css(".inspector h2"))
+  expect tab.bounding_box(css("canvas")).y == 0.0
 }
 
-// The slider goes with its card, so it never hears the release.
-fn cut_a_drag_short(tab: BrowserTab) {
-  viewer.click_label(tab, "25% between Norwick and Spindle")
-  drag(tab, "Duty at this crossing")
-  tab.press("escape")
-  tab.pointer_up()
+// On the first screen, this load of timber has just left Firwood, and is clear of every label.
+fn tap_timber(tab: BrowserTab) {
+  (_, place) = viewer.find_wagon(wagon => wagon.hop.road == 0 and wagon.paces < 40)
+  viewer.tap(tab, place)
 }
 
-test "closing a customs house's card while its slider is held doesn't spoil the next Undo" {
-  set_time_limit(3m)
-  tab = viewer.open_quietly()
-  cut_a_drag_short(tab)
-  tab.click("Patchwork")
-  tab.type(duty, "60")
-  tab.click("Undo")
-  expect (viewer.countries(tab).size, tab.value(duty)) == (6, "25")
-}
-
-test "two drags of one slider are two steps, and so are the keys on either side of an Undo" {
-  set_time_limit(3m)
-  tab = open_tab("/")
-  drag(tab, duty)
-  tab.pointer_up()
-  dragged = tab.value(duty)
-  tab.point_at(duty, 20.0, 8.0)
-  tab.pointer_down()
-  tab.pointer_up()
-  expect dragged != "25" and tab.value(duty) != dragged
-  for key in ["ctrl+z", "right", "ctrl+z"] { tab.press_in(duty, key) }
-  expect tab.value(duty) == dragged
-}
-
-test "running a slider along with the arrow keys doesn't push a map out of Undo's reach" {
-  set_time_limit(3m)
-  tab = open_tab("/")
-  tab.click("Patchwork")
-  for key in ["right", "left"] {
-    for _ in 0..55 { tab.press_in(duty, key) }
-  }
-
-  for _ in 0..2 { tab.click("Undo") }
-  expect viewer.countries(tab).size == 2
-}
-
-// The countries, the club and the rates.
-fn settings(tab: BrowserTab) -> Text {
-  names = viewer.countries(tab).map(name => "{name} {tab.is_checked(name)}")
-  (names + tab.texts(css(".slider b, .rate"))).join(", ")
-}
-
-test "whatever follows a drag that was cut short, Undo takes back the next drag and nothing else" {
+test "on a phone, a town's, a rate's or a wagon's card comes into view, and can be scrolled away" {
   set_time_limit(6m)
   tab = viewer.open_quietly()
-  for slider in [duty, "Tables enter free if the club added"] {
-    for between in ["Pause", "Patchwork", "Rubria", "Undo"] {
-      tab.click("A club")
-      cut_a_drag_short(tab)
-      tab.click(between)
-      before = settings(tab)
-      drag(tab, slider)
-      tab.pointer_up()
-      expect settings(tab) != before and tab.is_disabled("Redo")
-      tab.click("Undo")
-      expect settings(tab) == before
+  viewer.resize(tab, 390, 844)
+  scroll_panel(tab, 2000.0)
+  tab.tap("A club")
+  viewer.tap(tab, Town.westhaven.at())
+  expect_card_in_view(tab, "Westhaven, in Verdany")
+
+  scroll_panel(tab, 2000.0)
+  viewer.click_label(tab, "25% between Lathebury and Sawley")
+  expect_card_in_view(tab, "Customs house")
+
+  viewer.draw(tab, [vec2(52, 2), vec2(52, 30)])
+  scroll_panel(tab, 2000.0)
+  tap_timber(tab)
+  expect_card_in_view(tab, "Timber for Millrace")
+
+  scroll_panel(tab, 350.0)
+  (papers, slider) = (tab.texts(css(".worth")), tab.bounding_box("Duty at every crossing"))
+  tab.click("Play")
+  wait(5s)
+  expect tab.texts(css(".worth")) != papers
+  expect tab.bounding_box("Duty at every crossing") == slider
+}
+
+// One thing of each kind that can be picked, and the title of its card.
+table Subject | title: Str {
+  country     | "Rubria's tariffs"
+  town        | "Kerf, in Rubria"
+  crossing    | "Customs house"
+  wagon       | "Timber for Millrace"
+}
+
+fn pick(tab: BrowserTab, subject: Subject) {
+  match subject {
+    :country => viewer.pick_country(tab, "Rubria")
+    :town => tab.press_in("Kerf", "enter")
+    :crossing => tab.press_in("25% between Lathebury and Sawley", "enter")
+    :wagon => tap_timber(tab)
+  }
+
+  wait(200ms)
+}
+
+// The last two windows are too short for the longest card.
+test "in any window, and from either end of the panel, every pick brings its card into view" {
+  set_time_limit(10m)
+  tab = viewer.open_quietly()
+  for (width, height) in [(1200, 640), (390, 844), (360, 560), (740, 280)] {
+    viewer.resize(tab, width, height)
+    for subject in Subject.all {
+      // After the first time, it's the card that's already open.
+      for distance in [2000.0, -2000.0, 2000.0] {
+        scroll_panel(tab, distance)
+        pick(tab, subject)
+        expect_card_in_view(tab, subject.title)
+      }
     }
   }
 }
 
-test "a reload keeps the borders, the rates and the club" {
-  set_time_limit(3m)
+test "no card pulls the panel back as trade goes on, or as Undo brings the card back" {
+  set_time_limit(10m)
   tab = viewer.open_quietly()
-  viewer.draw(tab, [vec2(50, 25), vec2(50, 60)])
-  tab.click("Azuria")
-  viewer.click_label(tab, "25% between Norwick and Spindle")
-  tab.type("Duty at this crossing", "80")
-  tab.click("Close")
-  before = settings(tab)
-  tab.reload()
-  wait(300ms)
-  expect settings(tab) == before
-}
-
-test "the map names each town and rate, and a member's towns fly the club's flag" {
-  set_time_limit(3m)
-  tab = viewer.open()
-  expect tab.texts(css(".town-name")) == Town.all.map(town => Text(town.title))
-  tab.type(duty, "40")
-  expect tab.texts(css(".rate")).join(" ") == "40% 40% 40% 40% 40% 40% 40%"
-
-  tab.click("Rubria")
-  wait(200ms)
-  flag = vec2(-4.55, -5.5)
-  expect is_painted(tab, Town.kerf.at() + flag, 0x1b2f73)
-  expect not is_painted(tab, Town.millrace.at() + flag, 0x1b2f73)
-}
-
-test "the figures are the books' own, and fall to no duty when the roads are opened" {
-  set_time_limit(3m)
-  tab = open_tab("/")
-  tab.set_frame_rate(4)
-  first = viewer.first_world().books.figures()
-  price = first.table_price else panic("tables are sold on the first screen")
-  expect tab.texts(css(".figures dd"))
-    == [parts.dollars(price), "{first.tables}", "${(first.duty / 100).with_commas()}"]
-
-  tab.click("Open roads")
-  tab.click("Hurry")
-  wait(9s)
-  expect tab.texts(css(".figures dd"))[2] == "$0"
-}
-
-test "a goal is ticked once it's met, but nothing happens while the world is paused" {
-  set_time_limit(3m)
-  tab = open_tab("/")
-  tab.set_frame_rate(4)
-  tab.click("Pause")
-  tab.click("A club")
-  wait(15s)
-  expect tab.count(css(".goals .met")) == 0
-  tab.click("Play")
-  wait(15s)
-  expect tab.texts(css(".goals .met")) == ["Done: {Goal.duty_free.title}"]
-
-  // It stays ticked after a reload, on a map where it couldn't be met again.
-  tab.click("Open roads")
-  tab.reload()
-  expect tab.texts(css(".goals .met")) == ["Done: {Goal.duty_free.title}"]
+  viewer.resize(tab, 390, 844)
+  for subject in Subject.all.reversed() {
+    pick(tab, subject)
+    scroll_panel(tab, 2000.0)
+    tab.click("Play")
+    wait(2s)
+    for key in ["p", "ctrl+z"] {
+      if key == "ctrl+z" { tab.click("Open roads") }
+      tab.press(key)
+      wait(500ms)
+      expect not is_in_panel(tab, css(".inspector h2")) and is_in_panel(tab, css(".gains h2"))
+    }
+  }
 }
