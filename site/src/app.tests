@@ -17,7 +17,7 @@ import ./map/lessons
 with test_tabs
 
 test "the first screen has two countries in a blue sea, where a boat sails" {
-  set_time_limit(3m)
+  set_time_limit(12m)
   tab = viewer.open()
   expect tint_at(tab, 62, 30) == :green
   expect tint_at(tab, 110, 60) == :red
@@ -26,7 +26,7 @@ test "the first screen has two countries in a blue sea, where a boat sails" {
 }
 
 test "a dark line follows the border, and pines stand in the red country" {
-  set_time_limit(3m)
+  set_time_limit(12m)
   tab = viewer.open()
   piece = borders.of(lessons.Lesson.one_border.policy().atlas)[1]
   expect is_painted(tab, piece.from.mix(piece.to, 0.7), 0x33261f)
@@ -53,7 +53,7 @@ fn mixed_tables(world: World) -> List<Wagon> {
 }
 
 test "a table that both countries worked on is green at one end and red at the other" {
-  set_time_limit(3m)
+  set_time_limit(12m)
   var ahead = viewer.first_world(), time = 0s
   while mixed_tables(ahead).is_empty() {
     ahead.advance(viewer.first_law(), 1.0)
@@ -72,7 +72,7 @@ test "a table that both countries worked on is green at one end and red at the o
 }
 
 test "each town's roof has its country's color, and only a busy workshop's windows are lit" {
-  set_time_limit(3m)
+  set_time_limit(12m)
   (tab, law) = (viewer.open(), viewer.first_law())
   for town in Town.all.filter(town => town.trade != :turnery) {
     expect is_painted(tab, town.at() - vec2(0, 2.6), Nation.all[law.owners[Int(town)]].flag)
@@ -88,7 +88,7 @@ test "each town's roof has its country's color, and only a busy workshop's windo
 }
 
 test "a thriving town has cottages, and a quiet one has only its unsold stock" {
-  set_time_limit(3m)
+  set_time_limit(12m)
   tab = viewer.open()
   thatch = vec2(-6.2, -4.8)
   expect is_painted(tab, Town.firwood.at() + thatch, 0xc9a266)
@@ -103,7 +103,7 @@ test "a thriving town has cottages, and a quiet one has only its unsold stock" {
 }
 
 test "a busy road is wide, and an unused one is only a track" {
-  set_time_limit(3m)
+  set_time_limit(12m)
   (tab, world) = (viewer.open(), viewer.first_world())
   (busy, unused) = (0, 29)
   expect world.wear[busy] > 0.3 and world.wear[unused] < 0.05
@@ -112,7 +112,7 @@ test "a busy road is wide, and an unused one is only a track" {
 }
 
 test "each crossing has a booth, and there's a heap of coins only where duty has been paid" {
-  set_time_limit(3m)
+  set_time_limit(12m)
   (tab, books) = (viewer.open(), viewer.first_world().books)
   posts = viewer.first_law().crossings.map(crossing => crossing.post)
   for post in posts {

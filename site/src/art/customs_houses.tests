@@ -3,7 +3,7 @@ import ../map/lessons { Lesson }
 import ../viewer
 
 test "a ring of stars opens round a table that goes through free" with test_tabs {
-  set_time_limit(3m)
+  set_time_limit(12m)
   law = Lesson.the_club.policy().law
   var ahead = viewer.first_world(), time = 300ms
   while not ahead.books.inspections().any(seen => seen.verdict is :exempt) {

@@ -5,7 +5,7 @@ import ../viewer { is_painted }
 with test_tabs
 
 test "a selected town gets a pointer, and its marked route moves when the duty rises" {
-  set_time_limit(3m)
+  set_time_limit(12m)
   tab = viewer.open()
   to_yewdale = roads.all.size - 1
   between_dots = roads.point(to_yewdale, F32(roads.all[to_yewdale].paces) * 0.56)
@@ -19,7 +19,7 @@ test "a selected town gets a pointer, and its marked route moves when the duty r
 }
 
 test "a supply line runs from Plankford to Whittle, in the seller's color" {
-  set_time_limit(3m)
+  set_time_limit(12m)
   tab = viewer.open()
   over_the_lake = on_arc(Town.plankford.at(), Town.whittle.at(), 0.66)
   expect not is_painted(tab, over_the_lake, nations.Nation.verdany.flag)

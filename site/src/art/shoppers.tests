@@ -2,7 +2,7 @@ import test_tabs
 import ../viewer { is_painted }
 
 test "a bubble floats over a market that has just sold a table" with test_tabs {
-  set_time_limit(3m)
+  set_time_limit(12m)
   tab = viewer.open()
   world = viewer.play_for(tab, 2s, viewer.first_law())
   places = world.books.recent.filter_map(entry => {

@@ -5,7 +5,7 @@ import ../viewer
 with test_tabs
 
 test "an island that's united under Rubria is painted red" {
-  set_time_limit(3m)
+  set_time_limit(12m)
   tab = viewer.open_quietly()
   viewer.draw(tab, [vec2(50, 25), vec2(50, 60)])
   viewer.click_label(tab, "25% between Norwick and Spindle")

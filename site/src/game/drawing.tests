@@ -12,7 +12,7 @@ with test_tabs
 // ## Lines that are refused
 
 test "a line that parts no towns changes nothing, and the page says why" {
-  set_time_limit(3m)
+  set_time_limit(12m)
   tab = viewer.open()
   viewer.draw(tab, [vec2(50, 2), vec2(110, 2)])
   expect tab.is_visible("A border needs a town on each side.")

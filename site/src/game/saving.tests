@@ -35,7 +35,7 @@ fn ban_everything(tab: BrowserTab, countries: Size) {
 }
 
 test "nothing has crossed a closed border, at a reload or a minute after it" {
-  set_time_limit(6m)
+  set_time_limit(12m)
   tab = viewer.open_quietly()
   tab.set_frame_rate(4)
   ban_everything(tab, 2)

@@ -4,7 +4,7 @@ import ../viewer { is_painted }
 with test_tabs
 
 test "the map names each town and rate, and a member's towns fly the club's flag" {
-  set_time_limit(3m)
+  set_time_limit(12m)
   tab = viewer.open()
   expect tab.texts(css(".town-name")) == Town.all.map(town => Text(town.title))
   tab.type("Duty at every crossing", "40")

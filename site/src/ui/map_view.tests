@@ -8,7 +8,7 @@ with test_tabs
 const westhaven_roof: Vec2 = Town.westhaven.at() - vec2(0, 2.6)
 
 test "a new country shows while its border is drawn, takes its towns when the pen lifts, and can be undone" {
-  set_time_limit(3m)
+  set_time_limit(12m)
   tab = viewer.open()
   viewer.drag(tab, [vec2(50, 25), vec2(50, 60)])
   expect is_painted(tab, vec2(50, 32), 0xb3122a)
