@@ -25,40 +25,35 @@ live largest_em = lettering.em_at(Camera { window: viewport.camera.window }.scal
 live names = lettering.country_names(@borders, @largest_em)
 
 // What a customs house's label says. One that's closed needs no mark.
-pub data Notice { text: Text, is_marked: Bool = false, is_closed: Bool = false }
+data Notice { text: Text, is_marked: Bool = false, is_closed: Bool = false }
 
 // The mark of a ban takes the room of this many letters.
 pub const mark_letters = 2
 
-live crossings = decisions.policy.law.crossings
-live notices = @crossings.map(crossing => notice_at(crossing, decisions.policy.law))
+live notices =
+  decisions.policy.law.crossings.map(crossing => notice_at(crossing, decisions.policy.law))
 
-live signs = List.filled_by(@crossings.size, index => Sign {
-  post: @crossings[index].post,
+live signs = List.filled_by(@notices.size, index => Sign {
+  post: decisions.policy.law.crossings[index].post,
   letters: @notices[index].letters(),
 })
 
 live sign_patches = lettering.sign_patches(@signs, @names, @em)
 
-// A rate's `index` is its place among the customs houses, and `at` is where its middle goes.
-pub type Label =
-  | country(CountryName)
-  | town(TownId)
-  | rate(index: Size, crossing: Crossing, notice: Notice, at: Vec2)
+// A rate goes by its customs house's index, so its button keeps the focus when a border moves, and
+// the list of labels is the same at every rate and zoom.
+pub type Label = country(CountryName) | town(TownId) | rate(index: Size)
 
 // Every label, in the order of the page. So a later one is on top, and Tab reaches it later.
 pub live all = @names.map(name => Label.country(name))
   + Town.all.map(town => Label.town(Int(town)))
-  + List.filled_by(@crossings.size, index => {
-    Label.rate(index, @crossings[index], @notices[index], @sign_patches[index].center)
-  })
+  + List.filled_by(@signs.size, index => Label.rate(index))
 
-// A rate goes by its index, so that its button keeps the focus when a border moves.
 pub fn Label.id(self) -> HtmlName {
   match self {
     :country(name) => "country-{name.country}"
     :town(id) => "town-{id}"
-    :rate(index, ..) => "rate-{index}"
+    :rate(index) => "rate-{index}"
   }
 }
 
@@ -66,7 +61,7 @@ pub fn Label.subject(self) -> Selection {
   match self {
     :country(name) => :country(name.country)
     :town(id) => :town(id)
-    :rate(_, crossing, ..) => :crossing(crossing)
+    :rate(index) => :crossing(decisions.policy.law.crossings[index])
   }
 }
 
@@ -107,16 +102,19 @@ pub view Labels() {
       >
         {towns.named(id).title}
       </Button>
-      :rate(_, crossing, notice, at) => <Button
-        class="plain rate"
-        class.closed={notice.is_closed}
-        aria-label="{notice.spoken()} between {roads.ends_of(crossing.post.road)}"
-        label={label}
-        at={at}
-      >
-        {notice.text}
-        if notice.is_marked { <Icon name={icons.ban}/> }
-      </Button>
+      :rate(index) => {
+        notice = @notices[index]
+        <Button
+          class="plain rate"
+          class.closed={notice.is_closed}
+          aria-label="{notice.spoken()} between {roads.ends_of(@signs[index].post.road)}"
+          label={label}
+          at={@sign_patches[index].center}
+        >
+          {notice.text}
+          if notice.is_marked { <Icon name={icons.ban}/> }
+        </Button>
+      }
     }
   }
 }
